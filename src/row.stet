@@ -1,0 +1,128 @@
+// Expands one row into its stitches. Every row begins and ends with an edge stitch in stockinette,
+// which goes into the seam. Single increases and decreases are worked just inside it.
+import ./motif { MotifRow }
+import ./shaping { Edge, spread }
+import ./stitch { Stitch, from_behind, made_by, used_by }
+
+pub table Side | label: Str {
+  right        | "RS"
+  wrong        | "WS"
+}
+
+// Neighboring live stitches, which lie in the motif's columns from `from` up to `to`.
+pub data Span { from: Int, to: Int }
+
+pub fn Span.size(self) -> Int { @to - @from }
+
+// Whether a row can get from `before` to `after`, which takes a stitch for each of the two edges.
+pub fn has_room(before: Span, after: Span) -> Bool {
+  min(before.to, after.to) - max(before.from, after.from) >= 2
+}
+
+// What's worked in one row with one ball of yarn, in the order that it's worked. Binding off leaves
+// one more stitch on the right needle, which is the edge stitch and isn't among `stitches`.
+pub data Panel { bound_off: Size = 0, stitches: List<Stitch>, cast_on: Size = 0 }
+
+pub fn Panel.used(self) -> Int {
+  used_by(@stitches) + if @bound_off > 0 { @bound_off + 1 } else { 0 }
+}
+
+pub fn Panel.made(self) -> Int {
+  made_by(@stitches) + @cast_on + if @bound_off > 0 { 1 } else { 0 }
+}
+
+// The stitches at an edge that moves by `outward`, as seen from the right side. Where there's no
+// room for a decrease beside the edge stitch, the decrease takes its place.
+table border(edge: Edge, outward: Int, is_roomy: Bool) -> List<Stitch> {
+  _      | ..=-2 | _     => []
+  :first | -1    | true  => [:k, :ssk]
+  :first | -1    | false => [:ssk]
+  :last  | -1    | true  => [:k2tog, :k]
+  :last  | -1    | false => [:k2tog]
+  :first | 1     | _     => [:k, :m1]
+  :last  | 1     | _     => [:m1, :k]
+  _      | _     | _     => [:k]
+}
+
+// How many of the old stitches an edge takes out of the motif.
+fn border_width(outward: Int, is_roomy: Bool) -> Int {
+  if outward == -1 and is_roomy { 3 } else { 1 + max(-outward, 0) }
+}
+
+// The stitches to work on the wrong side, so that `seen` shows on the right side.
+fn turned_over(seen: [Stitch]) -> List<Stitch> {
+  claim used_by(result) == used_by(seen) and made_by(result) == made_by(seen)
+
+  var worked = List<Stitch>()
+  for at, stitch in reverse seen {
+    invariant used_by(worked) == used_by(seen[at..]) and made_by(worked) == made_by(seen[at..])
+
+    worked.push(from_behind(stitch) else panic("such a motif is refused when it's read"))
+  }
+
+  worked
+}
+
+// Works the stitches of `before` in the motif, and moves their edges to those of `after`.
+pub fn Panel.shaped(before: Span, after: Span, side: Side, motif: MotifRow) -> Panel {
+  require has_room(before, after)
+  claim result.used() == before.size() and result.made() == after.size()
+
+  first = before.from - after.from
+  last = after.to - before.to
+  (at_start, at_end) = if side == :right { (first, last) } else { (last, first) }
+  if at_start > 1 or at_end < -1 {
+    panic("a slope binds off at a row's start, and casts on at its end")
+  }
+
+  is_roomy = border_width(first, true) + border_width(last, true) <= before.size()
+  seen = border(:first, first, is_roomy)
+    + motif.across(
+      before.from + border_width(first, is_roomy),
+      before.to - border_width(last, is_roomy),
+    )
+    + border(:last, last, is_roomy)
+
+  Panel {
+    bound_off: if at_start < -1 { -at_start } else { 0 },
+    stitches: if side == :right { seen } else { turned_over(seen) },
+    cast_on: if at_end > 1 { at_end } else { 0 },
+  }
+}
+
+// Whether one row can change the count, by at most doubling or halving what's between the edges.
+pub fn can_respace(before: Int, after: Int) -> Bool {
+  before - 2 <= 2 * (after - 2) and after - 2 <= 2 * (before - 2)
+}
+
+fn knits(count: Size) -> List<Stitch> {
+  claim used_by(result) == count and made_by(result) == count
+
+  List.filled(count, Stitch.k)
+}
+
+// A knit row that goes from `before` stitches to `after`, by changes that are spread evenly across
+// it.
+pub fn Panel.respaced(before: Size, after: Size) -> Panel {
+  require before != after, can_respace(before, after)
+  claim result.used() == before and result.made() == after
+
+  change: Stitch = if after > before { :m1 } else { :k2tog }
+  changes = (after - before).abs()
+  plain = before - 2 - changes * change.used
+  var stitches: List<Stitch> = [:k], knitted = 0
+  for done in 0..changes {
+    invariant 0 <= knitted <= plain
+    invariant used_by(stitches) == 1 + knitted + done * change.used
+    invariant made_by(stitches) == 1 + knitted + done
+
+    // Each change stands in the middle of its share of the row.
+    due = spread(plain, 2 * changes, 2 * done + 1)
+    stitches += knits(due - knitted)
+    stitches.push(change)
+    knitted = due
+  }
+
+  stitches += knits(plain - knitted + 1)
+  Panel { stitches }
+}

@@ -1,0 +1,48 @@
+fn rib() -> MotifRow { MotifRow.of([:k, :k, :p, :p]) else panic("it's balanced") }
+
+fn ribbed(before: (Int, Int), after: (Int, Int), side: Side) -> Panel {
+  Panel.shaped(
+    Span { from: before.0, to: before.1 },
+    Span { from: after.0, to: after.1 },
+    side,
+    rib(),
+  )
+}
+
+test "a wrong-side row is worked backward, with knits and purls swapped" {
+  expect ribbed((-1, 6), (-1, 6), :right).stitches == [:k, :k, :k, :p, :p, :k, :k]
+  expect ribbed((-1, 6), (-1, 6), :wrong).stitches == [:p, :p, :k, :k, :p, :p, :p]
+}
+
+test "the motif stays in its columns beside an increase or a decrease" {
+  expect ribbed((-1, 5), (-2, 6), :right).stitches == [:k, :m1, :k, :k, :p, :p, :m1, :k]
+  expect ribbed((-1, 8), (0, 7), :right).stitches == [:k, :ssk, :p, :p, :k, :k2tog, :k]
+  expect ribbed((-1, 8), (0, 7), :wrong).stitches == [:p, :p2tog, :p, :k, :k, :ssp, :p]
+}
+
+test "the last few stitches are decreased at the very edge" {
+  expect ribbed((0, 4), (1, 3), :right).stitches == [:ssk, :k2tog]
+}
+
+test "steps are bound off at the start of a row, and cast on at its end" {
+  expect ribbed((-1, 6), (1, 6), :right) == Panel { bound_off: 2, stitches: [:p, :p, :k, :k] }
+  expect ribbed((1, 4), (-2, 4), :wrong) == Panel { stitches: [:p, :k, :p], cast_on: 3 }
+}
+
+test "a change of count is spread across the row" {
+  expect Panel.respaced(10, 12).stitches == [:k, :k, :k, :m1, :k, :k, :k, :k, :m1, :k, :k, :k]
+  expect Panel.respaced(10, 8).stitches == [:k, :k, :k2tog, :k, :k, :k2tog, :k, :k]
+}
+
+test "the gaps across a row differ by one stitch at most, and are never empty between increases" {
+  for before in 3..40 {
+    for after in 3..80 {
+      if before == after or not can_respace(before, after) { continue }
+      gaps = Panel.respaced(before, after).stitches.split_where(stitch => stitch != :k)
+      inner = gaps[1..gaps.size - 1].map(gap => gap.size).sorted()
+      if inner.is_empty() { continue }
+      expect inner[inner.size - 1] - inner[0] <= 1
+      expect after < before or inner[0] >= 1
+    }
+  }
+}
