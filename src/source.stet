@@ -1,0 +1,69 @@
+// The layout of a design file: headings at the margin, each with indented lines below it.
+import unicode
+
+// Something that the designer has to change, and the line that says it.
+pub data Problem { line: Int, message: Text }
+
+// A line's text, without its comment or the space around it.
+pub data Line { number: Int, text: Text }
+
+pub fn Line.problem(self, message: Str) -> Problem { Problem { line: @number, message } }
+
+pub data Block { heading: Line, body: List<Line> = [] }
+
+pub fn Block.keyword(self) -> Text { words(@heading.text).first() else panic("no line is blank") }
+
+pub fn words(text: Str) -> List<Text> { unicode.words(text).map(word => copy word) }
+
+// The words of each part between commas. A comma between two digits is a decimal comma.
+pub fn clauses(text: Str) -> List<List<Text>> {
+  var parts = List<List<Text>>(), start = 0
+  for at, byte in text.bytes {
+    is_decimal = 0 < at < text.size - 1 and text[at - 1].is_digit() and text[at + 1].is_digit()
+    if byte == ',' and not is_decimal {
+      parts.push(words(text[start..at]))
+      start = at + 1
+    }
+  }
+
+  parts.push(words(text[start..]))
+  parts
+}
+
+pub fn blocks(source: Str) -> List<Block> {
+  var found = List<Block>()
+  for index, whole in source.trim_prefix("\u{feff}").lines() {
+    (uncommented, _) = whole.cut('#')
+    line = Line { number: index + 1, text: unicode.trim(uncommented) }
+    if line.text.is_empty() { continue }
+
+    // Names are printed in the pattern, so they mustn't be able to control the terminal.
+    if line.text.chars.any(char => char != '\t' and char.is_unsafe_to_print()) {
+      fail line.problem("this line has a control character in it")
+    }
+
+    if uncommented.starts_with(line.text) {
+      found.push(Block { heading: line })
+    } else {
+      edit block =
+        found.last() else fail line.problem("this line is indented, but has no heading above it")
+      block.body.push(line)
+    }
+  }
+
+  found
+}
+
+expect clauses("4,5 cm long,in rib, ") == [["4,5", "cm", "long"], ["in", "rib"], []]
+
+test "indented lines belong to the heading above, and comments are dropped" {
+  expect blocks("\u{feff}motif rib # ribbing\r\n\n  # note\n\tk2 p2\r\ntitle Ärm") == [
+    Block {
+      heading: Line { number: 1, text: "motif rib" },
+      body: [Line { number: 4, text: "k2 p2" }],
+    },
+    Block { heading: Line { number: 5, text: "title Ärm" } },
+  ]
+  expect blocks("  k2") fails Problem { line: 1, .. }
+  expect blocks("\ntitle \u{1b}[2J") fails Problem { line: 2, .. }
+}
