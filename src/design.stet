@@ -1,0 +1,16 @@
+// A garment as its designer describes it, in centimeters. It doesn't depend on the yarn.
+import ./gauge { Cm }
+import ./motif { Motif }
+
+pub data Design { title: Text? = none, pieces: List<Piece> = [] }
+
+pub data Piece { line: Int, name: Text, copies: Size = 1, sections: List<Section> = [] }
+
+// A band across a piece. Without a `width`, it starts as wide as the section below it ended.
+pub data Section { line: Int, name: Text, motif: Motif, width: Cm? = none, work: Work }
+
+pub type Work =
+  | knit(Stretch)
+  | bind_off(Cm)  // at each edge, over two rows
+
+pub data Stretch { length: Cm, end_width: Cm? = none, has_whole_repeats: Bool = false }

@@ -1,0 +1,168 @@
+// Reads a design file. README.md describes the format.
+import ./design { Design, Piece, Section, Stretch }
+import ./gauge { Cm, max_cm, read_number }
+import ./motif { Motif, stockinette }
+import ./read_motif { read_motif }
+import ./source { Block, Line, Problem, blocks, clauses, words }
+
+// What the file defines for its pieces to use, wherever in the file it does so.
+type Scope { motifs: Map<Text, Motif> }
+
+pub fn read_design(source: Str) -> Design {
+  all_blocks = blocks(source)
+  scope = Scope { motifs: read_motifs(all_blocks) }
+  var design = Design {}
+  for block in all_blocks {
+    heading = block.heading
+    match block.keyword() {
+      "motif" => {}
+      "title" => {
+        if design.title is not none { fail heading.problem("there's already a title") }
+        design.title = words_after_keyword(block).join(" ")
+      }
+      "piece" => {
+        piece = scope.read_piece(block)
+        if design.pieces.any(earlier => earlier.name == piece.name) {
+          fail heading.problem("there's already a piece named {piece.name}")
+        }
+
+        design.pieces.push(piece)
+      }
+      else => fail heading.problem("expected title, motif or piece. Rows and sections are indented")
+    }
+  }
+
+  if design.pieces.is_empty() {
+    fail Problem { line: 1, message: "the design has no pieces" }
+  }
+
+  design
+}
+
+// Reads a heading that stands alone.
+fn words_after_keyword(block: Block) -> List<Text> {
+  if block.body.first() is some(line) {
+    fail line.problem("only the rows of a motif and the sections of a piece are indented")
+  }
+
+  rest = copy words(block.heading.text)[1..]
+  if rest.is_empty() {
+    fail block.heading.problem("expected more after \"{block.keyword()}\"")
+  }
+
+  rest
+}
+
+fn read_motifs(all_blocks: [Block]) -> Map<Text, Motif> {
+  var motifs = Map.of([stockinette()], motif => (motif.name, motif))
+  for block in all_blocks {
+    if block.keyword() != "motif" { continue }
+    motif = read_motif(block)
+    if motifs.has(motif.name) {
+      fail block.heading.problem("there's already a motif named {motif.name}")
+    }
+
+    motifs[motif.name] = motif
+  }
+
+  motifs
+}
+
+fn Scope.read_piece(self, block: Block) -> Piece {
+  heading = block.heading
+  parts = clauses(heading.text)
+  ["piece", name] = parts[0] else fail heading.problem(`expected "piece" and a name of one word`)
+  var piece = Piece { line: heading.number, name }
+  for clause in parts[1..] {
+    match clause {
+      ["make", count] if count.to_int() is some(copies) and copies >= 1 => {
+        piece.copies = Size.of(copies) else fail heading.problem("that's too many to make")
+      }
+      else => fail unexpected(heading, clause, `"make 2"`)
+    }
+  }
+
+  for line in block.body {
+    (label, details) = read_label(line)
+    if piece.sections.any(earlier => earlier.name == label) {
+      fail line.problem("{name} already has a section named {label}")
+    }
+
+    motif = piece.sections.last()?.motif else stockinette()
+    piece.sections.push(@read_section(line, label, details, motif))
+  }
+
+  if piece.sections.is_empty() {
+    fail heading.problem("this piece needs sections, indented below it")
+  }
+
+  piece
+}
+
+// Splits a line such as `hem: 4 cm long, in rib` into its name and its clauses.
+fn read_label(line: Line) -> (Text, List<List<Text>>) {
+  (label, rest) = line.text.cut(':')
+  if words(label) is [name] and rest is some(details) { return (name, clauses(details)) }
+  fail line.problem(`expected a name of one word and a colon, as in "hem: 4 cm long"`)
+}
+
+fn Scope.read_section(
+  self,
+  line: Line,
+  name: Str,
+  details: [List<Text>],
+  motif_below: Motif,
+) -> Section {
+  if details is [["bind", "off", amount, "cm"]] {
+    work = @read_positive_cm(line, amount)
+    return Section { line: line.number, name, motif: motif_below, work: :bind_off(work) }
+  }
+
+  var length: Cm? = none, width: Cm? = none, end_width: Cm? = none, motif: Motif? = none
+  var has_whole_repeats = false
+  for clause in details {
+    match clause {
+      [amount, "cm", "long"] =>
+        set_once(edit length, @read_positive_cm(line, amount), line, "length")
+      [amount, "cm", "wide"] => set_once(edit width, @read_positive_cm(line, amount), line, "width")
+      ["to", amount, "cm", "wide"] =>
+        set_once(edit end_width, @read_cm(line, amount), line, "end width")
+      ["in", word] => {
+        named = @motifs.get(word) else fail line.problem("there's no motif named {word}")
+        set_once(edit motif, named, line, "motif")
+      }
+      ["whole", "repeats"] => has_whole_repeats = true
+      else => fail unexpected(line, clause, section_clauses)
+    }
+  }
+
+  stretch = Stretch {
+    length: length else fail line.problem(`this section needs a length, such as "4 cm long"`),
+    end_width,
+    has_whole_repeats,
+  }
+
+  Section { line: line.number, name, motif: motif else motif_below, width, work: :knit(stretch) }
+}
+
+const section_clauses = `"4 cm long", "30 cm wide", "to 20 cm wide", "in MOTIF", "whole repeats" or, alone, "bind off 2 cm"`
+
+fn unexpected(line: Line, clause: [Text], examples: Str) -> Problem {
+  line.problem("can't read \"{clause.join(" ")}\". Expected something like {examples}")
+}
+
+fn set_once<T>(edit slot: T?, take value: T, line: Line, what: Str) {
+  if slot is not none { fail line.problem("the {what} is given twice") }
+  slot = value
+}
+
+fn Scope.read_cm(self, line: Line, text: Str) -> Cm {
+  if read_number(text) is some(number) and Cm.of(number) is some(cm) { return cm }
+  fail line.problem("expected 0 to {max_cm} cm, with at most 3 decimals, but found \"{text}\"")
+}
+
+fn Scope.read_positive_cm(self, line: Line, text: Str) -> Cm {
+  cm = @read_cm(line, text)
+  if cm == 0 { fail line.problem("0 cm is too little to knit") }
+  cm
+}

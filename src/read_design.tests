@@ -1,0 +1,52 @@
+fn complaint(text: Str) -> Text {
+  _ = read_design(text) catch problem { return "{problem.line}: {problem.message}" }
+  "accepted"
+}
+
+test "a piece is read section by section, and a motif carries on upward" {
+  design = read_design("""
+    title Blå tröja
+    piece ärm, make 2
+      cuff: 4,5 cm long, 14 cm wide, in rib, whole repeats
+      arm: 20 cm long, to 24.5 cm wide
+      underarm: bind off 1.5 cm
+    motif rib
+      k2 p2
+    """)
+  expect design.title == "Blå tröja"
+  [piece] = design.pieces else panic("there's one piece")
+  expect (piece.name, piece.copies) == ("ärm", 2)
+  expect piece.sections.map(section => section.motif.name) == ["rib", "rib", "rib"]
+  expect piece.sections.map(section => section.width) == [14, none, none]
+  expect piece.sections.map(section => section.work) == [
+    :knit(Stretch { length: 4.5, has_whole_repeats: true }),
+    :knit(Stretch { length: 20, end_width: 24.5 }),
+    :bind_off(1.5),
+  ]
+}
+
+test "mistakes in the headings are named" {
+  expect complaint("") == "1: the design has no pieces"
+  expect complaint("hem: 4 cm long").starts_with("1: expected title, ")
+  expect complaint("title A\ntitle B") == "2: there's already a title"
+  expect complaint("title") == `1: expected more after "title"`
+  expect complaint("title A\n B").starts_with("2: only the rows of a motif")
+  expect complaint("motif a\n k\nmotif a\n p") == "3: there's already a motif named a"
+  expect complaint("piece a") == "1: this piece needs sections, indented below it"
+  expect complaint("piece a b") == `1: expected "piece" and a name of one word`
+  expect complaint("piece a, make 0").starts_with(`1: can't read "make 0"`)
+  expect complaint("piece a\n b: 1 cm long\npiece a\n b: 1 cm long")
+    == "3: there's already a piece named a"
+}
+
+test "mistakes in a section are named" {
+  expect complaint("piece a\n 4 cm long").starts_with("2: expected a name of one word and a colon")
+  expect complaint("piece a\n b: 4 in long").starts_with(`2: can't read "4 in long"`)
+  expect complaint("piece a\n b: 4 cm wide").starts_with("2: this section needs a length")
+  expect complaint("piece a\n b: 4 cm long, 5 cm long") == "2: the length is given twice"
+  expect complaint("piece a\n b: 4 cm long, in lace") == "2: there's no motif named lace"
+  expect complaint("piece a\n b: 0 cm long") == "2: 0 cm is too little to knit"
+  expect complaint("piece a\n b: {each("-1", "1001", "1.2345", "x")} cm long")
+    .starts_with("2: expected 0 to 1000 cm")
+  expect complaint("piece a\n b: 1 cm long\n b: 1 cm long") == "3: a already has a section named b"
+}
