@@ -1,6 +1,7 @@
 // A garment as its designer describes it, in centimeters. It doesn't depend on the yarn.
 import ./gauge { Cm }
 import ./motif { Motif }
+import ./source { Problem }
 
 pub data Design { title: Text? = none, pieces: List<Piece> = [] }
 
@@ -8,6 +9,8 @@ pub data Piece { line: Int, name: Text, copies: Size = 1, sections: List<Section
 
 // A band across a piece. Without a `width`, it starts as wide as the section below it ended.
 pub data Section { line: Int, name: Text, motif: Motif, width: Cm? = none, work: Work }
+
+pub fn Section.problem(self, message: Str) -> Problem { Problem { line: @line, message } }
 
 pub type Work =
   | knit(Stretch)

@@ -1,0 +1,47 @@
+import ./read_design { read_design }
+import ./source { Problem }
+
+const motifs = "motif rib, plus 2\n k2 p2\nmotif lace, plus 1\n k yo ssk k k2tog yo\n k6\n"
+
+// The widths of these sections, at 2 stitches per cm.
+fn widths_of(sections: [Str]) -> List<Width> {
+  plan_widths(read_design("piece a\n {sections.join("\n ")}\n{motifs}").pieces[0], 2)
+}
+
+fn counts_of(sections: [Str]) -> List<(Int, Int)> {
+  widths_of(sections).map(width => (Int(width.start), width.end()))
+}
+
+test "each motif gets a count that suits it" {
+  widths =
+    widths_of(["a: 4 cm long, 30.5 cm wide, in rib", "b: 9 cm long, in lace", "c: 1 cm long"])
+  expect widths.map(width => width.start) == [62, 61, 61]
+  expect widths.map(width => width.is_respaced) == [false, true, false]
+  expect widths.map(width => width.starts_motif) == [true, true, false]
+}
+
+test "a count that suits the next motif is kept, unless the width changes" {
+  hem = "a: 4 cm long, 30.5 cm wide, in rib"
+  expect counts_of([hem, "b: 9 cm long, in stockinette"]) == [(62, 62), (62, 62)]
+  expect counts_of([hem, "b: 9 cm long, in stockinette, 34 cm wide"]) == [(62, 62), (68, 68)]
+}
+
+test "shaping moves both edges alike" {
+  expect counts_of(["a: 9 cm long, 30 cm wide, to 20.2 cm wide, in lace", "b: bind off 1.5 cm"])
+    == [(61, 41), (41, 35)]
+  expect counts_of(["a: 9 cm long, 30 cm wide, to 0 cm wide"]) == [(60, 0)]
+}
+
+test "rounding never turns narrowing into widening" {
+  expect counts_of(["a: 9 cm long, 31.9 cm wide, to 31.5 cm wide, in lace"]) == [(61, 61)]
+}
+
+test "widths that can't be knitted are refused" {
+  expect widths_of(["a: 4 cm long"]) fails Problem { line: 2, .. }
+  expect widths_of(["a: bind off 1 cm"]) fails Problem { line: 2, .. }
+  expect widths_of(["a: 4 cm long, 10 cm wide", "b: bind off 5.5 cm"]) fails Problem { line: 3, .. }
+  expect widths_of([
+    "a: 4 cm long, 10 cm wide",
+    "b: 1 cm long, {each("4", "21")} cm wide",
+  ]) fails Problem { line: 3, .. }
+}
