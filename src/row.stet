@@ -14,6 +14,9 @@ pub data Span { from: Int, to: Int }
 
 pub fn Span.size(self) -> Int { @to - @from }
 
+// The span of `count` stitches whose motif starts just inside the edge stitch.
+pub fn Span.for_motif(count: Int) -> Span { Span { from: -1, to: count - 1 } }
+
 // Whether a row can get from `before` to `after`, which takes a stitch for each of the two edges.
 pub fn has_room(before: Span, after: Span) -> Bool {
   min(before.to, after.to) - max(before.from, after.from) >= 2
