@@ -1,0 +1,115 @@
+// Lays out the printed pattern: the finished measurements, the rows of each piece, and a key.
+import unicode
+import unicode/wrapping
+import ./compile { Knitted }
+import ./design { Design, Piece }
+import ./fabric { Row }
+import ./gauge { Gauge, measure, number_text }
+import ./stitch { Stitch }
+import ./wording { panel_text, sts }
+
+const page_width = 80
+
+pub fn pattern_text(design: Design, gauge: Gauge, pieces: [Knitted]) -> Text {
+  var parts = [opening(design, gauge), measurements(design, gauge, pieces)].list()
+  for at, piece in design.pieces { parts.push(instructions(piece, pieces[at])) }
+  parts.push(key(pieces))
+  parts.join("\n")
+}
+
+fn heading(text: Str) -> Text { "{text}\n{"=".repeat(unicode.display_width(text))}\n" }
+
+// Wraps `text` to the page. Its first line is indented by `first`, and the rest by `later`.
+fn paragraph(text: Str, first: Size = 0, later: Size = 0) -> Text {
+  var lines = ""
+  for at, line in wrapping.at_spaces(
+    text,
+    F64(page_width - later),
+    word => F64(word.char_count()),
+  ) {
+    lines.add("{" ".repeat(if at == 0 { first } else { later })}{line}\n")
+  }
+
+  lines
+}
+
+fn opening(design: Design, gauge: Gauge) -> Text {
+  heading(design.title else "Knitting pattern")
+    + "Gauge: {number_text(gauge.stitches)} stitches and {number_text(gauge.rows)} rows per cm.\n"
+    + paragraph(
+      "Every piece is knitted flat, from the bottom up. The number in square brackets is the stitch count after that line."
+    )
+}
+
+fn measurements(design: Design, gauge: Gauge, pieces: [Knitted]) -> Text {
+  var table_rows: List<List<Text>> = [["", "", "length", "(asked)", "width", "(asked)"]]
+  for at, piece in design.pieces { table_rows += measurements_of(piece, pieces[at], gauge) }
+  heading("Finished measurements")
+    + "In cm, without the stitch at each edge that goes into a seam.\n\n"
+    + unicode.format_table(table_rows, [:left, :left, :right, :left, :right, :left])
+}
+
+fn measurements_of(piece: Piece, knitted: Knitted, gauge: Gauge) -> List<List<Text>> {
+  var table_rows = List<List<Text>>()
+  for at, section in piece.sections {
+    width = knitted.widths[at]
+    var made = "{measure(width.start, gauge.stitches)}", asked = number_text(width.asked_start)
+    if width.asked_end != width.asked_start {
+      made.add(" to {measure(width.end(), gauge.stitches)}")
+      asked.add(" to {number_text(width.asked_end)}")
+    }
+
+    table_rows.push([
+      if at == 0 { piece.name } else { "" },
+      section.name,
+      "{measure(knitted.row_counts[at], gauge.rows)}",
+      if section.work is :knit(stretch) { "({number_text(stretch.length)})" } else { "" },
+      made,
+      "({asked})",
+    ])
+  }
+
+  table_rows.push(["", "in all", "{measure(knitted.fabric.rows.size, gauge.rows)}"])
+  table_rows
+}
+
+fn instructions(piece: Piece, knitted: Knitted) -> Text {
+  var text =
+    heading(if piece.copies == 1 { piece.name } else { "{piece.name} (make {piece.copies})" })
+  text.add("Cast on {sts(knitted.fabric.cast_on)}.\n")
+  var done = 0
+  for at, section in piece.sections {
+    count = knitted.row_counts[at]
+    text.add("\n{section.name}: {count} rows in {section.motif.name}\n")
+    for line in row_lines(knitted.fabric.rows[done..done + count], done + 1) {
+      text.add(paragraph(line, first: 2, later: 6))
+    }
+
+    done += count
+  }
+
+  text + "\nBind off all {sts(knitted.fabric.live.size())}.\n"
+}
+
+fn row_lines(rows: [Row], first_number: Int) -> List<Text> {
+  List.filled_by(rows.size, at => {
+    row = rows[at]
+    "Row {first_number + at} ({row.side.label}): {panel_text(row.panel)}. [{row.made()}]"
+  })
+}
+
+fn key(pieces: [Knitted]) -> Text {
+  var used = Set<Stitch>()
+  for piece in pieces {
+    for row in piece.fabric.rows { used.extend(row.panel.stitches) }
+  }
+
+  var text = heading("Key") + key_line("RS, WS", "right side, wrong side")
+  for stitch in Stitch.all {
+    if used.has(stitch) { text.add(key_line(stitch.name, stitch.meaning)) }
+  }
+
+  text
+}
+
+fn key_line(term: Str, meaning: Str) -> Text { paragraph("{term}: {meaning}", later: 4) }
