@@ -39,16 +39,16 @@ const patch_pattern = """
   Cast on 12 sts.
 
   hem: 2 rows in rib
-    Row 1 (RS): k3, p2, k2, p2, k3. [12]
-    Row 2 (WS): p3, k2, p2, k2, p3. [12]
+    Row 1 (RS): k1, *k2, p2; rep from * to last 3 sts, k3. [12]
+    Row 2 (WS): p1, *p2, k2; rep from * to last 3 sts, p3. [12]
 
   top: 6 rows in stockinette
-    Row 3 (RS): k1, ssk, k6, k2tog, k1. [10]
-    Row 4 (WS): p10. [10]
-    Row 5 (RS): k10. [10]
-    Row 6 (WS): p10. [10]
-    Row 7 (RS): k1, ssk, k4, k2tog, k1. [8]
-    Row 8 (WS): p8. [8]
+    Row 3 (RS): k1, ssk, knit to last 3 sts, k2tog, k1. [10]
+    Row 4 (WS): purl to end. [10]
+    Row 5 (RS): knit to end. [10]
+    Row 6 (WS): purl to end. [10]
+    Row 7 (RS): k1, ssk, knit to last 3 sts, k2tog, k1. [8]
+    Row 8 (WS): purl to end. [8]
 
   Bind off all 8 sts.
 

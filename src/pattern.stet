@@ -94,7 +94,7 @@ fn instructions(piece: Piece, knitted: Knitted) -> Text {
 fn row_lines(rows: [Row], first_number: Int) -> List<Text> {
   List.filled_by(rows.size, at => {
     row = rows[at]
-    "Row {first_number + at} ({row.side.label}): {panel_text(row.panel)}. [{row.made()}]"
+    "Row {first_number + at} ({row.side.label}): {panel_text(row.panel, :open)}. [{row.made()}]"
   })
 }
 

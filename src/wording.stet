@@ -1,6 +1,11 @@
 // Says in a knitter's words what to do in a row.
+import ./repeats { Split, split_at_repeat }
 import ./row { Panel }
-import ./stitch { Stitch }
+import ./stitch { Stitch, used_by }
+
+pub type Counting =
+  | open   // "rep from * to last 3 sts", which stays true as the piece widens or narrows
+  | exact  // "(k2, p2) 8 times"
 
 pub fn sts(count: Int) -> Text {
   if count == 1 { "1 st" } else { "{count} sts" }
@@ -14,21 +19,69 @@ pub fn times(count: Int) -> Text {
   }
 }
 
-pub fn panel_text(panel: Panel) -> Text {
+pub fn panel_text(panel: Panel, counting: Counting) -> Text {
   var steps = List<Text>()
   if panel.bound_off > 0 { steps.push("bind off {panel.bound_off} (1 st on needle)") }
-  steps += runs(panel.stitches)
+  if counting == :open and open_repeat(panel.stitches) is some(split) {
+    steps += exact_steps(split.head) + [open_step(split)] + exact_steps(split.tail)
+  } else {
+    steps += exact_steps(panel.stitches)
+  }
+
   if panel.cast_on > 0 { steps.push("cast on {panel.cast_on}") }
   steps.join(", ")
 }
 
-fn runs(stitches: [Stitch]) -> List<Text> {
-  stitches.chunks_by(stitch => stitch).map(run => {
-    stitch = run[0]
-    if stitch is :k | :p { return "{stitch.name}{run.size}" }
-    if run.size == 1 { "{stitch.name}" } else { "{stitch.name} {times(run.size)}" }
-  })
+// The repeat that makes up most of a row, if there is one.
+fn open_repeat(stitches: [Stitch]) -> Split<Stitch>? {
+  // A knitter who repeats the unit until only the tail's loops are left works exactly this row.
+  claim if result is some(split) {
+    for_repeats = used_by(stitches) - used_by(split.head) - used_by(split.tail)
+    used_by(split.unit) >= 1
+      and for_repeats % used_by(split.unit) == 0
+      and split.head + split.unit.repeat(for_repeats / used_by(split.unit)) + split.tail == stitches
+  }
+
+  split = try split_at_repeat(stitches)
+  proof loops_of_repeat(split.unit, split.times)
+  prove used_by(stitches)
+    == used_by(split.head) + used_by(split.unit.repeat(split.times)) + used_by(split.tail)
+  is_most = split.unit.size * split.times >= split.head.size + split.tail.size
+  if is_most and used_by(split.unit) >= 1 { split } else { none }
 }
 
-expect panel_text(Panel { bound_off: 2, stitches: [:k, :k, :yo, :yo, :k3tog, :p], cast_on: 3 })
-  == "bind off 2 (1 st on needle), k2, yo twice, k3tog, p1, cast on 3"
+proof fn loops_of_repeat(unit: [Stitch], count: Int) {
+  require count >= 0
+  claim unit.repeat(count).sum(stitch => stitch.used) == count * unit.sum(stitch => stitch.used)
+
+  if count > 0 {
+    loops_of_repeat(unit, count - 1)
+    prove unit.repeat(count) == unit.repeat(count - 1) + unit
+  }
+}
+
+fn open_step(split: Split<Stitch>) -> Text {
+  until = match used_by(split.tail) {
+    0 => "to end"
+    1 => "to last st"
+    else => "to last {used_by(split.tail)} sts"
+  }
+
+  if split.unit is [stitch] and stitch is :k | :p { return "{stitch.meaning} {until}" }
+  "*{exact_steps(split.unit).join(", ")}; rep from * {until}"
+}
+
+fn exact_steps(stitches: [Stitch]) -> List<Text> {
+  bracketed(stitches.chunks_by(stitch => stitch).map(run => run_text(run[0], run.size)))
+}
+
+fn run_text(stitch: Stitch, count: Size) -> Text {
+  if stitch is :k | :p { return "{stitch.name}{count}" }
+  if count == 1 { "{stitch.name}" } else { "{stitch.name} {times(count)}" }
+}
+
+// Puts steps that repeat in brackets, which are never nested.
+fn bracketed(steps: [Text]) -> List<Text> {
+  split = split_at_repeat(steps) else return copy steps
+  bracketed(split.head) + ["({split.unit.join(", ")}) {times(split.times)}"] + bracketed(split.tail)
+}
