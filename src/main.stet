@@ -4,7 +4,7 @@ import io
 import system
 import ./compile { compile }
 import ./gauge { Gauge, PerCm, max_per_cm, read_number }
-import ./pattern { pattern_text }
+import ./pattern { Style, pattern_text }
 import ./read_design { read_design }
 
 // Turns a garment's measurements and motifs into row-by-row knitting instructions.
@@ -12,6 +12,7 @@ data Options {
   design: cli.FileOrDash,  // the design file, or - for standard input
   stitches: Text,          // stitches per cm in your swatch, such as 2.2
   rows: Text,              // rows per cm in your swatch, such as 3
+  every_row: Bool,         // write out every row, with exact counts
 }
 
 Options is cli.Cli {
@@ -46,9 +47,10 @@ fn run(options: Options) {
   name = options.design.text()
   source = bytes.utf8()
     else fail Refusal { exit_code: bad_design, message: "{name}: it isn't UTF-8 text" }
+  style: Style = if options.every_row { :every_row } else { :compact }
   text = {
     design = read_design(source)
-    pattern_text(design, gauge, compile(design, gauge))
+    pattern_text(design, gauge, compile(design, gauge), style)
   } catch problem {
     fail Refusal { exit_code: bad_design, message: "{name}:{problem.line}: {problem.message}" }
   }

@@ -71,6 +71,15 @@ test "a design from a file or from standard input is printed as a pattern" with 
   })
 }
 
+test "rows are folded, unless every row is asked for" with scenarios {
+  with_tool(() => {
+    command = "patch --stitches 2 --rows 10"
+    expect run_command(command).stdout.contains("  Rows 3-10: repeat rows 1-2 4 times. [12]\n")
+    expect run_command("{command} --every-row").stdout
+      .contains("  Row 9 (RS): k3, p2, k2, p2, k3. [12]\n")
+  })
+}
+
 test "a mistake in the design is reported with its line, and nothing is printed" with scenarios {
   with_tool(() => {
     write_file("bad", "motif lace\n  k2 yo\n")
@@ -103,5 +112,5 @@ test "a damaged design is compiled or refused, and never panics" (position: u16,
   gauge = Gauge { stitches: 1.5, rows: 2 }
   design = read_design(bytes.utf8_lossy()) catch _ { return }
   pieces = compile(design, gauge) catch _ { return }
-  expect pattern_text(design, gauge, pieces).contains("Bind off all")
+  expect pattern_text(design, gauge, pieces, :compact).contains("Bind off all")
 }

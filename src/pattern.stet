@@ -4,15 +4,18 @@ import unicode/wrapping
 import ./compile { Knitted }
 import ./design { Design, Piece }
 import ./fabric { Row }
+import ./folding { Passage, fold }
 import ./gauge { Gauge, measure, number_text }
 import ./stitch { Stitch }
-import ./wording { panel_text, sts }
+import ./wording { Counting, panel_text, sts, times }
 
 const page_width = 80
 
-pub fn pattern_text(design: Design, gauge: Gauge, pieces: [Knitted]) -> Text {
+pub type Style = compact | every_row
+
+pub fn pattern_text(design: Design, gauge: Gauge, pieces: [Knitted], style: Style) -> Text {
   var parts = [opening(design, gauge), measurements(design, gauge, pieces)].list()
-  for at, piece in design.pieces { parts.push(instructions(piece, pieces[at])) }
+  for at, piece in design.pieces { parts.push(instructions(piece, pieces[at], style)) }
   parts.push(key(pieces))
   parts.join("\n")
 }
@@ -73,7 +76,7 @@ fn measurements_of(piece: Piece, knitted: Knitted, gauge: Gauge) -> List<List<Te
   table_rows
 }
 
-fn instructions(piece: Piece, knitted: Knitted) -> Text {
+fn instructions(piece: Piece, knitted: Knitted, style: Style) -> Text {
   var text =
     heading(if piece.copies == 1 { piece.name } else { "{piece.name} (make {piece.copies})" })
   text.add("Cast on {sts(knitted.fabric.cast_on)}.\n")
@@ -81,7 +84,7 @@ fn instructions(piece: Piece, knitted: Knitted) -> Text {
   for at, section in piece.sections {
     count = knitted.row_counts[at]
     text.add("\n{section.name}: {count} rows in {section.motif.name}\n")
-    for line in row_lines(knitted.fabric.rows[done..done + count], done + 1) {
+    for line in row_lines(knitted.fabric.rows[done..done + count], done + 1, style) {
       text.add(paragraph(line, first: 2, later: 6))
     }
 
@@ -91,11 +94,36 @@ fn instructions(piece: Piece, knitted: Knitted) -> Text {
   text + "\nBind off all {sts(knitted.fabric.live.size())}.\n"
 }
 
-fn row_lines(rows: [Row], first_number: Int) -> List<Text> {
-  List.filled_by(rows.size, at => {
-    row = rows[at]
-    "Row {first_number + at} ({row.side.label}): {panel_text(row.panel, :open)}. [{row.made()}]"
-  })
+fn row_lines(rows: [Row], first_number: Int, style: Style) -> List<Text> {
+  passages = match style {
+    :compact => fold(rows.map(row => row_text(row, :open)))
+    :every_row => rows.map(row => Passage.written(row_text(row, :exact)))
+  }
+
+  var lines = List<Text>(), done = 0
+  for passage in passages {
+    number = first_number + done
+    count = passage.row_count()
+    done += count
+    words = match passage {
+      :written(text) => "Row {number} {text}"
+      :again(again) => {
+        earlier = row_range(first_number + again.from, again.size)
+        "Rows {row_range(number, count)}: repeat rows {earlier} {times(again.times)}"
+      }
+    }
+
+    lines.push("{words}. [{rows[done - 1].made()}]")
+  }
+
+  lines
+}
+
+fn row_range(first: Int, count: Size) -> Text { "{first}-{first + count - 1}" }
+
+// The side is part of the text, so that a row is never folded with one on the other side.
+fn row_text(row: Row, counting: Counting) -> Text {
+  "({row.side.label}): {panel_text(row.panel, counting)}"
 }
 
 fn key(pieces: [Knitted]) -> Text {
