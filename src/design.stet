@@ -3,7 +3,7 @@ import ./gauge { Cm }
 import ./motif { Motif }
 import ./source { Problem }
 
-pub data Design { title: Text? = none, pieces: List<Piece> = [] }
+pub data Design { title: Text? = none, pieces: List<Piece> = [], seams: List<Seam> = [] }
 
 pub data Piece { line: Int, name: Text, copies: Size = 1, sections: List<Section> = [] }
 
@@ -17,3 +17,9 @@ pub type Work =
   | bind_off(Cm)  // at each edge, over two rows
 
 pub data Stretch { length: Cm, end_width: Cm? = none, has_whole_repeats: Bool = false }
+
+// Two edges that are sewn together row for row.
+pub data Seam { line: Int, one: SewnEdge, other: SewnEdge }
+
+// The side of a piece, along its sections from index `from` up to `to`.
+pub data SewnEdge { piece: Size, from: Size, to: Size } where from < to

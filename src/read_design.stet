@@ -3,6 +3,7 @@ import ./design { Design, Piece, Section, Stretch }
 import ./gauge { Cm, max_cm, read_number }
 import ./motif { Motif, stockinette }
 import ./read_motif { read_motif }
+import ./read_seam { read_seam }
 import ./source { Block, Line, Problem, blocks, clauses, words }
 
 // What the file defines for its pieces to use, wherever in the file it does so.
@@ -15,7 +16,7 @@ pub fn read_design(source: Str) -> Design {
   for block in all_blocks {
     heading = block.heading
     match block.keyword() {
-      "motif" => {}
+      "motif" | "sew" => {}
       "title" => {
         if design.title is not none { fail heading.problem("there's already a title") }
         design.title = words_after_keyword(block).join(" ")
@@ -28,12 +29,19 @@ pub fn read_design(source: Str) -> Design {
 
         design.pieces.push(piece)
       }
-      else => fail heading.problem("expected title, motif or piece. Rows and sections are indented")
+      else =>
+        fail heading.problem("expected title, motif, piece or sew. Rows and sections are indented")
     }
   }
 
   if design.pieces.is_empty() {
     fail Problem { line: 1, message: "the design has no pieces" }
+  }
+
+  for block in all_blocks {
+    if block.keyword() == "sew" {
+      design.seams.push(read_seam(block.heading, words_after_keyword(block), design.pieces))
+    }
   }
 
   design
@@ -102,7 +110,10 @@ fn Scope.read_piece(self, block: Block) -> Piece {
 // Splits a line such as `hem: 4 cm long, in rib` into its name and its clauses.
 fn read_label(line: Line) -> (Text, List<List<Text>>) {
   (label, rest) = line.text.cut(':')
-  if words(label) is [name] and rest is some(details) { return (name, clauses(details)) }
+  if words(label) is [name] and not name.contains("..") and rest is some(details) {
+    return (name, clauses(details))
+  }
+
   fail line.problem(`expected a name of one word and a colon, as in "hem: 4 cm long"`)
 }
 

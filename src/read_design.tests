@@ -1,3 +1,5 @@
+import ./design { Seam, SewnEdge }
+
 fn complaint(text: Str) -> Text {
   _ = read_design(text) catch problem { return "{problem.line}: {problem.message}" }
   "accepted"
@@ -49,4 +51,36 @@ test "mistakes in a section are named" {
   expect complaint("piece a\n b: {each("-1", "1001", "1.2345", "x")} cm long")
     .starts_with("2: expected 0 to 1000 cm")
   expect complaint("piece a\n b: 1 cm long\n b: 1 cm long") == "3: a already has a section named b"
+}
+
+const two_pieces = """
+  piece back
+    hem: 4 cm long
+    body: 20 cm long
+    underarm: bind off 2 cm
+  piece front
+    body: 24 cm long
+
+  """
+
+test "a seam joins runs of sections that are equally long" {
+  expect read_design("sew back hem..body to front body\n{two_pieces}").seams == [
+    Seam {
+      line: 1,
+      one: SewnEdge { piece: 0, from: 0, to: 2 },
+      other: SewnEdge { piece: 1, from: 0, to: 1 },
+    },
+  ]
+  expect complaint("{two_pieces}sew back hem..underarm to front body")
+    == "7: these edges have to be equally long, but back hem..underarm is 24 cm plus 2 rows and front body is 24 cm"
+  expect complaint("{two_pieces}sew back body to front body")
+    .ends_with("20 cm and front body is 24 cm")
+}
+
+test "mistakes in a seam are named" {
+  expect complaint("{two_pieces}sew back to front").starts_with("7: expected something like")
+  expect complaint("{two_pieces}sew side a to front body") == "7: there's no piece named side"
+  expect complaint("{two_pieces}sew back hem to front hem") == `7: front has no section named "hem"`
+  expect complaint("{two_pieces}sew back body..hem to front body")
+    == "7: name the lower section first in body..hem"
 }
