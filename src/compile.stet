@@ -1,8 +1,8 @@
 // Turns a design and a gauge into every row of every piece.
-import ./design { Design, Piece, Section }
+import ./design { Design, Piece, Section, SewnEdge }
 import ./fabric { Fabric }
 import ./gauge { Gauge }
-import ./lengths { lead_rows, rows_for }
+import ./lengths { lead_rows, plan_lengths }
 import ./motif { stockinette }
 import ./row { Span }
 import ./shaping { Slope }
@@ -13,12 +13,35 @@ pub data Knitted { widths: List<Width>, row_counts: List<Size>, fabric: Fabric }
 
 // The result has an item for each of the design's pieces.
 pub fn compile(design: Design, gauge: Gauge) -> List<Knitted> {
-  design.pieces.map(piece => {
-    widths = plan_widths(piece, gauge.stitches)
-    row_counts =
-      List.filled_by(widths.size, at => rows_for(piece.sections[at], widths[at], gauge.rows))
-    Knitted { fabric: knit_piece(piece, widths, row_counts), widths, row_counts }
-  })
+  claim if succeeds {
+    every seam in design.seams {
+      rows_along(seam.one, result) == rows_along(seam.other, result)
+    }
+  }
+
+  claim if succeeds {
+    every piece in result { piece.fabric.rows.size == piece.row_counts.sum() }
+  }
+
+  widths = design.pieces.map(piece => plan_widths(piece, gauge.stitches))
+  lengths = plan_lengths(design, widths, gauge.rows)
+  var pieces = List<Knitted>()
+  for at, piece in design.pieces {
+    fabric = knit_piece(piece, widths[at], lengths[at])
+    pieces.push(Knitted { widths: widths[at], row_counts: lengths[at], fabric })
+  }
+
+  for seam in design.seams {
+    if rows_along(seam.one, pieces) != rows_along(seam.other, pieces) {
+      panic("the lengths were planned so that every seam is even")
+    }
+  }
+
+  pieces
+}
+
+pub fn rows_along(edge: SewnEdge, pieces: [Knitted]) -> Int {
+  pieces[edge.piece].row_counts[edge.from..edge.to].sum()
 }
 
 fn knit_piece(piece: Piece, widths: [Width], row_counts: [Size]) -> Fabric {

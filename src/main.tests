@@ -80,6 +80,22 @@ test "rows are folded, unless every row is asked for" with scenarios {
   })
 }
 
+test "edges that would round apart are given the same rows" with scenarios {
+  design = """
+    piece back
+      hem: 3.7 cm long, 30 cm wide
+      body: 17.1 cm long
+    piece front
+      frill: 2 cm long, 30 cm wide
+      body: 20.8 cm long
+    sew back hem..body to front body
+    """
+  with_tool(() => {
+    expect run_command("- --stitches 2 --rows 3", input: design).stdout
+      .contains("Sew back rows 1-64 to front rows 7-70, 64 rows each.\n")
+  })
+}
+
 test "a mistake in the design is reported with its line, and nothing is printed" with scenarios {
   with_tool(() => {
     write_file("bad", "motif lace\n  k2 yo\n")

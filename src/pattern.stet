@@ -1,8 +1,8 @@
 // Lays out the printed pattern: the finished measurements, the rows of each piece, and a key.
 import unicode
 import unicode/wrapping
-import ./compile { Knitted }
-import ./design { Design, Piece }
+import ./compile { Knitted, rows_along }
+import ./design { Design, Piece, SewnEdge }
 import ./fabric { Row }
 import ./folding { Passage, fold }
 import ./gauge { Gauge, measure, number_text }
@@ -16,6 +16,7 @@ pub type Style = compact | every_row
 pub fn pattern_text(design: Design, gauge: Gauge, pieces: [Knitted], style: Style) -> Text {
   var parts = [opening(design, gauge), measurements(design, gauge, pieces)].list()
   for at, piece in design.pieces { parts.push(instructions(piece, pieces[at], style)) }
+  if not design.seams.is_empty() { parts.push(making_up(design, pieces)) }
   parts.push(key(pieces))
   parts.join("\n")
 }
@@ -124,6 +125,22 @@ fn row_range(first: Int, count: Size) -> Text { "{first}-{first + count - 1}" }
 // The side is part of the text, so that a row is never folded with one on the other side.
 fn row_text(row: Row, counting: Counting) -> Text {
   "({row.side.label}): {panel_text(row.panel, counting)}"
+}
+
+fn making_up(design: Design, pieces: [Knitted]) -> Text {
+  var text = heading("Making up")
+  for seam in design.seams {
+    one = edge_text(seam.one, design, pieces)
+    other = edge_text(seam.other, design, pieces)
+    text.add(paragraph("Sew {one} to {other}, {rows_along(seam.one, pieces)} rows each.", later: 4))
+  }
+
+  text
+}
+
+fn edge_text(edge: SewnEdge, design: Design, pieces: [Knitted]) -> Text {
+  below = pieces[edge.piece].row_counts[..edge.from].sum()
+  "{design.pieces[edge.piece].name} rows {row_range(below + 1, rows_along(edge, pieces))}"
 }
 
 fn key(pieces: [Knitted]) -> Text {

@@ -1,0 +1,127 @@
+// Evens out the rounding of row counts, so that edges that are sewn together have as many rows.
+// Here the sections of all the pieces are numbered in one sequence.
+import ./gauge { Counts, Ideal, millionths }
+import ./source { Problem }
+
+// The row counts that suit a section, and the length that it should be near. A section with no
+// target has exactly the least count.
+pub data Wish { counts: Counts, target: Ideal? }
+
+// The sections from `from` up to `to`.
+pub data Run { from: Size, to: Size }
+
+pub data Join { line: Int, one: Run, other: Run }
+
+// Returns a row count for each section. Those that repeat least often or are shortest get their
+// nearest counts first, so it's a long, plain section that gives way.
+pub fn settle(wishes: [Wish], joins: [Join]) -> List<Size> {
+  var choices = wishes.map(wish => Choice.only(wish.nearest(), wish.counts.step))
+  for group in groups(wishes.size, joins) {
+    // Nothing strays from its length by more than the tallest repeat that it's sewn to.
+    reach = group.sections.map(section => wishes[section].counts.least).max()
+      else panic("a join has sections")
+    for section in group.sections { choices[section] = wishes[section].within(reach) }
+    order = group.sections.sorted_by(
+      section => (-wishes[section].counts.step, wishes[section].target else 0)
+    )
+    choices = search(choices, order, wishes, group.joins) else fail Problem {
+      line: group.joins[0].line,
+      message: `at this gauge, the edges of this seam and those that it meets can't all have equal rows and stay near their lengths. Try leaving out "whole repeats", or merging very short sections`,
+    }
+  }
+
+  choices.map(choice => choice.low)
+}
+
+// The counts that are still possible for a section: `low`, `low + step` and so on up to `high`.
+data Choice { low: Size, high: Size, step: Size } where low <= high, step >= 1
+
+fn Choice.only(rows: Size, step: Size) -> Choice { Choice { low: rows, high: rows, step } }
+
+// Those of its counts that are from `least` to `most`, or none if there aren't any.
+fn Choice.between(self, least: Int, most: Int) -> Choice? {
+  low = @low + max(least - @low, 0).round_up(@step)
+  high = @high - max(@high - most, 0).round_up(@step)
+  if low <= high { Choice { low, high, step: @step } } else { none }
+}
+
+fn Wish.nearest(self) -> Size { @counts.nearest(@target else 0) }
+
+fn Wish.within(self, reach: Size) -> Choice {
+  nearest = @nearest()
+  step = @counts.step
+  slack = if @target is none { 0 } else { reach.round_down(step) }
+  Choice { low: max(nearest - slack, @counts.least), high: nearest + slack, step }
+}
+
+// Joins that share sections, and so have to be settled together.
+data Group { sections: List<Size>, joins: List<Join> }
+
+fn groups(section_count: Size, joins: [Join]) -> List<Group> {
+  var labels = List.filled_by(section_count, section => section)
+  for join in joins {
+    merged = labels[join.one.from..join.one.to] + labels[join.other.from..join.other.to]
+    for edit label in labels {
+      if merged.has(label) { label = merged[0] }
+    }
+  }
+
+  joins.group_by(join => labels[join.one.from]).map((label, members) => Group {
+    sections: List
+      .filled_by(section_count, section => Size(section))
+      .filter(section => labels[section] == label),
+    joins: members,
+  })
+}
+
+// Fixes the sections in `order` one at a time, each as near to its length as the joins allow.
+fn search(
+  take choices: List<Choice>,
+  order: [Size],
+  wishes: [Wish],
+  joins: [Join],
+) -> List<Choice>? {
+  if not narrow(edit choices, joins) { return none }
+  section = order.first() else return choices
+
+  Choice { low, high, step } = copy choices[section]
+  target = wishes[section].target else 0
+  candidates = List.filled_by((high - low) / step + 1, index => low + index * step)
+  for rows in candidates.sorted_by(rows => ((rows * millionths - target).abs(), -rows)) {
+    choices[section] = Choice.only(rows, step)
+    if search(copy choices, order[1..], wishes, joins) is some(found) { return found }
+  }
+
+  none
+}
+
+// Drops the counts that no edge across a seam could match. Returns false if a section has none
+// left.
+fn narrow(edit choices: List<Choice>, joins: [Join]) -> Bool {
+  loop {
+    before = copy choices
+    for join in joins {
+      if not narrow_edge(edit choices, join.one, join.other) { return false }
+      if not narrow_edge(edit choices, join.other, join.one) { return false }
+    }
+
+    if choices == before { return true }
+  }
+}
+
+fn narrow_edge(edit choices: List<Choice>, edge: Run, across: Run) -> Bool {
+  (low, high) = extent(choices, edge)
+  (least, most) = extent(choices, across)
+  for edit choice in choices[edge.from..edge.to] {
+    choice =
+      choice.between(least - (high - choice.high), most - (low - choice.low)) else return false
+  }
+
+  true
+}
+
+// The fewest and the most rows that a run of sections could have.
+fn extent(choices: [Choice], run: Run) -> (Int, Int) {
+  part = choices[run.from..run.to]
+  (part.sum(choice => choice.low), part.sum(choice => choice.high))
+}

@@ -1,0 +1,75 @@
+// A section that should have `tenths` tenths of a row, in multiples of `step`.
+fn wish(tenths: Size, step: Size = 2) -> Wish {
+  Wish { counts: Counts { least: step, step }, target: tenths * millionths / 10 }
+}
+
+fn join(one: (Size, Size), other: (Size, Size)) -> Join {
+  Join { line: 7, one: Run { from: one.0, to: one.1 }, other: Run { from: other.0, to: other.1 } }
+}
+
+test "without seams, each section gets its nearest count" {
+  expect settle([wish(112), wish(512), wish(624)], []) == [12, 52, 62]
+}
+
+test "the longest section makes up for the rounding of the others" {
+  expect settle([wish(112), wish(512), wish(624)], [join((0, 2), (2, 3))]) == [12, 52, 64]
+}
+
+test "a plain section follows whole repeats, and two motifs meet at a count that suits both" {
+  expect settle([wish(440), wish(440, 16)], [join((0, 1), (1, 2))]) == [48, 48]
+  expect settle([wish(400, 8), wish(400, 12)], [join((0, 1), (1, 2))]) == [48, 48]
+}
+
+test "a sleeve matches both the front and the back" {
+  wishes = [wish(112), wish(312), wish(424), wish(208), wish(216)]
+  expect settle(wishes, [join((2, 3), (0, 2)), join((2, 3), (3, 5))]) == [12, 30, 42, 20, 22]
+}
+
+test "binding off stays at two rows" {
+  bind_off = Wish { counts: Counts { least: 2, step: 2 }, target: none }
+  wishes = [bind_off, wish(440), bind_off, wish(440, 16)]
+  expect settle(wishes, [join((0, 2), (2, 4))]) == [2, 48, 2, 48]
+}
+
+test "repeats that only meet far from the length are refused" {
+  expect settle([wish(400, 14), wish(400, 18)], [join((0, 1), (1, 2))]) fails Problem {
+    line: 7,
+    ..,
+  }
+}
+
+fn is_even(join: Join, rows: [Size]) -> Bool {
+  rows[join.one.from..join.one.to].sum() == rows[join.other.from..join.other.to].sum()
+}
+
+type Tenths = Int where 1 <= it <= 200
+type Pairs = Int where 1 <= it <= 3
+type Place = Int where 0 <= it <= 3
+
+fn run_between(one: Place, other: Place) -> (Size, Size) { (min(one, other), max(one, other) + 1) }
+
+test "it's refused only if trying every count finds nothing" (
+  sections: [(Tenths, Pairs); 4],
+  places: [[Place; 4]; 2],
+) {
+  wishes = sections.map(((tenths, pairs)) => wish(tenths, 2 * pairs))
+  joins = places.map(at => join(run_between(at[0], at[1]), run_between(at[2], at[3])))
+  rows = settle(wishes, joins) catch _ {
+    // Every section may always move by its own repeat, so none of those choices can work.
+    for code in 0..81 {
+      tried = List.filled_by(4, at => {
+        step = wishes[at].counts.step
+        Size(max(wishes[at].nearest() + (code / 3.pow(at) % 3 - 1) * step, step))
+      })
+
+      expect not joins.all(each => is_even(each, tried))
+    }
+
+    return
+  }
+
+  expect joins.all(each => is_even(each, rows))
+  for at, count in rows {
+    expect wishes[at].counts.has(count) and (count - wishes[at].nearest()).abs() <= 6
+  }
+}
