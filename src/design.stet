@@ -3,7 +3,12 @@ import ./gauge { Cm }
 import ./motif { Motif }
 import ./source { Problem }
 
-pub data Design { title: Text? = none, pieces: List<Piece> = [], seams: List<Seam> = [] }
+pub data Design {
+  title: Text? = none,
+  size: Text? = none,
+  pieces: List<Piece> = [],
+  seams: List<Seam> = [],
+}
 
 pub data Piece { line: Int, name: Text, copies: Size = 1, sections: List<Section> = [] }
 

@@ -12,11 +12,12 @@ data Options {
   design: cli.FileOrDash,  // the design file, or - for standard input
   stitches: Text,          // stitches per cm in your swatch, such as 2.2
   rows: Text,              // rows per cm in your swatch, such as 3
+  size: Text?,             // which size to knit, if the design lists sizes
   every_row: Bool,         // write out every row, with exact counts
 }
 
 Options is cli.Cli {
-  design as "DESIGN", stitches as "--stitches N", rows as "--rows N"
+  design as "DESIGN", stitches as "--stitches N", rows as "--rows N", size as "--size NAME"
 }
 
 // Why no pattern was printed.
@@ -49,7 +50,7 @@ fn run(options: Options) {
     else fail Refusal { exit_code: bad_design, message: "{name}: it isn't UTF-8 text" }
   style: Style = if options.every_row { :every_row } else { :compact }
   text = {
-    design = read_design(source)
+    design = read_design(source, options.size)
     pattern_text(design, gauge, compile(design, gauge), style)
   } catch problem {
     fail Refusal { exit_code: bad_design, message: "{name}:{problem.line}: {problem.message}" }

@@ -96,6 +96,14 @@ test "edges that would round apart are given the same rows" with scenarios {
   })
 }
 
+test "--size picks the measurements" with scenarios {
+  design = "sizes S L\npiece scarf\n  all: 9 cm long, 10/20 cm wide"
+  with_tool(() => {
+    printed = run_command("- --stitches 2 --rows 3 --size L", input: design).stdout
+    expect printed.starts_with("Knitting pattern, size L\n") and printed.contains("Cast on 42 sts.")
+  })
+}
+
 test "a mistake in the design is reported with its line, and nothing is printed" with scenarios {
   with_tool(() => {
     write_file("bad", "motif lace\n  k2 yo\n")

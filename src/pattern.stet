@@ -38,7 +38,8 @@ fn paragraph(text: Str, first: Size = 0, later: Size = 0) -> Text {
 }
 
 fn opening(design: Design, gauge: Gauge) -> Text {
-  heading(design.title else "Knitting pattern")
+  title = design.title else "Knitting pattern"
+  heading(if design.size is some(size) { "{title}, size {size}" } else { title })
     + "Gauge: {number_text(gauge.stitches)} stitches and {number_text(gauge.rows)} rows per cm.\n"
     + paragraph(
       "Every piece is knitted flat, from the bottom up. The number in square brackets is the stitch count after that line."

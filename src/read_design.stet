@@ -7,30 +7,35 @@ import ./read_seam { read_seam }
 import ./source { Block, Line, Problem, blocks, clauses, words }
 
 // What the file defines for its pieces to use, wherever in the file it does so.
-type Scope { motifs: Map<Text, Motif> }
+type Scope { motifs: Map<Text, Motif>, sizes: Sizes }
 
-pub fn read_design(source: Str) -> Design {
+// The design's sizes, of which there may be none, and the index of the one to knit.
+data Sizes { names: List<Text> = [], chosen: Size = 0 }
+
+// Of each measurement that differs by size, it keeps the one for `size`.
+pub fn read_design(source: Str, size: Str? = none) -> Design {
   all_blocks = blocks(source)
-  scope = Scope { motifs: read_motifs(all_blocks) }
-  var design = Design {}
+  scope = Scope { motifs: read_motifs(all_blocks), sizes: read_sizes(all_blocks, size) }
+  var design = Design { size }
   for block in all_blocks {
     heading = block.heading
     match block.keyword() {
-      "motif" | "sew" => {}
+      "motif" | "sizes" | "sew" => {}
       "title" => {
         if design.title is not none { fail heading.problem("there's already a title") }
         design.title = words_after_keyword(block).join(" ")
       }
       "piece" => {
-        piece = scope.read_piece(block)
+        piece = scope.read_piece(block, design.pieces)
         if design.pieces.any(earlier => earlier.name == piece.name) {
           fail heading.problem("there's already a piece named {piece.name}")
         }
 
         design.pieces.push(piece)
       }
-      else =>
-        fail heading.problem("expected title, motif, piece or sew. Rows and sections are indented")
+      else => fail heading.problem(
+        "expected title, sizes, motif, piece or sew. Rows and sections are indented"
+      )
     }
   }
 
@@ -61,6 +66,21 @@ fn words_after_keyword(block: Block) -> List<Text> {
   rest
 }
 
+fn read_sizes(all_blocks: [Block], wanted: Str?) -> Sizes {
+  lists = all_blocks.filter(block => block.keyword() == "sizes")
+  if lists.get(1) is some(second) { fail second.heading.problem("the sizes are already listed") }
+  block = lists.first() else {
+    if wanted is none { return Sizes {} }
+    fail Problem { line: 1, message: "the design lists no sizes, so leave out --size" }
+  }
+
+  names = words_after_keyword(block).map(word => Text(word.trim_suffix(",")))
+  if Set.of(names).size < names.size { fail block.heading.problem("a size is listed twice") }
+  chosen = names.find_where(name => wanted is some(word) and word == name)
+    else fail block.heading.problem("choose one of these with --size: {names.join(", ")}")
+  Sizes { names, chosen }
+}
+
 fn read_motifs(all_blocks: [Block]) -> Map<Text, Motif> {
   var motifs = Map.of([stockinette()], motif => (motif.name, motif))
   for block in all_blocks {
@@ -76,7 +96,7 @@ fn read_motifs(all_blocks: [Block]) -> Map<Text, Motif> {
   motifs
 }
 
-fn Scope.read_piece(self, block: Block) -> Piece {
+fn Scope.read_piece(self, block: Block, above: [Piece]) -> Piece {
   heading = block.heading
   parts = clauses(heading.text)
   ["piece", name] = parts[0] else fail heading.problem(`expected "piece" and a name of one word`)
@@ -86,7 +106,12 @@ fn Scope.read_piece(self, block: Block) -> Piece {
       ["make", count] if count.to_int() is some(copies) and copies >= 1 => {
         piece.copies = Size.of(copies) else fail heading.problem("that's too many to make")
       }
-      else => fail unexpected(heading, clause, `"make 2"`)
+      ["like", other] if piece.sections.is_empty() => {
+        model = above.first_where(earlier => earlier.name == other)
+          else fail heading.problem("there's no piece named {other} above this one")
+        piece.sections = model.sections
+      }
+      else => fail unexpected(heading, clause, `"make 2" or "like back"`)
     }
   }
 
@@ -167,7 +192,20 @@ fn set_once<T>(edit slot: T?, take value: T, line: Line, what: Str) {
   slot = value
 }
 
+// Reads one measurement for all sizes, or one for each, as in `30/33/36`.
 fn Scope.read_cm(self, line: Line, text: Str) -> Cm {
+  values = text.split('/').map(value => read_one_cm(line, value))
+  if values is [only] { return only }
+  if values.size != @sizes.names.size {
+    fail line.problem(
+      "{text} has {values.size} measurements, but the design lists {@sizes.names.size.with_noun("size")}"
+    )
+  }
+
+  values[@sizes.chosen]
+}
+
+fn read_one_cm(line: Line, text: Str) -> Cm {
   if read_number(text) is some(number) and Cm.of(number) is some(cm) { return cm }
   fail line.problem("expected 0 to {max_cm} cm, with at most 3 decimals, but found \"{text}\"")
 }

@@ -1,7 +1,7 @@
 import ./design { Seam, SewnEdge }
 
-fn complaint(text: Str) -> Text {
-  _ = read_design(text) catch problem { return "{problem.line}: {problem.message}" }
+fn complaint(text: Str, size: Str? = none) -> Text {
+  _ = read_design(text, size) catch problem { return "{problem.line}: {problem.message}" }
   "accepted"
 }
 
@@ -83,4 +83,27 @@ test "mistakes in a seam are named" {
   expect complaint("{two_pieces}sew back hem to front hem") == `7: front has no section named "hem"`
   expect complaint("{two_pieces}sew back body..hem to front body")
     == "7: name the lower section first in body..hem"
+}
+
+test "a piece can start as a copy of another" {
+  pieces = read_design("{two_pieces}piece long, like back\n top: 1 cm long").pieces
+  expect pieces[2].sections.map(section => section.name) == ["hem", "body", "underarm", "top"]
+  expect complaint("piece a, like a") == "1: there's no piece named a above this one"
+}
+
+const sized = "sizes 2y, 4y 6y\npiece a\n b: 4 cm long, 30/33,5/36 cm wide"
+
+test "a measurement is the same for all sizes, or has a value for each" {
+  section = read_design(sized, "4y").pieces[0].sections[0]
+  expect section.width == 33.5 and section.work == :knit(Stretch { length: 4 })
+  expect complaint("{sized}, to 1/2 cm wide", "2y")
+    == "3: 1/2 has 2 measurements, but the design lists 3 sizes"
+}
+
+test "a size has to be chosen from the design's list" {
+  expect complaint(sized) == "1: choose one of these with --size: 2y, 4y, 6y"
+  expect complaint(sized, "8y") == "1: choose one of these with --size: 2y, 4y, 6y"
+  expect complaint(two_pieces, "8y") == "1: the design lists no sizes, so leave out --size"
+  expect complaint("{sized}\nsizes S", "S") == "4: the sizes are already listed"
+  expect complaint("sizes S S", "S") == "1: a size is listed twice"
 }
