@@ -5,7 +5,7 @@ fn pieces_of(source: Str) -> List<Knitted> {
   compile(read_design(source), Gauge { stitches: 1, rows: 2 })
 }
 
-fn counts(piece: Knitted) -> List<Int> { piece.fabric.rows.map(row => row.made()) }
+fn counts(piece: Knitted) -> List<Int> { piece.fabric.rows.map(row => row.panel.made()) }
 
 test "a piece is cast on, respaced, bound off at the edges and tapered" {
   piece = pieces_of("""
@@ -47,4 +47,33 @@ test "whole repeats are counted after the rows that change the count" {
       upper: 5 cm long, 5 cm wide, whole repeats
     """)[0]
   expect piece.row_counts == [12, 8]
+}
+
+// The stitches on each shoulder, in the order they're worked, after each row of the neck.
+fn shoulders(neck: Str) -> List<(Int, Int)> {
+  piece = pieces_of("piece a\n body: 5 cm long, 20 cm wide\n neck: {neck}")[0]
+  piece.fabric.rows.filter_map(row => row.second.map(second => (row.panel.made(), second.made())))
+}
+
+test "a neck is bound off in the middle, and then widens evenly" {
+  expect shoulders("8 cm wide, 3 cm deep") == [(9, 9), (9, 9), (8, 8), (8, 8), (7, 7), (7, 7)]
+  expect shoulders("8 cm wide, 1 cm deep") == [(7, 7), (7, 7)]
+}
+
+test "a shallow V is bound off in steps, where each shoulder's row starts at the neck" {
+  expect shoulders("8 cm wide, 2 cm deep, 0 cm flat") == [(11, 11), (11, 11), (11, 7), (7, 7)]
+}
+
+test "a neck has to leave shoulders, and lie within the last motif" {
+  expect shoulders("18 cm wide, 5 cm deep").last() == (2, 2)
+  expect shoulders("20 cm wide, 3 cm deep") fails Problem { line: 3, .. }
+  expect shoulders("8 cm wide, 6 cm deep") fails Problem { line: 3, .. }
+  expect shoulders("8 cm wide, 3 cm deep\n yoke: 2 cm long, 22 cm wide") fails Problem {
+    line: 3,
+    ..,
+  }
+}
+
+test "a neck as deep as the last motif starts after the rows that change the count" {
+  expect shoulders("8 cm wide, 3 cm deep\n yoke: 3 cm long, 22 cm wide").size == 4
 }

@@ -10,7 +10,16 @@ pub data Design {
   seams: List<Seam> = [],
 }
 
-pub data Piece { line: Int, name: Text, copies: Size = 1, sections: List<Section> = [] }
+pub data Piece {
+  line: Int,
+  name: Text,
+  copies: Size = 1,
+  sections: List<Section> = [],
+  neck: Neck? = none,
+}
+
+// An opening that's `width` across at the top of a piece, and `flat` across at its own bottom.
+pub data Neck { line: Int, width: Cm, depth: Cm, flat: Cm? = none }
 
 // A band across a piece. Without a `width`, it starts as wide as the section below it ended.
 pub data Section { line: Int, name: Text, motif: Motif, width: Cm? = none, work: Work }

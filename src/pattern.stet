@@ -75,6 +75,17 @@ fn measurements_of(piece: Piece, knitted: Knitted, gauge: Gauge) -> List<List<Te
   }
 
   table_rows.push(["", "in all", "{measure(knitted.fabric.rows.size, gauge.rows)}"])
+  if knitted.neck is some(neck) {
+    table_rows.push([
+      "",
+      "neck",
+      "{measure(neck.rows, gauge.rows)}",
+      "({number_text(neck.asked.depth)})",
+      "{measure(neck.top, gauge.stitches)}",
+      "({number_text(neck.asked.width)})",
+    ])
+  }
+
   table_rows
 }
 
@@ -86,6 +97,12 @@ fn instructions(piece: Piece, knitted: Knitted, style: Style) -> Text {
   for at, section in piece.sections {
     count = knitted.row_counts[at]
     text.add("\n{section.name}: {count} rows in {section.motif.name}\n")
+    if knitted.neck is some(neck) and done <= neck.rows_below < done + count {
+      text.add(
+        paragraph("The neck opens in row {neck.rows_below + 1}. {two_balls}", first: 2, later: 2)
+      )
+    }
+
     for line in row_lines(knitted.fabric.rows[done..done + count], done + 1, style) {
       text.add(paragraph(line, first: 2, later: 6))
     }
@@ -93,8 +110,11 @@ fn instructions(piece: Piece, knitted: Knitted, style: Style) -> Text {
     done += count
   }
 
-  text + "\nBind off all {sts(knitted.fabric.live.size())}.\n"
+  how = if knitted.neck is none { "" } else { ", each shoulder with its own ball" }
+  text + "\nBind off all {sts(knitted.fabric.live.size())}{how}.\n"
 }
+
+const two_balls = `From there, work each shoulder with its own ball. "End" and "last" then refer to the shoulder that you're on.`
 
 fn row_lines(rows: [Row], first_number: Int, style: Style) -> List<Text> {
   passages = match style {
@@ -115,7 +135,7 @@ fn row_lines(rows: [Row], first_number: Int, style: Style) -> List<Text> {
       }
     }
 
-    lines.push("{words}. [{rows[done - 1].made()}]")
+    lines.push("{words}. [{count_text(rows[done - 1])}]")
   }
 
   lines
@@ -125,7 +145,23 @@ fn row_range(first: Int, count: Size) -> Text { "{first}-{first + count - 1}" }
 
 // The side is part of the text, so that a row is never folded with one on the other side.
 fn row_text(row: Row, counting: Counting) -> Text {
-  "({row.side.label}): {panel_text(row.panel, counting)}"
+  start = "({row.side.label}): "
+  second = row.second else return start + panel_text(row.panel, counting)
+
+  // Until the shoulders have parted, a knitter can't see where the first one ends.
+  if row.opens_neck {
+    return "{start}{panel_text(row.panel, :exact)}. Join a second ball: {panel_text(second, counting)}"
+  }
+
+  "{start}{panel_text(row.panel, counting)}. Other ball: {panel_text(second, counting)}"
+}
+
+fn count_text(row: Row) -> Text {
+  if row.second is some(second) {
+    "{row.panel.made()}+{second.made()}"
+  } else {
+    "{row.panel.made()}"
+  }
 }
 
 fn making_up(design: Design, pieces: [Knitted]) -> Text {
@@ -147,7 +183,10 @@ fn edge_text(edge: SewnEdge, design: Design, pieces: [Knitted]) -> Text {
 fn key(pieces: [Knitted]) -> Text {
   var used = Set<Stitch>()
   for piece in pieces {
-    for row in piece.fabric.rows { used.extend(row.panel.stitches) }
+    for row in piece.fabric.rows {
+      used.extend(row.panel.stitches)
+      if row.second is some(second) { used.extend(second.stitches) }
+    }
   }
 
   var text = heading("Key") + key_line("RS, WS", "right side, wrong side")

@@ -1,5 +1,5 @@
 // Reads a design file. README.md describes the format.
-import ./design { Design, Piece, Section, Stretch }
+import ./design { Design, Neck, Piece, Section, Stretch }
 import ./gauge { Cm, max_cm, read_number }
 import ./motif { Motif, stockinette }
 import ./read_motif { read_motif }
@@ -110,13 +110,21 @@ fn Scope.read_piece(self, block: Block, above: [Piece]) -> Piece {
         model = above.first_where(earlier => earlier.name == other)
           else fail heading.problem("there's no piece named {other} above this one")
         piece.sections = model.sections
+        piece.neck = model.neck
       }
       else => fail unexpected(heading, clause, `"make 2" or "like back"`)
     }
   }
 
+  var own_neck: Neck? = none
   for line in block.body {
     (label, details) = read_label(line)
+    if label == "neck" {
+      set_once(edit own_neck, @read_neck(line, details), line, "neck")
+      piece.neck = own_neck
+      continue
+    }
+
     if piece.sections.any(earlier => earlier.name == label) {
       fail line.problem("{name} already has a section named {label}")
     }
@@ -179,6 +187,26 @@ fn Scope.read_section(
   }
 
   Section { line: line.number, name, motif: motif else motif_below, width, work: :knit(stretch) }
+}
+
+fn Scope.read_neck(self, line: Line, details: [List<Text>]) -> Neck {
+  var width: Cm? = none, depth: Cm? = none, flat: Cm? = none
+  for clause in details {
+    match clause {
+      [amount, "cm", "wide"] => set_once(edit width, @read_positive_cm(line, amount), line, "width")
+      [amount, "cm", "deep"] => set_once(edit depth, @read_positive_cm(line, amount), line, "depth")
+      [amount, "cm", "flat"] => set_once(edit flat, @read_cm(line, amount), line, "flat part")
+      else => fail unexpected(line, clause, `"14 cm wide", "5 cm deep" or "7 cm flat"`)
+    }
+  }
+
+  (some(across), some(down)) =
+    (width, depth) else fail line.problem("a neck needs a width and a depth")
+  if flat is some(bottom) and bottom > across {
+    fail line.problem("the flat part is wider than the neck")
+  }
+
+  Neck { line: line.number, width: across, depth: down, flat }
 }
 
 const section_clauses = `"4 cm long", "30 cm wide", "to 20 cm wide", "in MOTIF", "whole repeats" or, alone, "bind off 2 cm"`

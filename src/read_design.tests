@@ -107,3 +107,24 @@ test "a size has to be chosen from the design's list" {
   expect complaint("{sized}\nsizes S", "S") == "4: the sizes are already listed"
   expect complaint("sizes S S", "S") == "1: a size is listed twice"
 }
+
+test "a neck is copied with its piece, unless the copy has its own" {
+  pieces = read_design("""
+    piece a
+      neck: 14 cm wide, 2 cm deep
+      body: 9 cm long
+    piece b, like a
+    piece c, like a
+      neck: 14 cm wide, 5 cm deep, 0 cm flat
+    """).pieces
+  expect pieces.map(piece => piece.neck?.line) == [2, 2, 6]
+  expect pieces[2].neck == Neck { line: 6, width: 14, depth: 5, flat: 0 }
+}
+
+test "mistakes in a neck are named" {
+  expect complaint("piece a\n neck: 4 cm wide") == "2: a neck needs a width and a depth"
+  expect complaint("piece a\n neck: 4 cm wide, 2 cm deep, 5 cm flat")
+    == "2: the flat part is wider than the neck"
+  expect complaint("piece a" + "\n neck: 4 cm wide, 2 cm deep".repeat(2))
+    == "3: the neck is given twice"
+}

@@ -9,8 +9,11 @@ pub table Side | label: Str {
   wrong        | "WS"
 }
 
+// The limits on a design keep every piece far narrower than this.
+type Column = Int where -1_000_000 <= it <= 1_000_000
+
 // Neighboring live stitches, which lie in the motif's columns from `from` up to `to`.
-pub data Span { from: Int, to: Int }
+pub data Span { from: Column, to: Column }
 
 pub fn Span.size(self) -> Int { @to - @from }
 
