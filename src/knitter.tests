@@ -1,0 +1,164 @@
+// A knitter who has only the printed page. It shares no code with the program, and panics as soon
+// as the words don't fit what's on its needle.
+
+// How many loops a stitch uses, and how many it makes.
+pub fn loops(stitch: Str) -> (Int, Int) {
+  match stitch {
+    "k" | "p" | "left on needle" => (1, 1)
+    "yo" | "m1" | "m1p" | "cast" => (0, 1)
+    "bound" => (1, 0)
+    "k2tog" | "p2tog" | "ssk" | "ssp" => (2, 1)
+    "s2kp" => (3, 1)
+    "t3f" | "t3b" => (3, 3)
+    "c4f" => (4, 4)
+    else => panic("the knitter doesn't know that stitch")
+  }
+}
+
+pub fn used(stitches: [Text]) -> Int { stitches.sum(stitch => loops(stitch).0) }
+
+pub fn made(stitches: [Text]) -> Int { stitches.sum(stitch => loops(stitch).1) }
+
+pub fn number(text: Str) -> Int { text.to_int() else panic("expected a number") }
+
+fn how_often(text: Str) -> Int {
+  match text {
+    "" | "once" => 1
+    "twice" => 2
+    else => number(text.trim_suffix(" times"))
+  }
+}
+
+fn repeated(stitch: Str, count: Int) -> List<Text> { List.filled(count, Text(stitch)) }
+
+// Reads steps with exact counts, such as `k2, (yo, ssk) twice`.
+pub fn exact(text: Str) -> List<Text> {
+  if text.cut('(') is (before, some(rest)) and rest.cut_text(") ") is (group, some(after)) {
+    (count, later) = after.cut(',')
+    return exact(before) + exact(group).repeat(how_often(count)) + exact(later else "")
+  }
+
+  text.split(',').map(step => step.trim()).flat_map(step => one_step(step))
+}
+
+fn one_step(step: Str) -> List<Text> {
+  if step.is_empty() { return [] }
+  if step.strip_prefix("bind off ") is some(count) {
+    return repeated("bound", number(count)) + repeated("left on needle", 1)
+  }
+
+  if step.strip_prefix("cast on ") is some(count) { return repeated("cast", number(count)) }
+  if step[0] is 'k' | 'p' and step[1..].to_int() is some(count) {
+    return repeated(step[..1], count)
+  }
+
+  (name, count) = step.cut(' ')
+  repeated(name, how_often(count else ""))
+}
+
+// Works one ball's words. `available` is none if the knitter can't see where those stitches end.
+fn follow(words: Str, available: Int?) -> List<Text> {
+  text = words
+    .replace(" (1 st on needle)", "")
+    .replace("knit to", "*k1; rep from * to")
+    .replace("purl to", "*p1; rep from * to")
+  (head, some(starred)) = text.cut('*') else return exact(text)
+  (unit, some(ending)) = starred.cut_text("; rep from * to ") else panic("a repeat has no end")
+  (until, tail) = ending.cut(',')
+  leave = match until {
+    "end" => 0
+    "last st" => 1
+    else => number(until.trim_prefix("last ").trim_suffix(" sts"))
+  }
+
+  stop = (available else panic("an open repeat needs an end to count from")) - leave
+  var stitches = exact(head), taken = used(stitches)
+  repeat = exact(unit)
+  while taken < stop {
+    stitches += repeat
+    taken += used(repeat)
+  }
+
+  if taken != stop { panic("a repeat overshot") }
+  stitches + exact(tail else "")
+}
+
+// A row as it was worked, with a list of stitches for each ball.
+pub type Worked = List<List<Text>>
+
+// `needle` has the loops of each ball, in the order that the next row meets them.
+pub data Work { cast_on: Int, needle: List<Int>, rows: List<Worked> = [], words: List<Text> = [] }
+
+fn Work.knit_row(edit self, words: Str) {
+  (side, some(text)) = words.cut_text(": ") else panic("a row names its side")
+  if side != if @rows.size % 2 == 0 { "(RS)" } else { "(WS)" } {
+    panic("the row is on the other side")
+  }
+
+  var row: Worked = []
+  if text.cut_text(". Join a second ball: ") is (first, some(second)) {
+    row.push(follow(first, none))
+    @needle = [used(row[0]), @needle.sum() - used(row[0])]
+    row.push(follow(second, @needle[1]))
+  } else {
+    for ball, part in text.split_text(". Other ball: ").list() {
+      row.push(follow(part, @needle[ball]))
+    }
+  }
+
+  if row.map(ball => used(ball)) != @needle { panic("a row didn't use what was on the needle") }
+  @needle = row.map(ball => made(ball)).reversed()
+  @rows.push(row)
+  @words.push(words)
+}
+
+fn row_range(text: Str) -> (Int, Int) {
+  (first, last) = text.cut('-')
+  (number(first), number(last else first))
+}
+
+// Follows a line such as `Rows 3-8: repeat rows 1-2 3 times. [12]`, and checks its numbers.
+fn Work.follow_line(edit self, line: Str) {
+  (body, some(count)) = line.cut_text(". [") else panic("a line ends with its count")
+  (_, some(numbered)) = body.cut(' ') else panic("a line has row numbers")
+  (label, some(words)) = numbered.cut(' ') else panic("a line says what to do")
+  first_row = @rows.size + 1
+  if words.strip_prefix("repeat rows ") is some(rest) and rest.cut(' ') is (range, some(times)) {
+    (from, to) = row_range(range)
+    for earlier in @words[from - 1..to].repeat(how_often(times)) { @knit_row(earlier) }
+  } else {
+    @knit_row(words)
+  }
+
+  if row_range(label.trim_suffix(":")) != (first_row, @rows.size) { panic("rows are misnumbered") }
+  if count.trim_suffix("]").split('+').map(part => number(part)) != @needle.reversed() {
+    panic("the printed count isn't what's on the needle")
+  }
+}
+
+// Knits every piece of a printed pattern.
+pub fn knit(pattern: Str) -> List<Work> {
+  var pieces = List<Work>()
+  for line in pattern.replace("\n      ", " ").lines() {
+    words = line.words().list()
+    if words is ["Cast", "on", count, ..] {
+      pieces.push(Work { cast_on: number(count), needle: [number(count)] })
+    } else if words is ["Row" | "Rows", ..] {
+      pieces[pieces.size - 1].follow_line(line.trim())
+    } else if words is ["Bind", "off", "all", count, ..] {
+      if number(count) != pieces[pieces.size - 1].needle.sum() { panic("the last count is wrong") }
+    }
+  }
+
+  pieces
+}
+
+test "the knitter follows repeats, and counts what they leave" {
+  piece = knit("""
+    Cast on 6 sts.
+      Row 1 (RS): k1, m1, *k1; rep from * to last st, k1. [7]
+      Row 2 (WS): purl to end. [7]
+      Rows 3-4: repeat rows 1-2 once. [8]
+    """)[0]
+  expect piece.rows[2] == [exact("k1, m1, k6")]
+}

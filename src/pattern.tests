@@ -1,0 +1,202 @@
+// Prints the patterns of generated garments, has the knitter knit them, and looks at the fabric.
+import ./compile { compile }
+import ./gauge { Number, PerCm }
+import ./knitter { Work, exact, knit, loops, made, number, used }
+import ./read_design { read_design }
+
+// Each row of a chart is one repeat, as seen from the right side.
+table Chart | plus: Int | rows: Str {
+  moss      | 1         | "k1, p1/p1, k1"
+  lace      | 1         | "k1, yo, ssk, k1, k2tog, yo/k6/k2, yo, s2kp, yo, k1/k6"
+  leaf      | 0         | "yo, k2, p1, k2tog/ssk, k1, p2, yo/p5"
+  cable     | 2         | "p2, c4f/p2, k4/t3b, t3f/k2, p2, k2"
+}
+
+type Tenths = Int where 10 <= it <= 40
+type Wide = Int where 20 <= it <= 40
+type Taper = Int where -8 <= it <= 20
+type Long = Int where 2 <= it <= 12
+type Small = Int where 0 <= it <= 4
+
+// Widths are in cm, and the gauge is in tenths per cm.
+data Garment {
+  stitches: Tenths,
+  rows: Tenths,
+  chart: Chart,
+  width: Wide,
+  body_taper: Taper,
+  top_taper: Taper,
+  body_length: Long,
+  top_length: Long,
+  has_whole_repeats: Bool,
+  neck_depth: Long,
+  neck_flat: Small,
+}
+
+// The back and the front differ only in the neck. The panel is sewn to the back.
+fn Garment.source(self) -> Text {
+  """
+    motif rib, plus 2
+      k2 p2
+    motif chart, plus {@chart.plus}
+      {@chart.rows.replace("/", "\n  ")}
+    piece back
+      hem: 2.5 cm long, {@width - 2} cm wide, in rib
+      body: {@body_length} cm long, {@width} cm wide, to {@width + @body_taper} cm wide, in chart
+      underarm: bind off 1 cm
+      top: {@top_length} cm long, to {@width + @top_taper} cm wide
+    piece front, like back
+      neck: 6 cm wide, {min(@neck_depth, @top_length)} cm deep, {@neck_flat} cm flat
+    piece panel
+      all: {@body_length + 2}.5 cm long, 9 cm wide, in chart{if @has_whole_repeats { ", whole repeats" } else { "" }}
+    sew back hem..body to panel all
+    sew back hem..body to front hem..body
+    sew back top to front top
+    """
+}
+
+fn Garment.printed(self, style: Style) -> Text {
+  design = read_design(@source())
+  gauge = Gauge {
+    stitches: PerCm(Number.units(@stitches * 100)),
+    rows: PerCm(Number.units(@rows * 100)),
+  }
+
+  pattern_text(design, gauge, compile(design, gauge), style)
+}
+
+fn Garment.chart_rows(self) -> List<List<Text>> { @chart.rows.split('/').map(row => exact(row)) }
+
+// The stitches between the edges where the chart starts, by trying every number of repeats.
+fn Garment.body_stitches(self) -> Int {
+  counts = List.filled_by(200, repeats => (repeats + 1) * used(@chart_rows()[0]) + @chart.plus)
+  counts.min_by(count => ((count * 10 - @width * @stitches).abs(), -count))
+    else panic("there are 200")
+}
+
+// The stitches on the needle after `rows` rows.
+fn count_after(piece: Work, rows: Int) -> Int {
+  if rows == 0 { piece.cast_on } else { piece.rows[rows - 1].sum(ball => made(ball)) }
+}
+
+// The row counts of all the sections, from headings such as "hem: 12 rows in rib".
+fn section_rows(pattern: Str) -> List<Int> {
+  pattern.lines().filter_map(line => if line.words().list() is [_, count, "rows", "in", _] {
+    number(count)
+  } else {
+    none
+  })
+}
+
+test "the compact pattern knits the same as the one with every row" (garment: Garment) {
+  compact = knit(garment.printed(:compact))
+  expect compact.size == 3
+  expect compact.map(piece => piece.rows)
+    == knit(garment.printed(:every_row)).map(piece => piece.rows)
+}
+
+test "sewn edges have the same number of rows, and are near their length" (garment: Garment) {
+  pattern = garment.printed(:compact)
+  [back, front, panel] = knit(pattern) else panic("there are three pieces")
+  side = section_rows(pattern)[..2].sum()
+  expect panel.rows.size == side and front.rows.size == back.rows.size
+  expect pattern.contains("Sew back rows 1-{side} to panel rows 1-{side}, {side} rows each.")
+  expect pattern.contains("Sew back rows 1-{side} to front rows 1-{side}, {side} rows each.")
+  expect (side * 100 - (garment.body_length * 10 + 25) * garment.rows).abs() <= 600
+}
+
+fn centimeters(count: Int, tenths: Int) -> Text {
+  millimeters = (count * 200 + tenths) / (2 * tenths)
+  "{millimeters / 10}.{millimeters % 10}"
+}
+
+test "the finished measurements are those of the fabric" (garment: Garment) {
+  pattern = garment.printed(:compact)
+  [back, front, _] = knit(pattern) else panic("there are three pieces")
+  table_rows = pattern.lines().map(line => line.words().list())
+  all_rows = back.rows.size
+  top_rows = section_rows(pattern)[3]
+  top = table_rows.first_where(words => words.first() == "top") else panic("there's a top")
+  expect top[1] == centimeters(top_rows, garment.rows)
+  expect top[3] == centimeters(count_after(back, all_rows - top_rows) - 2, garment.stitches)
+  expect top[if top[4] == "to" { 5 } else { 3 }]
+    == centimeters(back.needle[0] - 2, garment.stitches)
+  expect table_rows.has(["in", "all", centimeters(all_rows, garment.rows)])
+
+  neck = table_rows.first_where(words => words.first() == "neck") else panic("there's a neck")
+  expect neck[1] == centimeters(front.rows.count(row => row.size == 2), garment.rows)
+  expect neck[3] == centimeters(back.needle[0] - front.needle.sum(), garment.stitches)
+  expect front.needle[0] == front.needle[1]
+}
+
+// What a stitch that's worked on the wrong side looks like from the right side.
+fn seen_from_right_side(stitch: Str) -> Text {
+  match stitch {
+    "k" => "p"
+    "p" => "k"
+    "p2tog" => "k2tog"
+    "ssp" => "ssk"
+    else => stitch
+  }
+}
+
+// Expects each stitch to be the chart's own for its column. `from` is the first column, and `size`
+// says how many columns a stitch covers. Only near an edge may a plain stitch stand in for another.
+fn expect_aligned(stitches: [Text], from: Int, chart: [Text], size: fn(Str) -> Int) {
+  width = used(chart)
+  var charted = Set<(Int, Text)>(), column = 0
+  for stitch in chart {
+    charted.add((column % width, stitch))
+    column += size(stitch)
+  }
+
+  fabric = stitches.filter(stitch => stitch != "bound" and stitch != "cast")
+  column = from + stitches[..stitches.find(fabric[0]) else 0].sum(stitch => size(stitch))
+  for at, stitch in fabric {
+    from_edge = min(at, fabric.size - 1 - at)
+    is_shaping = from_edge == 1 and stitch is "m1" | "m1p" | "ssk" | "k2tog"
+    is_stand_in =
+      from_edge <= 6 and stitch is "k" | "p" and chart.any(each => each is not "k" | "p")
+    if from_edge > 0 and not is_shaping and not is_stand_in {
+      expect charted.has((column.floor_mod(width), stitch))
+    }
+
+    column += size(stitch)
+  }
+}
+
+test "the motif stays in its columns, however the edges and the neck move" (garment: Garment) {
+  pattern = garment.printed(:compact)
+  [back, front, _] = knit(pattern) else panic("there are three pieces")
+  start = garment.body_stitches()
+  first_row = section_rows(pattern)[0] + if back.cast_on == start + 2 { 0 } else { 2 }
+  expect count_after(back, first_row) == start + 2
+
+  charts = garment.chart_rows()
+  for piece in [back, front] {
+    for row in first_row..piece.rows.size {
+      // A piece is symmetric between pairs of rows, so that's when its count gives its columns. A
+      // right-side row is placed by the loops that it uses, and the next by those that it makes.
+      is_right_side = row % 2 == 0
+      count = count_after(back, row + row % 2)
+      seen = if is_right_side {
+        piece.rows[row]
+      } else {
+        piece.rows[row].reversed()
+          .map(ball => ball.reversed().map(stitch => seen_from_right_side(stitch)))
+      }
+
+      for at, ball in seen {
+        from = if at == 0 {
+          (start - count) / 2
+        } else {
+          (start + count) / 2 - if is_right_side { used(ball) } else { made(ball) }
+        }
+
+        expect_aligned(ball, from, charts[(row - first_row) % charts.size], stitch => {
+          if is_right_side { loops(stitch).0 } else { loops(stitch).1 }
+        })
+      }
+    }
+  }
+}
