@@ -169,7 +169,8 @@ fn making_up(design: Design, pieces: [Knitted]) -> Text {
   for seam in design.seams {
     one = edge_text(seam.one, design, pieces)
     other = edge_text(seam.other, design, pieces)
-    text.add(paragraph("Sew {one} to {other}, {rows_along(seam.one, pieces)} rows each.", later: 4))
+    edges = if one == other { "the two edges of {one} together" } else { "{one} to {other}" }
+    text.add(paragraph("Sew {edges}, {rows_along(seam.one, pieces)} rows each.", later: 4))
   }
 
   text
