@@ -24,14 +24,21 @@ pub fn settle(wishes: [Wish], joins: [Join]) -> List<Size> {
     order = group.sections.sorted_by(
       section => (-wishes[section].counts.step, wishes[section].target else 0)
     )
-    choices = search(choices, order, wishes, group.joins) else fail Problem {
-      line: group.joins[0].line,
-      message: `at this gauge, the edges of this seam and those that it meets can't all have equal rows and stay near their lengths. Try leaving out "whole repeats", or merging very short sections`,
+    var search = Search {
+      wishes,
+      joins: group.joins,
+      order,
+      dead_ends: List.filled(wishes.size, 0),
     }
+
+    choices = search.from(choices)
+      else fail Problem { line: group.joins[0].line, message: no_match }
   }
 
   choices.map(choice => choice.low)
 }
+
+const no_match = `at this gauge, no equal row counts were found near the lengths of this seam and those that it meets. Try leaving out "whole repeats", or merging very short sections`
 
 // The counts that are still possible for a section: `low`, `low + step` and so on up to `high`.
 data Choice { low: Size, high: Size, step: Size } where low <= high, step >= 1
@@ -74,24 +81,29 @@ fn groups(section_count: Size, joins: [Join]) -> List<Group> {
   })
 }
 
-// Fixes the sections in `order` one at a time, each as near to its length as the joins allow.
-fn search(
-  take choices: List<Choice>,
-  order: [Size],
-  wishes: [Wish],
-  joins: [Join],
-) -> List<Choice>? {
-  if not narrow(edit choices, joins) { return none }
-  section = order.first() else return choices
+// `dead_ends` counts, for each section, how often none of its counts would do.
+type Search { wishes: [Wish], joins: [Join], order: [Size], dead_ends: List<Int> }
+
+// Seams can be tangled into a puzzle that would take years. A sweater meets a handful of dead ends.
+const max_dead_ends = 20_000
+
+// Fixes the sections one at a time, each as near to its length as the joins allow. They're taken in
+// order, except that those that have caused dead ends go first, so that trouble is found early.
+fn Search.from(edit self, take choices: List<Choice>) -> List<Choice>? {
+  if not narrow(edit choices, @joins) { return none }
+  undecided = @order.filter(section => choices[section].low < choices[section].high)
+  section = undecided.min_by(each => -@dead_ends[each]) else return choices
 
   Choice { low, high, step } = copy choices[section]
-  target = wishes[section].target else 0
+  target = @wishes[section].target else 0
   candidates = List.filled_by((high - low) / step + 1, index => low + index * step)
   for rows in candidates.sorted_by(rows => ((rows * millionths - target).abs(), -rows)) {
+    if @dead_ends.sum() > max_dead_ends { return none }
     choices[section] = Choice.only(rows, step)
-    if search(copy choices, order[1..], wishes, joins) is some(found) { return found }
+    if @from(copy choices) is some(found) { return found }
   }
 
+  @dead_ends[section] += 1
   none
 }
 

@@ -38,6 +38,13 @@ test "repeats that only meet far from the length are refused" {
   }
 }
 
+// Together the seams make the two motifs equal, which can't be seen until all the rest are chosen.
+test "a tangle of seams is refused in good time" {
+  plain = List.filled(10, wish(400))
+  wishes = plain + [wish(400, 14)] + plain + [wish(400, 18)]
+  expect settle(wishes, [join((0, 10), (11, 21)), join((0, 11), (11, 22))]) fails Problem { .. }
+}
+
 fn is_even(join: Join, rows: [Size]) -> Bool {
   rows[join.one.from..join.one.to].sum() == rows[join.other.from..join.other.to].sum()
 }
