@@ -3,10 +3,11 @@
 ## Open questions
 The spec is a brief, so these were decided without the owner.
 
-- **What if two edges that are sewn together are given different lengths?** The design is refused, since either length could be the mistake. "Equal lengths" means equal numbers of rows, even if one edge slopes more than the other.
-- **Is knitting in the round wanted?** The spec speaks of pieces and seams, so every piece is knitted flat, from the bottom up, and shaped alike at both edges.
+- **What if two edges that are sewn together are given different lengths?** The design is refused, since either length could be the mistake. "Equal lengths" means equal numbers of rows, even if one edge slopes more than the other. Bound-off edges, such as shoulders, aren't matched.
+- **Is knitting in the round wanted?** The spec speaks of pieces and seams, so every piece is knitted flat, from the bottom up, and shaped alike at both edges. A cardigan's front can't be described.
 - **May a motif change the stitch count from row to row?** No. Lace that does so on purpose is refused, because it can't be told from a typing mistake.
 - **Does each motif have its own gauge?** No, one gauge covers the garment.
+- **How large can things be?** A measurement is at most 1,000 cm, a gauge at most 10 per cm, and a motif's row at most 10,000 stitches. The spec gives no limits. These catch a gauge that was counted over 10 cm, and a slip that would fill the memory.
 
 ## Rules that must always hold
 1. Each row uses exactly the stitches that the row before left on my needle.
@@ -15,4 +16,17 @@ The spec is a brief, so these were decided without the owner.
 4. Edges that I sew together row for row have the same number of rows.
 5. The shaping is spread evenly, and ends on exactly the count that it should.
 6. Following the repeats gives me the same stitches as if every row were written out.
-7. The counts suit my motif, are as near to my measurements as they can be, and the finished measurements are those of what I'll really knit.
+7. The counts suit my motif, and the finished measurements are those of what I'll really knit.
+
+## Other rules
+- Every row has a stockinette stitch at each edge, including the neck's edges. The two outer ones come on top of the width.
+- Where a motif or a new width starts, the count is the nearest that's whole repeats (at least one) plus the motif's extra stitches. A tie rounds up. A new motif at the same width keeps the count if that suits it.
+- If that changes the count, the section begins with a knit row that increases or decreases evenly, and a purl row. They count toward its length, and the motif then starts afresh. A change that more than doubles or halves the count is refused.
+- The top of a shaped section is the nearest count that moves both edges alike, whatever the motif. If rounding would make a narrowing section widen, or the reverse, it stays straight.
+- Every section has an even number of rows, and at least two. `whole repeats` counts from the section's own first row of motif.
+- Shaping is on right-side rows if there are enough, and otherwise on any rows. If it's steeper than a stitch per row, it's bound off at the start of rows, or cast on at their end. A step of a single stitch is worked as a decrease.
+- A cable, or a yarn over with its decrease and what lies between, is worked whole or not at all. At an edge its columns are knitted, or purled where the chart has purls.
+- Cables, sk2p and s2kp are refused in a motif's row that would come up on the wrong side.
+- To even out a seam, sections with whole repeats and short sections keep their nearest row counts, and long ones give way. None moves from its nearest count by more than the tallest repeat in the seams that it's linked to, plus the two rows of a change of count. If no such counts are found, the design is refused. The search gives up after 20,000 dead ends.
+- A neck has to lie within the piece's last motif and width, and leave each shoulder two stitches. If it was asked to fit there and only rounding prevents that, it's made shallower.
+- Rows are numbered through a whole piece, but a repeat only refers to rows of its own section. It starts on the right side, and stands for at least four rows.
