@@ -53,6 +53,7 @@ fn knit_piece(piece: Piece, widths: [Width], row_counts: [Size], neck: Neckline?
 
   var fabric = Fabric.new(Span.for_motif(widths[0].start + edge_stitches)), motif_start = 0
   for at, section in piece.sections {
+    // Each section gets exactly its planned rows, which is what makes the seams even in the fabric.
     invariant fabric.rows.size == row_counts[..at].sum()
 
     width = widths[at]

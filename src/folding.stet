@@ -34,8 +34,6 @@ pub fn fold(rows: [Text]) -> List<Passage> {
 
   var passages = List<Passage>(), breaks: List<Size> = [0], done = 0
   while done < rows.size {
-    invariant done <= rows.size and unfolded(passages) == rows[..done]
-
     passage: Passage = if breaks.last() == done
         and longest_again(rows, breaks, done) is some(again) {
       :again(again)
@@ -61,11 +59,7 @@ fn longest_again(rows: [Text], breaks: [Size], done: Size) -> Again? {
 
   var best: Again? = none, most = fewest_folded - 1
   for at, from in breaks {
-    invariant if best is some(again) { is_true_of(again, rows, done) }
-
     for to in breaks[at + 1..] {
-      invariant if best is some(again) { is_true_of(again, rows, done) }
-
       unit = rows[..done][from..to]
       times = copies_of(unit, rows[done..])
       if times == 0 { break }

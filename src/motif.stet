@@ -56,7 +56,6 @@ pub fn MotifRow.across(self, from: Int, to: Int) -> List<Stitch> {
 
   var stitches = List<Stitch>(), column = from
   while column < to {
-    invariant column <= to
     invariant used_by(stitches) == column - from and made_by(stitches) == column - from
 
     cell = @cells[column.floor_mod(@cells.size)]

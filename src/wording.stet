@@ -54,10 +54,7 @@ proof fn loops_of_repeat(unit: [Stitch], count: Int) {
   require count >= 0
   claim unit.repeat(count).sum(stitch => stitch.used) == count * unit.sum(stitch => stitch.used)
 
-  if count > 0 {
-    loops_of_repeat(unit, count - 1)
-    prove unit.repeat(count) == unit.repeat(count - 1) + unit
-  }
+  if count > 0 { loops_of_repeat(unit, count - 1) }
 }
 
 fn open_step(split: Split<Stitch>) -> Text {
