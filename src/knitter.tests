@@ -1,17 +1,48 @@
 // A knitter who has only the printed page. It shares no code with the program, and panics as soon
 // as the words don't fit what's on its needle.
 
+// What the knitter knows of each stitch. `takes` has a letter for each loop that it takes off the
+// needle, which says whether that loop is knitted or purled. `back` is the stitch that it looks
+// like from the other side, if it can be worked there.
+pub table Known | takes: Str | makes: Int | back: Str {
+  k             | "k"        | 1          | "p"
+  p             | "p"        | 1          | "k"
+  ktbl          | "k"        | 1          | "ptbl"
+  ptbl          | "p"        | 1          | "ktbl"
+  slb           | "k"        | 1          | "slf"
+  slf           | "k"        | 1          | "slb"
+  yo            | ""         | 1          | "yo"
+  m1            | ""         | 1          | "m1p"
+  m1p           | ""         | 1          | "m1"
+  k2tog         | "kk"       | 1          | "p2tog"
+  p2tog         | "pp"       | 1          | "k2tog"
+  ssk           | "kk"       | 1          | "ssp"
+  ssp           | "pp"       | 1          | "ssk"
+  k3tog         | "kkk"      | 1          | "p3tog"
+  p3tog         | "ppp"      | 1          | "k3tog"
+  sk2p          | "kkk"      | 1          | ""
+  s2kp          | "kkk"      | 1          | ""
+  c2f           | "kk"       | 2          | ""
+  c2b           | "kk"       | 2          | ""
+  c4f           | "kkkk"     | 4          | ""
+  c4b           | "kkkk"     | 4          | ""
+  c6f           | "kkkkkk"   | 6          | ""
+  c6b           | "kkkkkk"   | 6          | ""
+  t3f           | "kkp"      | 3          | ""
+  t3b           | "pkk"      | 3          | ""
+}
+
+pub fn known(stitch: Str) -> Known {
+  Known.from_name(stitch) else panic("the knitter doesn't know that stitch")
+}
+
 // How many loops a stitch uses, and how many it makes.
 pub fn loops(stitch: Str) -> (Int, Int) {
   match stitch {
-    "k" | "p" | "left on needle" => (1, 1)
-    "yo" | "m1" | "m1p" | "cast" => (0, 1)
+    "left on needle" => (1, 1)
+    "cast" => (0, 1)
     "bound" => (1, 0)
-    "k2tog" | "p2tog" | "ssk" | "ssp" => (2, 1)
-    "s2kp" => (3, 1)
-    "t3f" | "t3b" => (3, 3)
-    "c4f" => (4, 4)
-    else => panic("the knitter doesn't know that stitch")
+    else => (known(stitch).takes.size, known(stitch).makes)
   }
 }
 
