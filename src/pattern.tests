@@ -1,7 +1,7 @@
 // Prints the patterns of generated garments, has the knitter knit them, and looks at the fabric.
 import ./compile { compile }
 import ./gauge { Number, PerCm }
-import ./knitter { Work, exact, knit, loops, made, number, used }
+import ./knitter { Work, exact, knit, known, loops, made, number, used }
 import ./read_design { read_design }
 
 // Each row of a chart is one repeat, as seen from the right side.
@@ -10,6 +10,13 @@ table Chart | plus: Int | rows: Str {
   lace      | 1         | "k1, yo, ssk, k1, k2tog, yo/k6/k2, yo, s2kp, yo, k1/k6"
   leaf      | 0         | "yo, k2, p1, k2tog/ssk, k1, p2, yo/p5"
   cable     | 2         | "p2, c4f/p2, k4/t3b, t3f/k2, p2, k2"
+  twisted   | 3         | "ktbl, slb, ptbl, slf, yo, ptbl, ssp, m1p, p3tog, yo, m1, k3tog, p2tog, yo, m1"
+  braid     | 0         | "c6b, c2f, p1, c4b/p13/c6f, c2b, yo, sk2p, yo, p2/k13"
+}
+
+test "the charts have every stitch between them" {
+  stitches = Chart.all.flat_map(chart => exact(chart.rows.replace("/", ", ")))
+  expect Stitch.all.all(stitch => stitches.has(stitch.name))
 }
 
 type Tenths = Int where 10 <= it <= 40
@@ -131,37 +138,61 @@ test "the finished measurements are those of the fabric" (garment: Garment) {
 
 // What a stitch that's worked on the wrong side looks like from the right side.
 fn seen_from_right_side(stitch: Str) -> Text {
-  match stitch {
-    "k" => "p"
-    "p" => "k"
-    "p2tog" => "k2tog"
-    "ssp" => "ssk"
-    else => stitch
+  if stitch is "bound" | "cast" | "left on needle" { stitch } else { known(stitch).back }
+}
+
+// Lays copies of a chart's row side by side, with one starting at column 0, and cuts out the
+// columns from `from` up to `to`. What's left of a group that's cut through is knitted or purled.
+fn cut_from(chart: [Text], from: Int, to: Int) -> List<Text> {
+  var stitches = List<Text>(), group = List<Text>(), column = from - from.floor_mod(used(chart))
+  while column < to {
+    for stitch in chart {
+      group.push(stitch)
+      if used(group) != made(group) { continue }
+      if from <= column and column + used(group) <= to {
+        stitches += group
+      } else {
+        for at, letter in group.map(each => known(each).takes).join("").char_list() {
+          if from <= column + at < to { stitches.push("{letter}") }
+        }
+      }
+
+      column += used(group)
+      group.clear()
+    }
+  }
+
+  stitches
+}
+
+// How many of `stitches`, which start at an edge, could belong to that edge and not to the motif.
+fn edge_sizes(stitches: [Text], decrease: Str) -> List<Int> {
+  steps = stitches.find_where(stitch => stitch is not "bound" | "cast") else stitches.size
+  match stitches[steps..] {
+    ["left on needle", ..] => [steps + 1]
+    ["k", next, ..] if steps == 0 and (next == "m1" or next == decrease) => [1, 2]
+    ["k", ..] => [steps + 1]
+    [first, ..] if steps == 0 and first == decrease and used(stitches) <= 5 => [1]
+    else => []
   }
 }
 
-// Expects each stitch to be the chart's own for its column. `from` is the first column, and `size`
-// says how many columns a stitch covers. Only near an edge may a plain stitch stand in for another.
-fn expect_aligned(stitches: [Text], from: Int, chart: [Text], size: fn(Str) -> Int) {
-  width = used(chart)
-  var charted = Set<(Int, Text)>(), column = 0
-  for stitch in chart {
-    charted.add((column % width, stitch))
-    column += size(stitch)
-  }
+// Whether all that's between the two edges is exactly the chart, in its columns. `from` is the
+// first column, and `size` says how many columns a stitch covers.
+fn is_aligned(stitches: [Text], from: Int, chart: [Text], size: fn(Str) -> Int) -> Bool {
+  edge_sizes(stitches, "ssk").any(first => edge_sizes(stitches.reversed(), "k2tog").any(last => {
+    if first + last > stitches.size { return false }
+    inner = stitches[first..stitches.size - last]
+    column = from + stitches[..first].sum(stitch => size(stitch))
+    inner == cut_from(chart, column, column + used(inner))
+  }))
+}
 
-  fabric = stitches.filter(stitch => stitch != "bound" and stitch != "cast")
-  column = from + stitches[..stitches.find(fabric[0]) else 0].sum(stitch => size(stitch))
-  for at, stitch in fabric {
-    from_edge = min(at, fabric.size - 1 - at)
-    is_shaping = from_edge == 1 and stitch is "m1" | "m1p" | "ssk" | "k2tog"
-    is_stand_in =
-      from_edge <= 6 and stitch is "k" | "p" and chart.any(each => each is not "k" | "p")
-    if from_edge > 0 and not is_shaping and not is_stand_in {
-      expect charted.has((column.floor_mod(width), stitch))
-    }
-
-    column += size(stitch)
+test "a plain stitch may only stand in for a group that an edge cuts through" {
+  chart = exact("p1, c4f")
+  expect is_aligned(exact("k1, k2, p1, c4f, p1, k3, k1"), 2, chart, stitch => loops(stitch).0)
+  for wrong in ["k3, p1, k4, p1, k4", "k3, p1, c4f, k5", "k2, p1, c4f, p1, k5", "p1, k2, p1, k1"] {
+    expect not is_aligned(exact(wrong), 2, chart, stitch => loops(stitch).0)
   }
 }
 
@@ -193,7 +224,7 @@ test "the motif stays in its columns, however the edges and the neck move" (garm
           (start + count) / 2 - if is_right_side { used(ball) } else { made(ball) }
         }
 
-        expect_aligned(ball, from, charts[(row - first_row) % charts.size], stitch => {
+        expect is_aligned(ball, from, charts[(row - first_row) % charts.size], stitch => {
           if is_right_side { loops(stitch).0 } else { loops(stitch).1 }
         })
       }
