@@ -107,11 +107,28 @@ fn knits(count: Size) -> List<Stitch> {
   List.filled(count, Stitch.k)
 }
 
+// Whether each stitch is a knit, or a change that's in its place. Each change has an equal share of
+// the knits between the edge stitches, and its place is within half a stitch of that share's
+// middle.
+spec fn is_spread_evenly(stitches: [Stitch], before: Int, after: Int) -> Bool {
+  changes = (after - before).abs()
+  knitted = min(before, after) - 2 - if after < before { changes } else { 0 }
+  every at, stitch in stitches {
+    earlier = stitches[..at].count(each => each != :k)
+    stitch == :k
+      or (stitch == (if after > before { Stitch.m1 } else { Stitch.k2tog })
+        and ((at - 1 - earlier) * 2 * changes - knitted * (2 * earlier + 1)).abs() <= changes)
+  }
+}
+
 // A knit row that goes from `before` stitches to `after`, by changes that are spread evenly across
 // it.
 pub fn Panel.respaced(before: Size, after: Size) -> Panel {
   require before != after, can_respace(before, after)
   claim result.used() == before and result.made() == after
+  claim result.bound_off == 0 and result.cast_on == 0
+  claim result.stitches.first() == :k and result.stitches.last() == :k
+  claim is_spread_evenly(result.stitches, before, after)
 
   change: Stitch = if after > before { :m1 } else { :k2tog }
   changes = (after - before).abs()
@@ -121,6 +138,9 @@ pub fn Panel.respaced(before: Size, after: Size) -> Panel {
     invariant 0 <= knitted <= plain
     invariant used_by(stitches) == 1 + knitted + done * change.used
     invariant made_by(stitches) == 1 + knitted + done
+    invariant stitches.size == 1 + knitted + done and stitches[0] == :k
+    invariant stitches.count(each => each != :k) == done
+    invariant is_spread_evenly(stitches, before, after)
 
     // Each change stands in the middle of its share of the row.
     due = spread(plain, 2 * changes, 2 * done + 1)
