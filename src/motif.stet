@@ -1,6 +1,7 @@
 // A motif is a chart that repeats across a piece and up it. Columns are numbered in the order that
 // a right-side row works them, and the motif's first column lies on every multiple of its width. So
 // a column keeps its place in the motif wherever the edges are.
+import ./chart { Place, charted, charted_up_to, keeps_count, loops_made, loops_used, places }
 import ./stitch { Stitch, made_by, stand_in, used_by }
 
 // What a row of the motif does at one column. `group` is the shortest run of stitches from here
@@ -10,29 +11,68 @@ type Cell { group: List<Stitch>, width: Size, plain: Stitch }
   claim @width >= 1 and used_by(@group) == @width and made_by(@group) == @width
   claim @plain.used == 1 and @plain.made == 1
 
-pub type MotifRow { cells: List<Cell> } where cells.size >= 1
+spec fn Cell.is_at(self, place: Place) -> Bool {
+  chart.stand_ins(place.group).get(place.offset) == @plain
+    and @group == if place.offset == 0 { place.group } else { [@plain] }
+}
+
+spec fn are_at(cells: [Cell], wanted: [Place]) -> Bool {
+  cells.size == wanted.size and every at, cell in cells { cell.is_at(wanted[at]) }
+}
+
+// `written` is one repeat, as the designer wrote it.
+pub type MotifRow { cells: List<Cell>, pub readonly written: ProofOnly<List<Stitch>> }
+  where cells.size >= 1
+  claim are_at(@cells, places(@written))
 
 // Returns none if the stitches would change the count, or if there are none.
 pub fn MotifRow.of(stitches: [Stitch]) -> MotifRow? {
+  claim (result is not none) == (stitches.size >= 1 and keeps_count(stitches))
+  claim if result is some(row) {
+    row.written == stitches and row.width() == loops_used(stitches)
+  }
+
   var cells = List<Cell>(), start = 0, surplus = 0
+  spec var done: List<Place> = []
   for at, stitch in stitches {
+    invariant 0 <= start <= at and keeps_count(stitches[..start])
+    invariant surplus == loops_made(stitches[start..at]) - loops_used(stitches[start..at])
+    invariant every size in 1..at - start + 1 { not keeps_count(stitches[start..][..size]) }
+    invariant places(stitches) == done + places(stitches[start..])
+    invariant are_at(cells, done)
+    invariant cells.size == loops_used(stitches[..start])
+    invariant if start > 0 { cells.size >= 1 }
+
     surplus += stitch.made - stitch.used
     if surplus == 0 {
+      proof chart.a_group_comes_first(stitches[start..], at + 1 - start)
+      prove stitches[start..][..at + 1 - start] == stitches[start..at + 1]
+      prove stitches[start..][at + 1 - start..] == stitches[at + 1..]
+      spec done += chart.places_in(stitches[start..at + 1])
       cells.append(cells_of_group(stitches[start..at + 1]))
       start = at + 1
     }
   }
 
   if surplus != 0 or cells.is_empty() { return none }
-  MotifRow { cells }
+  MotifRow { cells, written: proof_only(stitches) }
 }
 
 fn cells_of_group(group: [Stitch]) -> List<Cell> {
   require used_by(group) == made_by(group), used_by(group) >= 1
+  claim are_at(result, chart.places_in(group))
 
   var cells = List<Cell>()
-  for stitch in group {
+  for at, stitch in group {
+    invariant cells.map(cell => cell.plain) == chart.stand_ins(group[..at])
+    invariant every cell in cells { cell.group == [cell.plain] }
+
     for loop_index in 0..stitch.used {
+      invariant cells.map(cell => cell.plain)
+        == chart.stand_ins(group[..at])
+          + range_list(0, loop_index).map(each => stand_in(stitch, each))
+      invariant every cell in cells { cell.group == [cell.plain] }
+
       plain = stand_in(stitch, loop_index)
       cells.push(Cell { group: [plain], width: 1, plain })
     }
@@ -53,13 +93,30 @@ pub fn MotifRow.width(self) -> Size { @cells.size }
 pub fn MotifRow.across(self, from: Int, to: Int) -> List<Stitch> {
   require from <= to
   claim used_by(result) == to - from and made_by(result) == to - from
+  claim result == charted(@written, from, to)
 
   var stitches = List<Stitch>(), column = from
   while column < to {
     invariant used_by(stitches) == column - from and made_by(stitches) == column - from
+    invariant from <= column <= to
+    invariant stitches == charted_up_to(@written, column, from, to)
+
+    // The loop only stops inside a group if an edge cuts it.
+    invariant chart.place_of(@written, column).offset == 0
+      or not chart.group_fits(@written, column, from, to)
 
     cell = @cells[column.floor_mod(@cells.size)]
+    spec place = chart.place_of(@written, column)
+    prove cell.is_at(place)
+    proof chart.groups_tile_the_row(@written, column, 1)
+    proof chart.groups_tile_the_row(@written, column, cell.width)
     if cell.width <= to - column {
+      prove charted_up_to(@written, column + cell.width, from, to) == stitches + cell.group by {
+        if place.offset == 0 {
+          chart.a_group_is_worked_once(@written, column, cell.width, from, to)
+        }
+      }
+
       stitches.extend(cell.group)
       column += cell.width
     } else {
@@ -82,5 +139,7 @@ pub fn Motif.height(self) -> Size { @rows.size }
 pub fn Motif.row(self, rows_done: Size) -> read MotifRow { @rows[rows_done % @rows.size] }
 
 pub fn stockinette() -> Motif {
-  Motif { name: "stockinette", rows: [MotifRow { cells: cells_of_group([:k]) }] }
+  claim result.rows.size == 1 and result.rows[0].written == [:k]
+
+  Motif { name: "stockinette", rows: [MotifRow.of([:k]) else panic("a knit keeps the count")] }
 }
