@@ -168,11 +168,12 @@ fn cut_from(chart: [Text], from: Int, to: Int) -> List<Text> {
 // How many of `stitches`, which start at an edge, could belong to that edge and not to the motif.
 fn edge_sizes(stitches: [Text], decrease: Str) -> List<Int> {
   steps = stitches.find_where(stitch => stitch is not "bound" | "cast") else stitches.size
+  is_narrow = used(stitches) - stitches.count(stitch => stitch == "bound") < 6
   match stitches[steps..] {
     ["left on needle", ..] => [steps + 1]
     ["k", next, ..] if steps == 0 and (next == "m1" or next == decrease) => [1, 2]
     ["k", ..] => [steps + 1]
-    [first, ..] if steps == 0 and first == decrease and used(stitches) <= 5 => [1]
+    [first, ..] if steps == 0 and first == decrease and is_narrow => [1]
     else => []
   }
 }

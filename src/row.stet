@@ -1,5 +1,8 @@
 // Expands one row into its stitches. Every row begins and ends with an edge stitch in stockinette,
 // which goes into the seam. Single increases and decreases are worked just inside it.
+part proofs/row
+
+import ./chart { charted, loops_made, loops_used }
 import ./motif { MotifRow }
 import ./shaping { Edge, spread }
 import ./stitch { Stitch, from_behind, made_by, used_by }
@@ -37,6 +40,85 @@ pub fn Panel.made(self) -> Int {
   made_by(@stitches) + @cast_on + if @bound_off > 0 { 1 } else { 0 }
 }
 
+// What the stitches look like from the right side, in the order of the columns.
+spec fn seen_from_right_side(stitches: [Stitch], side: Side) -> [Stitch] {
+  if side == :right { return stitches }
+  stitches.reversed().map(stitch => from_behind(stitch) else stitch)
+}
+
+// One edge of a panel. Its `stitches` are as seen from the right side, with the outermost first.
+spec data Margin { bound_off: Int, cast_on: Int, stitches: List<Stitch> }
+
+// Binding off leaves one stitch on the needle.
+spec fn Margin.used(self) -> Int {
+  loops_used(@stitches) + if @bound_off > 0 { @bound_off + 1 } else { 0 }
+}
+
+spec fn Margin.made(self) -> Int {
+  loops_made(@stitches) + @cast_on + if @bound_off > 0 { 1 } else { 0 }
+}
+
+// Whether it's just an edge stitch and its shaping, so that the motif gets all the other columns.
+spec fn Margin.is_bare(self, decrease: Stitch, is_narrow: Bool) -> Bool {
+  if @bound_off > 0 { return @stitches == [] and @cast_on == 0 }
+  if @cast_on > 0 { return @stitches == [:k] }
+  @stitches == [:k]
+    or @stitches == [:k, :m1]
+    or @stitches == [:k, decrease]
+    or (@stitches == [decrease] and is_narrow)
+}
+
+// Whether all but the first `lead` and the last `tail` of the stitches that are seen are the
+// chart's. They have to be on the same columns of `before`, which they use, and of `after`.
+spec fn Panel.is_charted_between(
+  self,
+  lead: Int,
+  tail: Int,
+  before: Span,
+  after: Span,
+  side: Side,
+  chart: [Stitch],
+) -> Bool {
+  seen = seen_from_right_side(@stitches, side)
+  if lead < 0 or tail < 0 or lead + tail > seen.size { return false }
+  first = Margin {
+    bound_off: if side == :right { @bound_off } else { 0 },
+    cast_on: if side == :right { 0 } else { @cast_on },
+    stitches: seen[..lead],
+  }
+
+  last = Margin {
+    bound_off: if side == :right { 0 } else { @bound_off },
+    cast_on: if side == :right { @cast_on } else { 0 },
+    stitches: seen[seen.size - tail..].reversed(),
+  }
+
+  is_narrow = loops_used(@stitches) < 6
+  from = before.from + first.used()
+  to = before.to - last.used()
+  first.is_bare(:ssk, is_narrow)
+    and last.is_bare(:k2tog, is_narrow)
+    and from == after.from + first.made()
+    and to == after.to - last.made()
+    and seen[lead..seen.size - tail] == charted(chart, from, to)
+}
+
+// Whether the panel works a row of the chart from edge to edge, with each stitch in its column.
+pub spec fn Panel.is_lined_up(
+  self,
+  before: Span,
+  after: Span,
+  side: Side,
+  chart: [Stitch],
+) -> Bool {
+  opaque
+
+  (side == :right or every stitch in @stitches { from_behind(stitch) is not none })
+    and any lead in 0..=2 {
+      any tail in 0..=2 { @is_charted_between(lead, tail, before, after, side, chart) }
+    }
+}
+
 // The stitches at an edge that moves by `outward`, as seen from the right side. Where there's no
 // room for a decrease beside the edge stitch, the decrease takes its place.
 table border(edge: Edge, outward: Int, is_roomy: Bool) -> List<Stitch> {
@@ -58,10 +140,14 @@ fn border_width(outward: Int, is_roomy: Bool) -> Int {
 // The stitches to work on the wrong side, so that `seen` shows on the right side.
 fn turned_over(seen: [Stitch]) -> List<Stitch> {
   claim used_by(result) == used_by(seen) and made_by(result) == made_by(seen)
+  claim every stitch in result { from_behind(stitch) is not none }
+  claim seen_from_right_side(result, :wrong) == seen
 
   var worked = List<Stitch>()
   for at, stitch in reverse seen {
     invariant used_by(worked) == used_by(seen[at..]) and made_by(worked) == made_by(seen[at..])
+    invariant worked.size == seen.size - at
+    invariant every index, each in worked { from_behind(each) == seen[seen.size - 1 - index] }
 
     worked.push(from_behind(stitch) else panic("such a motif is refused when it's read"))
   }
@@ -73,6 +159,7 @@ fn turned_over(seen: [Stitch]) -> List<Stitch> {
 pub fn Panel.shaped(before: Span, after: Span, side: Side, motif: MotifRow) -> Panel {
   require has_room(before, after)
   claim result.used() == before.size() and result.made() == after.size()
+  claim result.is_lined_up(before, after, side, motif.written)
 
   first = before.from - after.from
   last = after.to - before.to
@@ -89,11 +176,16 @@ pub fn Panel.shaped(before: Span, after: Span, side: Side, motif: MotifRow) -> P
     )
     + border(:last, last, is_roomy)
 
-  Panel {
+  prove used_by(seen) == before.size() - unworked(first) - unworked(last)
+  prove made_by(seen) == used_by(seen) + single(first) + single(last)
+  panel = Panel {
     bound_off: if at_start < -1 { -at_start } else { 0 },
     stitches: if side == :right { seen } else { turned_over(seen) },
     cast_on: if at_end > 1 { at_end } else { 0 },
   }
+
+  proof borders_line_up(panel, before, after, side, motif.written, is_roomy)
+  panel
 }
 
 // Whether one row can change the count, by at most doubling or halving what's between the edges.
