@@ -37,6 +37,10 @@ pub fn Counts.nearest(self, target: Ideal) -> Size {
     }
   }
 
+  // So it's within half a step, unless even the least count is too many.
+  claim -@step * millionths < 2 * (result * millionths - target)
+  claim 2 * (result * millionths - target) <= @step * millionths or result == @least
+
   beyond = target - @least * millionths
   if beyond <= 0 { return @least }
   stride = @step * millionths

@@ -1,7 +1,7 @@
 // Chooses the stitch counts of a piece. A width is what shows between the seams, so the two edge
 // stitches come on top of it.
 import ./design { Piece, Section }
-import ./gauge { Cm, Counts, PerCm, ideal }
+import ./gauge { Cm, Counts, PerCm, ideal, millionths }
 import ./motif { Motif }
 import ./row { can_respace }
 
@@ -24,11 +24,75 @@ pub fn suiting(motif: Motif) -> Counts {
   Counts { least: motif.width() + motif.plus, step: motif.width() }
 }
 
+// The count only changes between two sections by respacing. The motif begins afresh just where it's
+// new or the count has changed, and otherwise it carries on.
+pub spec fn Width.follows(self, below: Width, is_new_motif: Bool) -> Bool {
+  @is_respaced == (@start != below.start + 2 * below.outward)
+    and @starts_motif == (is_new_motif or @is_respaced)
+}
+
+pub spec fn join_up(widths: [Width], sections: [Section]) -> Bool {
+  widths.size <= sections.size and every at, width in widths {
+    if at == 0 {
+      width.starts_motif and not width.is_respaced
+    } else {
+      width.follows(widths[at - 1], sections[at].motif.name != sections[at - 1].motif.name)
+    }
+  }
+}
+
+// How far `count` stitches are over the width that was asked for, in millionths of a stitch.
+spec fn excess(count: Int, asked: Cm, per_cm: PerCm) -> Int {
+  count * millionths - asked.units * per_cm.units
+}
+
+// Where a motif begins, the count is whole repeats and its extra stitches. A count that's chosen
+// afresh is within half a repeat of the width, unless a single repeat is already too wide.
+spec fn Width.starts_well(self, section: Section, is_new_width: Bool, per_cm: PerCm) -> Bool {
+  repeat = section.motif.width()
+  in_repeats = @start - section.motif.plus
+  over = excess(@start, @asked_start, per_cm)
+  is_near = 2 * over.abs() <= repeat * millionths or (over > 0 and in_repeats == repeat)
+  (section.width is none or section.width == @asked_start)
+    and (not @starts_motif or (in_repeats >= repeat and in_repeats % repeat == 0))
+    and (is_near or not (is_new_width or @is_respaced))
+}
+
+// A shaped section ends within a stitch of its width, unless it starts beyond that already.
+spec fn Width.ends_well(self, section: Section, per_cm: PerCm) -> Bool {
+  match section.work {
+    :knit(stretch) => {
+      asked = stretch.end_width else return @outward == 0 and @asked_end == @asked_start
+      over = excess(@start + 2 * @outward, asked, per_cm)
+      starts_beyond = (asked <= @asked_start and over < 0) or (asked >= @asked_start and over > 0)
+      @asked_end == asked and (over.abs() <= millionths or (@outward == 0 and starts_beyond))
+    }
+    :bind_off(amount) => {
+      over = excess(-@outward, amount, per_cm)
+      @outward < 0 and (2 * over.abs() <= millionths or (over > 0 and @outward == -1))
+    }
+  }
+}
+
+pub spec fn are_as_asked(widths: [Width], sections: [Section], per_cm: PerCm) -> Bool {
+  widths.size <= sections.size and every at, width in widths {
+    is_new_width = at == 0 or width.asked_start != widths[at - 1].asked_end
+    width.starts_well(sections[at], is_new_width, per_cm) and width.ends_well(sections[at], per_cm)
+  }
+}
+
 pub fn plan_widths(piece: Piece, per_cm: PerCm) -> List<Width> {
-  claim if succeeds { result.size == piece.sections.size }
+  claim if succeeds {
+    result.size == piece.sections.size and join_up(result, piece.sections)
+  }
+
+  claim if succeeds { are_as_asked(result, piece.sections, per_cm) }
 
   var widths = List<Width>()
   for at, section in piece.sections {
+    invariant widths.size == at and join_up(widths, piece.sections)
+    invariant are_as_asked(widths, piece.sections, per_cm)
+
     start = if at == 0 {
       cast_on(section, per_cm)
     } else {
@@ -53,6 +117,8 @@ fn straight(count: Size, asked: Cm, starts_motif: Bool, is_respaced: Bool) -> Wi
 }
 
 fn cast_on(section: Section, per_cm: PerCm) -> Width {
+  claim if succeeds { result.starts_well(section, true, per_cm) }
+
   asked =
     section.width else fail section.problem(`a first section needs a width, such as "30 cm wide"`)
   count = suiting(section.motif).nearest(ideal(asked, per_cm))
@@ -62,6 +128,10 @@ fn cast_on(section: Section, per_cm: PerCm) -> Width {
 // A section takes over the stitches below it, unless it has a new width or a motif that they don't
 // suit.
 fn carry_on(section: Section, below: Width, motif_below: Motif, per_cm: PerCm) -> Width {
+  claim if succeeds {
+    result.starts_well(section, result.asked_start != below.asked_end, per_cm)
+  }
+
   asked = section.width else below.asked_end
   is_new_motif = section.motif.name != motif_below.name
   counts = suiting(section.motif)
@@ -79,6 +149,9 @@ fn carry_on(section: Section, below: Width, motif_below: Motif, per_cm: PerCm) -
 
 // Both edges move alike, so the motif stays centered and a shaped width needn't be whole repeats.
 fn with_shaping(section: Section, width: Width, per_cm: PerCm) -> Width {
+  proved require width.outward == 0, width.asked_end == width.asked_start
+  claim if succeeds { result.ends_well(section, per_cm) }
+
   match section.work {
     :knit(stretch) => {
       asked_end = stretch.end_width else return width
