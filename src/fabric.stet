@@ -1,9 +1,46 @@
 // The rows of one piece. They can only be added here, and only by working what's on the needle.
 import ./motif { MotifRow }
 import ./row { Panel, Side, Span, can_respace, has_room }
+import ./stitch { Stitch }
 
 // Once a neck has opened, a row goes on across the other shoulder with a second ball of yarn.
-pub data Row { side: Side, panel: Panel, second: Panel? = none, opens_neck: Bool = false }
+pub data Row {
+  side: Side,
+  panel: Panel,
+  second: Panel? = none,
+  opens_neck: Bool = false,
+  layout: ProofOnly<Layout>,
+}
+
+// The columns that a row starts and ends on, and the row of the chart that it works. A row that
+// changes the count evenly has no chart.
+pub spec data Layout { before: Live, after: Live, chart: List<Stitch>? }
+
+// Whether the row's stitches are those of its layout. The shoulders are worked in the order that
+// the needle meets them, and one chart runs on across the gap between them.
+pub spec fn Row.is_lined_up(self) -> Bool {
+  Layout { before, after, chart: some(chart) } = @layout else return true
+  opening = after.opening
+    else return @second is none
+      and before.opening is none
+      and @panel.is_lined_up(before.span, after.span, @side, chart)
+
+  second = @second else return false
+  gap = before.opening else Span { from: opening.from, to: opening.from }
+  (first, last) = if @side == :right { (@panel, second) } else { (second, @panel) }
+  first.is_lined_up(
+    Span { ..before.span, to: gap.from },
+    Span { ..after.span, to: opening.from },
+    @side,
+    chart,
+  )
+    and last.is_lined_up(
+      Span { ..before.span, from: gap.to },
+      Span { ..after.span, from: opening.to },
+      @side,
+      chart,
+    )
+}
 
 spec fn Row.used(self) -> Int {
   @panel.used() + if @second is some(panel) { panel.used() } else { 0 }
@@ -39,6 +76,13 @@ pub type Fabric { pub readonly cast_on: Int, pub readonly rows: List<Row>, pub r
   claim every at, row in @rows { row.used() == left_after(at, @rows, @cast_on) }
   claim @live.size() == left_after(@rows.size, @rows, @cast_on)
 
+  // The work is turned after each row, and each row is what its layout says.
+  claim every at, row in @rows { (row.side == :right) == (at % 2 == 0) }
+  claim every row in @rows { row.is_lined_up() }
+  claim every row in @rows {
+    row.used() == row.layout.before.size() and row.made() == row.layout.after.size()
+  }
+
 // The stitches on the needle after the first `count` of the rows.
 spec fn left_after(count: Int, rows: [Row], cast_on: Int) -> Int {
   if rows.get(count - 1) is some(row) { row.made() } else { cast_on }
@@ -54,6 +98,8 @@ fn Fabric.next_side(self) -> Side {
 
 fn Fabric.add(edit self, take row: Row, next: Live) {
   proved require row.used() == @live.size(), row.made() == next.size()
+  proved require row.side == @next_side(), row.is_lined_up()
+  proved require row.layout.before == @live, row.layout.after == next
 
   @rows.push(row)
   @live = next
@@ -62,7 +108,10 @@ fn Fabric.add(edit self, take row: Row, next: Live) {
 // Works a row of the motif that leaves the stitches of `next`.
 pub fn Fabric.work(edit self, next: Live, motif: MotifRow) {
   require @live.can_become(next)
-  claim @rows.size == old @rows.size + 1
+  claim @rows.size == old @rows.size + 1 and @live == next
+  claim every at, row in old @rows { identical(@rows[at], row) }
+  claim @rows[old @rows.size].layout
+    == Layout { before: old @live, after: next, chart: motif.written }
 
   @add(row_between(@live, next, @next_side(), motif), next)
 }
@@ -70,17 +119,20 @@ pub fn Fabric.work(edit self, next: Live, motif: MotifRow) {
 fn row_between(live: Live, next: Live, side: Side, motif: MotifRow) -> Row {
   require live.can_become(next)
   claim result.used() == live.size() and result.made() == next.size()
+  claim result.side == side and result.is_lined_up()
+  claim result.layout == Layout { before: live, after: next, chart: motif.written }
 
+  layout: ProofOnly<Layout> = proof_only(Layout { before: live, after: next, chart: motif.written })
   opening = next.opening
-    else return Row { side, panel: Panel.shaped(live.span, next.span, side, motif) }
+    else return Row { side, layout, panel: Panel.shaped(live.span, next.span, side, motif) }
   before = live.shoulders(opening)
   after = next.shoulders(opening)
   first = Panel.shaped(before.0, after.0, side, motif)
   last = Panel.shaped(before.1, after.1, side, motif)
   opens_neck = live.opening is none
   match side {
-    :right => Row { side, panel: first, second: last, opens_neck }
-    :wrong => Row { side, panel: last, second: first, opens_neck }
+    :right => Row { side, panel: first, second: last, opens_neck, layout }
+    :wrong => Row { side, panel: last, second: first, opens_neck, layout }
   }
 }
 
@@ -88,15 +140,19 @@ fn row_between(live: Live, next: Live, side: Side, motif: MotifRow) -> Row {
 pub fn Fabric.respace(edit self, next: Span) {
   require @next_side() == :right, @live.opening is none
   require @live.size() != next.size(), can_respace(@live.size(), next.size())
-  claim @rows.size == old @rows.size + 1
+  claim @rows.size == old @rows.size + 1 and @live == Live { span: next }
+  claim every at, row in old @rows { identical(@rows[at], row) }
 
-  @add(Row { side: :right, panel: Panel.respaced(@live.size(), next.size()) }, Live { span: next })
+  after = Live { span: next }
+  layout: ProofOnly<Layout> = proof_only(Layout { before: @live, after, chart: none })
+  @add(Row { side: :right, panel: Panel.respaced(@live.size(), next.size()), layout }, after)
 }
 
 // Renumbers the columns, so that a new motif starts just inside the edge stitch.
 pub fn Fabric.start_motif(edit self) {
   require @live.opening is none
-  claim @rows.size == old @rows.size
+  claim identical(@rows, old @rows)
+  claim @live.opening is none and @live.span.from == -1 and @live.size() == old @live.size()
 
   @live = Live { span: Span.for_motif(@live.size()) }
 }
