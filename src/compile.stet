@@ -1,4 +1,5 @@
 // Turns a design and a gauge into every row of every piece.
+import ./as_planned { a_section_stays_knitted, are_worked, first_row, is_knitted, motif_start_of }
 import ./design { Design, Piece, Section, SewnEdge }
 import ./fabric { Fabric, Live }
 import ./gauge { Gauge }
@@ -8,10 +9,18 @@ import ./neckline { Neckline, plan_neck }
 import ./row { Span }
 import ./shaping { Slope }
 import ./source { Problem }
-import ./widths { Width, edge_stitches, plan_widths }
+import ./widths { Width, are_as_asked, edge_stitches, join_up, plan_widths }
 
 // `widths` and `row_counts` have an item for each of the piece's sections.
 pub data Knitted { widths: List<Width>, row_counts: List<Size>, neck: Neckline?, fabric: Fabric }
+
+spec fn Knitted.is_true_to(self, piece: Piece, gauge: Gauge) -> Bool {
+  join_up(@widths, piece.sections)
+    and are_as_asked(@widths, piece.sections, gauge.stitches)
+    and every at, section in piece.sections {
+      is_knitted(@fabric.rows, at, section.motif, @widths, @row_counts)
+    }
+}
 
 // The result has an item for each of the design's pieces.
 pub fn compile(design: Design, gauge: Gauge) -> List<Knitted> {
@@ -25,10 +34,19 @@ pub fn compile(design: Design, gauge: Gauge) -> List<Knitted> {
     every piece in result { piece.fabric.rows.size == piece.row_counts.sum() }
   }
 
+  // Every section has the counts that suit it, and its rows keep to its motif and its slope.
+  claim if succeeds {
+    result.size == design.pieces.size
+      and every at, piece in result { piece.is_true_to(design.pieces[at], gauge) }
+  }
+
   widths = design.pieces.map(piece => plan_widths(piece, gauge.stitches))
   lengths = plan_lengths(design, widths, gauge.rows)
   var pieces = List<Knitted>()
   for at, piece in design.pieces {
+    invariant pieces.size == at
+      and every index, done in pieces { done.is_true_to(design.pieces[index], gauge) }
+
     neck = piece.neck.map(asked => plan_neck(asked, piece, widths[at], lengths[at], gauge))
     fabric = knit_piece(piece, widths[at], lengths[at], neck)
     pieces.push(Knitted { widths: widths[at], row_counts: lengths[at], neck, fabric })
@@ -49,13 +67,32 @@ pub fn rows_along(edge: SewnEdge, pieces: [Knitted]) -> Int {
 
 fn knit_piece(piece: Piece, widths: [Width], row_counts: [Size], neck: Neckline?) -> Fabric {
   require widths.size == piece.sections.size, row_counts.size == piece.sections.size
+  proved require join_up(widths, piece.sections)
   claim if succeeds { result.rows.size == row_counts.sum() }
+  claim if succeeds {
+    every at, section in piece.sections {
+      is_knitted(result.rows, at, section.motif, widths, row_counts)
+    }
+  }
 
   var fabric = Fabric.new(Span.for_motif(widths[0].start + edge_stitches)), motif_start = 0
   for at, section in piece.sections {
     // Each section gets exactly its planned rows, which is what makes the seams even in the fabric.
     invariant fabric.rows.size == row_counts[..at].sum()
+    invariant every index in 0..at {
+      is_knitted(fabric.rows, index, piece.sections[index].motif, widths, row_counts)
+    }
 
+    invariant if at == 0 {
+      fabric.live.span.size() == widths[0].start + 2
+    } else {
+      fabric.rows.size >= 1
+        and fabric.live == fabric.rows[fabric.rows.size - 1].layout.after
+        and fabric.live.span.size() == widths[at - 1].start + 2 * widths[at - 1].outward + 2
+        and motif_start == motif_start_of(at - 1, widths, row_counts)
+    }
+
+    spec below = fabric.rows
     width = widths[at]
     if width.is_respaced {
       fabric.respace(Span.for_motif(width.start + edge_stitches))
@@ -68,7 +105,25 @@ fn knit_piece(piece: Piece, widths: [Width], row_counts: [Size], neck: Neckline?
     }
 
     rows = row_counts[at] - lead_rows(width)
+    prove below.is_prefix_of(fabric.rows)
+    prove fabric.rows.size == first_row(at, widths, row_counts)
+    prove motif_start == motif_start_of(at, widths, row_counts)
+    prove fabric.live.span.size() == width.start + 2
     knit_section(edit fabric, section.motif, motif_start, slope_of(section, width, rows), neck)
+    prove below.is_prefix_of(fabric.rows)
+    prove is_knitted(fabric.rows, at, section.motif, widths, row_counts)
+    prove every index in 0..at {
+      is_knitted(fabric.rows, index, piece.sections[index].motif, widths, row_counts)
+    } by {
+      a_section_stays_knitted(
+        below,
+        fabric.rows,
+        index,
+        piece.sections[index].motif,
+        widths,
+        row_counts,
+      )
+    }
   }
 
   fabric
@@ -76,7 +131,7 @@ fn knit_piece(piece: Piece, widths: [Width], row_counts: [Size], neck: Neckline?
 
 fn slope_of(section: Section, width: Width, rows: Size) -> Slope {
   require rows % 2 == 0
-  claim 2 * result.pairs == rows
+  claim 2 * result.pairs == rows and result.outward == width.outward and result.is_fast_enough()
 
   match section.work {
     :knit(_) => Slope.gentlest(width.outward, rows / 2)
@@ -93,10 +148,46 @@ fn knit_section(
   neck: Neckline?,
 ) {
   claim if succeeds { fabric.rows.size == old fabric.rows.size + 2 * slope.pairs }
+  claim if succeeds { (old fabric.rows).is_prefix_of(fabric.rows) }
+  claim if succeeds {
+    fabric.rows[old fabric.rows.size].layout.before == old fabric.live
+      and fabric.live == fabric.rows[fabric.rows.size - 1].layout.after
+      and fabric.live.span.size() == (old fabric.live).span.size() + 2 * slope.outward
+  }
+
+  claim if succeeds {
+    are_worked(
+      fabric.rows[old fabric.rows.size..],
+      motif,
+      old fabric.rows.size - motif_start,
+      slope.outward,
+      2 * slope.pairs,
+    )
+  }
 
   start = fabric.live.span
+  spec below = fabric.rows.size
   for done in 0..2 * slope.pairs {
     invariant fabric.rows.size == old fabric.rows.size + done
+    invariant (old fabric.rows).is_prefix_of(fabric.rows)
+    invariant if done == 0 {
+      fabric.live == old fabric.live
+    } else {
+      fabric.rows[below].layout.before == old fabric.live
+        and fabric.live == fabric.rows[below + done - 1].layout.after
+    }
+
+    invariant if done == 2 * slope.pairs {
+      fabric.live.span.size() == start.size() + 2 * slope.outward
+    }
+
+    invariant are_worked(
+      fabric.rows[below..],
+      motif,
+      below - motif_start,
+      slope.outward,
+      2 * slope.pairs,
+    )
 
     var next = Live {
       span: Span {
@@ -115,6 +206,27 @@ fn knit_section(
       }
     }
 
+    prove as_planned.keeps_to_slope(
+      start.from - next.span.from,
+      done + 1,
+      slope.outward,
+      2 * slope.pairs,
+    )
+    prove as_planned.keeps_to_slope(
+      next.span.to - start.to,
+      done + 1,
+      slope.outward,
+      2 * slope.pairs,
+    )
+    spec earlier = fabric.rows[below..]
     fabric.work(next, motif.row(fabric.rows.size - motif_start))
+    proof as_planned.one_more_row(
+      earlier,
+      fabric.rows[below..],
+      motif,
+      below - motif_start,
+      slope.outward,
+      2 * slope.pairs,
+    )
   }
 }

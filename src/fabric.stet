@@ -109,7 +109,7 @@ fn Fabric.add(edit self, take row: Row, next: Live) {
 pub fn Fabric.work(edit self, next: Live, motif: MotifRow) {
   require @live.can_become(next)
   claim @rows.size == old @rows.size + 1 and @live == next
-  claim every at, row in old @rows { identical(@rows[at], row) }
+  claim (old @rows).is_prefix_of(@rows)
   claim @rows[old @rows.size].layout
     == Layout { before: old @live, after: next, chart: motif.written }
 
@@ -141,7 +141,7 @@ pub fn Fabric.respace(edit self, next: Span) {
   require @next_side() == :right, @live.opening is none
   require @live.size() != next.size(), can_respace(@live.size(), next.size())
   claim @rows.size == old @rows.size + 1 and @live == Live { span: next }
-  claim every at, row in old @rows { identical(@rows[at], row) }
+  claim (old @rows).is_prefix_of(@rows)
 
   after = Live { span: next }
   layout: ProofOnly<Layout> = proof_only(Layout { before: @live, after, chart: none })
