@@ -1,5 +1,7 @@
 // Evens out the rounding of row counts, so that edges that are sewn together have as many rows.
 // Here the sections of all the pieces are numbered in one sequence.
+part proofs/seams
+
 import ./gauge { Counts, Ideal, millionths }
 import ./source { Problem }
 
@@ -8,19 +10,55 @@ import ./source { Problem }
 pub data Wish { counts: Counts, target: Ideal? }
 
 // The sections from `from` up to `to`.
-pub data Run { from: Size, to: Size }
+pub data Run { from: Size, to: Size } where from < to
 
 pub data Join { line: Int, one: Run, other: Run }
+
+pub spec fn Join.is_even_in(self, rows: [Size]) -> Bool {
+  @one.to <= rows.size
+    and @other.to <= rows.size
+    and rows[@one.from..@one.to].sum() == rows[@other.from..@other.to].sum()
+}
+
+pub spec fn Wish.is_met_by(self, rows: Int) -> Bool {
+  rows >= @counts.least
+    and (rows - @counts.least) % @counts.step == 0
+    and (@target is not none or rows == @counts.least)
+}
 
 // Returns a row count for each section. Those that repeat least often or are shortest get their
 // nearest counts first, so it's a long, plain section that gives way.
 pub fn settle(wishes: [Wish], joins: [Join]) -> List<Size> {
+  claim if succeeds {
+    every join in joins { join.is_even_in(result) }
+  }
+
+  claim if succeeds {
+    result.size == wishes.size and every at, wish in wishes { wish.is_met_by(result[at]) }
+  }
+
   var choices = wishes.map(wish => Choice.only(wish.nearest(), wish.counts.step))
-  for group in groups(wishes.size, joins) {
+  linked = groups(wishes.size, joins)
+  for at, group in linked {
+    invariant are_for(choices, wishes)
+    invariant every earlier in 0..at {
+      every join in linked[earlier].joins { is_settled(join, choices) }
+    }
+
+    spec before = choices
+
     // Nothing strays from its length by more than the tallest repeat that it's sewn to.
     reach = group.sections.map(section => wishes[section].counts.least).max()
       else panic("a join has sections")
-    for section in group.sections { choices[section] = wishes[section].within(reach) }
+    for section in group.sections {
+      invariant are_for(choices, wishes)
+      invariant every each in 0..choices.size {
+        group.sections.has(each) or choices[each] == before[each]
+      }
+
+      choices[section] = wishes[section].within(reach)
+    }
+
     order = group.sections.sorted_by(
       section => (-wishes[section].counts.step, wishes[section].target else 0)
     )
@@ -31,8 +69,31 @@ pub fn settle(wishes: [Wish], joins: [Join]) -> List<Size> {
       dead_ends: List.filled(wishes.size, 0),
     }
 
+    spec opened = choices
     choices = search.from(choices)
       else fail Problem { line: group.joins[0].line, message: no_match }
+    proof narrowing_keeps_wishes(opened, choices, wishes)
+    prove every section in group.sections { order.has(section) }
+    prove every join in group.joins { is_settled(join, choices) } by {
+      one_count_each_settles(join, choices)
+    }
+
+    prove every earlier in 0..at {
+      every join in linked[earlier].joins { is_settled(join, choices) }
+    } by {
+      prove every section in 0..choices.size {
+        if join.has(section) {
+          linked[earlier].sections.has(section) and not group.sections.has(section)
+        }
+      }
+
+      a_join_stays_settled(join, before, choices)
+    }
+  }
+
+  prove every join in joins { is_settled(join, choices) }
+  prove every join in joins { join.is_even_in(choices.map(choice => choice.low)) } by {
+    a_settled_join_is_even(join, choices)
   }
 
   choices.map(choice => choice.low)
@@ -47,6 +108,10 @@ fn Choice.only(rows: Size, step: Size) -> Choice { Choice { low: rows, high: row
 
 // Those of its counts that are from `least` to `most`, or none if there aren't any.
 fn Choice.between(self, least: Int, most: Int) -> Choice? {
+  claim if result is some(choice) {
+    choice.is_within(self) and least <= choice.low and choice.high <= most
+  }
+
   low = @low + max(least - @low, 0).round_up(@step)
   high = @high - max(@high - most, 0).round_up(@step)
   if low <= high { Choice { low, high, step: @step } } else { none }
@@ -55,6 +120,8 @@ fn Choice.between(self, least: Int, most: Int) -> Choice? {
 fn Wish.nearest(self) -> Size { @counts.nearest(@target else 0) }
 
 fn Wish.within(self, reach: Size) -> Choice {
+  claim result.is_for(self)
+
   nearest = @nearest()
   step = @counts.step
   slack = if @target is none { 0 } else { reach.round_down(step) }
@@ -65,11 +132,49 @@ fn Wish.within(self, reach: Size) -> Choice {
 data Group { sections: List<Size>, joins: List<Join> }
 
 fn groups(section_count: Size, joins: [Join]) -> List<Group> {
+  claim every join in joins {
+    any group in result { group.joins.has(join) }
+  }
+
+  claim every group in result {
+    every join in group.joins {
+      every section in 0..section_count {
+        if join.has(section) { group.sections.has(section) }
+      }
+    }
+  }
+
+  claim every at, group in result {
+    every earlier in 0..at {
+      every section in group.sections { not result[earlier].sections.has(section) }
+    }
+  }
+
   var labels = List.filled_by(section_count, section => section)
-  for join in joins {
+  for at, join in joins {
+    invariant labels.size == section_count
+    invariant every earlier in 0..at { has_one_label(joins[earlier], labels) }
+
+    spec before = labels
     merged = labels[join.one.from..join.one.to] + labels[join.other.from..join.other.to]
+    prove every section in 0..section_count {
+      if join.has(section) { merged.has(before[section]) }
+    } by {
+      prove if join.one.from <= section < join.one.to {
+        merged[section - join.one.from] == before[section]
+      }
+
+      prove if join.other.from <= section < join.other.to {
+        merged[join.one.to - join.one.from + section - join.other.from] == before[section]
+      }
+    }
+
     for edit label in labels {
       if merged.has(label) { label = merged[0] }
+    }
+
+    prove every section in 0..section_count {
+      labels[section] == if merged.has(before[section]) { merged[0] } else { before[section] }
     }
   }
 
@@ -90,6 +195,13 @@ const max_dead_ends = 20_000
 // Fixes the sections one at a time, each as near to its length as the joins allow. They're taken in
 // order, except that those that have caused dead ends go first, so that trouble is found early.
 fn Search.from(edit self, take choices: List<Choice>) -> List<Choice>? {
+  claim @joins == old @joins and @order == old @order
+  claim if result is some(found) {
+    are_within(found, old choices)
+      and (every section in @order { section < found.size and found[section].is_decided() })
+      and every join in @joins { can_be_even(join, found) }
+  }
+
   if not narrow(edit choices, @joins) { return none }
   undecided = @order.filter(section => choices[section].low < choices[section].high)
   section = undecided.min_by(each => -@dead_ends[each]) else return choices
@@ -98,6 +210,10 @@ fn Search.from(edit self, take choices: List<Choice>) -> List<Choice>? {
   target = @wishes[section].target else 0
   candidates = List.filled_by((high - low) / step + 1, index => low + index * step)
   for rows in candidates.sorted_by(rows => ((rows * millionths - target).abs(), -rows)) {
+    invariant @joins == old @joins and @order == old @order
+    invariant are_within(choices, old choices)
+
+    prove low <= rows <= high and (rows - low) % step == 0
     if @dead_ends.sum() > max_dead_ends { return none }
     choices[section] = Choice.only(rows, step)
     if @from(copy choices) is some(found) { return found }
@@ -110,9 +226,20 @@ fn Search.from(edit self, take choices: List<Choice>) -> List<Choice>? {
 // Drops the counts that no edge across a seam could match. Returns false if a section has none
 // left.
 fn narrow(edit choices: List<Choice>, joins: [Join]) -> Bool {
+  claim if result {
+    are_within(choices, old choices) and every join in joins { can_be_even(join, choices) }
+  }
+
   loop {
+    invariant are_within(choices, old choices)
+
     before = copy choices
-    for join in joins {
+    for at, join in joins {
+      invariant are_within(choices, before)
+      invariant if choices == before {
+        every earlier in 0..at { can_be_even(joins[earlier], before) }
+      }
+
       if not narrow_edge(edit choices, join.one, join.other) { return false }
       if not narrow_edge(edit choices, join.other, join.one) { return false }
     }
@@ -122,6 +249,9 @@ fn narrow(edit choices: List<Choice>, joins: [Join]) -> Bool {
 }
 
 fn narrow_edge(edit choices: List<Choice>, edge: Run, across: Run) -> Bool {
+  claim if result { are_within(choices, old choices) }
+  claim if result and choices == old choices { can_reach(edge, across, choices) }
+
   (low, high) = extent(choices, edge)
   (least, most) = extent(choices, across)
   for edit choice in choices[edge.from..edge.to] {

@@ -38,6 +38,12 @@ test "repeats that only meet far from the length are refused" {
   }
 }
 
+test "a tall repeat only gives leeway to the sections that it's linked to" {
+  wishes = [wish(400, 14), wish(400, 18), wish(1260, 126), wish(1260)]
+  expect settle(wishes, [join((0, 1), (1, 2)), join((2, 3), (3, 4))]) fails Problem { .. }
+  expect settle(wishes, [join((0, 1), (1, 2)), join((1, 2), (2, 3))]) == [126, 126, 126, 126]
+}
+
 // Together the seams make the two motifs equal, which can't be seen until all the rest are chosen.
 test "a tangle of seams is refused in good time" {
   plain = List.filled(10, wish(400))
