@@ -3,7 +3,7 @@ import ./as_planned { a_section_stays_knitted, are_worked, first_row, is_knitted
 import ./design { Design, Piece, Section, SewnEdge }
 import ./fabric { Fabric, Live }
 import ./gauge { Gauge }
-import ./lengths { lead_rows, plan_lengths }
+import ./lengths { are_fit_lengths, lead_rows, plan_lengths, rows_of }
 import ./motif { Motif, stockinette }
 import ./neckline { Neckline, plan_neck }
 import ./row { Span }
@@ -15,19 +15,22 @@ import ./widths { Width, are_as_asked, edge_stitches, join_up, plan_widths }
 pub data Knitted { widths: List<Width>, row_counts: List<Size>, neck: Neckline?, fabric: Fabric }
 
 spec fn Knitted.is_true_to(self, piece: Piece, gauge: Gauge) -> Bool {
-  join_up(@widths, piece.sections)
+  are_fit_lengths(@row_counts, piece.sections, @widths)
+    and join_up(@widths, piece.sections)
     and are_as_asked(@widths, piece.sections, gauge.stitches)
     and every at, section in piece.sections {
       is_knitted(@fabric.rows, at, section.motif, @widths, @row_counts)
     }
 }
 
+spec fn edge_rows(edge: SewnEdge, pieces: [Knitted]) -> Int {
+  rows_of(edge, pieces.map(piece => piece.row_counts))
+}
+
 // The result has an item for each of the design's pieces.
 pub fn compile(design: Design, gauge: Gauge) -> List<Knitted> {
   claim if succeeds {
-    every seam in design.seams {
-      rows_along(seam.one, result) == rows_along(seam.other, result)
-    }
+    every seam in design.seams { edge_rows(seam.one, result) == edge_rows(seam.other, result) }
   }
 
   claim if succeeds {
@@ -44,6 +47,10 @@ pub fn compile(design: Design, gauge: Gauge) -> List<Knitted> {
   lengths = plan_lengths(design, widths, gauge.rows)
   var pieces = List<Knitted>()
   for at, piece in design.pieces {
+    invariant every index, done in pieces {
+      index < lengths.size and done.row_counts == lengths[index]
+    }
+
     invariant pieces.size == at
       and every index, done in pieces { done.is_true_to(design.pieces[index], gauge) }
 
@@ -52,16 +59,13 @@ pub fn compile(design: Design, gauge: Gauge) -> List<Knitted> {
     pieces.push(Knitted { widths: widths[at], row_counts: lengths[at], neck, fabric })
   }
 
-  for seam in design.seams {
-    if rows_along(seam.one, pieces) != rows_along(seam.other, pieces) {
-      panic("the lengths were planned so that every seam is even")
-    }
-  }
-
+  prove pieces.map(piece => piece.row_counts) == lengths
   pieces
 }
 
 pub fn rows_along(edge: SewnEdge, pieces: [Knitted]) -> Int {
+  claim result == edge_rows(edge, pieces)
+
   pieces[edge.piece].row_counts[edge.from..edge.to].sum()
 }
 

@@ -37,3 +37,7 @@ pub data Seam { line: Int, one: SewnEdge, other: SewnEdge }
 
 // The side of a piece, along its sections from index `from` up to `to`.
 pub data SewnEdge { piece: Size, from: Size, to: Size } where from < to
+
+pub fn SewnEdge.lies_in(self, pieces: [Piece]) -> Bool {
+  @piece < pieces.size and @to <= pieces[@piece].sections.size
+}

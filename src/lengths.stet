@@ -10,12 +10,60 @@ pub fn lead_rows(width: Width) -> Size {
   if width.is_respaced { 2 } else { 0 }
 }
 
+// After any rows that change the count, a section has pairs of rows, and whole repeats if it asks.
+spec fn is_fit_length(rows: Int, section: Section, width: Width) -> Bool {
+  :knit(stretch) = section.work else return rows == 2
+  in_motif = rows - if width.is_respaced { 2 } else { 0 }
+  in_motif >= 2
+    and in_motif % 2 == 0
+    and (not stretch.has_whole_repeats or in_motif % section.motif.rows.size == 0)
+}
+
+pub spec fn are_fit_lengths(row_counts: [Size], sections: [Section], widths: [Width]) -> Bool {
+  row_counts.size == sections.size
+    and widths.size >= sections.size
+    and every at, section in sections { is_fit_length(row_counts[at], section, widths[at]) }
+}
+
+pub spec fn rows_of(edge: SewnEdge, lengths: [List<Size>]) -> Int {
+  row_counts = lengths.get(edge.piece) else return 0
+  (row_counts.slice(edge.from, edge.to) else []).sum()
+}
+
 // `widths` and the result have a list for each piece, with an item for each of its sections.
 pub fn plan_lengths(design: Design, widths: [List<Width>], per_cm: PerCm) -> List<List<Size>> {
+  require design.seams.all(
+    seam => seam.one.lies_in(design.pieces) and seam.other.lies_in(design.pieces)
+  )
+  require widths.size == design.pieces.size
+  claim if succeeds {
+    every seam in design.seams { rows_of(seam.one, result) == rows_of(seam.other, result) }
+  }
+
+  claim if succeeds {
+    result.size == design.pieces.size and every at, piece in design.pieces {
+      are_fit_lengths(result[at], piece.sections, widths[at])
+    }
+  }
+
   var wishes = List<Wish>(), starts = List<Size>()
   for index, piece in design.pieces {
+    invariant starts.size == index
+    invariant every earlier in 0..index {
+      are_wished(design.pieces[earlier].sections, widths[earlier], wishes, starts[earlier])
+    }
+
     starts.push(wishes.size)
-    for at, section in piece.sections { wishes.push(wish_for(section, widths[index][at], per_cm)) }
+    for at, section in piece.sections {
+      invariant every earlier in 0..index {
+        are_wished(design.pieces[earlier].sections, widths[earlier], wishes, starts[earlier])
+      }
+
+      invariant wishes.size == starts[index] + at
+        and are_wished(piece.sections[..at], widths[index], wishes, starts[index])
+
+      wishes.push(wish_for(section, widths[index][at], per_cm))
+    }
   }
 
   joins = design.seams.map(seam => Join {
@@ -25,10 +73,30 @@ pub fn plan_lengths(design: Design, widths: [List<Width>], per_cm: PerCm) -> Lis
   })
 
   rows = settle(wishes, joins)
-  List.filled_by(
+  lengths = List.filled_by(
     starts.size,
     index => copy rows[starts[index]..][..design.pieces[index].sections.size],
   )
+
+  prove every at, seam in design.seams {
+    rows_of(seam.one, lengths) == rows_of(seam.other, lengths)
+  } by {
+    prove joins[at].is_even_in(rows)
+    prove lengths[seam.one.piece][seam.one.from..seam.one.to]
+      == rows[joins[at].one.from..joins[at].one.to]
+    prove lengths[seam.other.piece][seam.other.from..seam.other.to]
+      == rows[joins[at].other.from..joins[at].other.to]
+  }
+
+  prove every index, piece in design.pieces {
+    every at, section in piece.sections {
+      is_fit_length(lengths[index][at], section, widths[index][at])
+    }
+  } by {
+    a_met_wish_fits(wishes[starts[index] + at], lengths[index][at], section, widths[index][at])
+  }
+
+  lengths
 }
 
 fn run_along(edge: SewnEdge, starts: [Size]) -> Run {
@@ -36,6 +104,8 @@ fn run_along(edge: SewnEdge, starts: [Size]) -> Run {
 }
 
 fn wish_for(section: Section, width: Width, per_cm: PerCm) -> Wish {
+  claim is_wish_for(result, section, width)
+
   :knit(stretch) = section.work
     else return Wish { counts: Counts { least: 2, step: 2 }, target: none }
   height = if stretch.has_whole_repeats { section.motif.height() } else { 1 }
@@ -44,4 +114,25 @@ fn wish_for(section: Section, width: Width, per_cm: PerCm) -> Wish {
     counts: Counts { least: lead_rows(width) + step, step },
     target: ideal(stretch.length, per_cm),
   }
+}
+
+spec fn is_wish_for(wish: Wish, section: Section, width: Width) -> Bool {
+  is_fit_length(wish.counts.least, section, width) and match section.work {
+    :knit(stretch) => wish.counts.step % 2 == 0
+      and (not stretch.has_whole_repeats or wish.counts.step % section.motif.rows.size == 0)
+    :bind_off(_) => wish.target is none
+  }
+}
+
+// Whether the wishes from index `start` on are those of these sections.
+spec fn are_wished(sections: [Section], widths: [Width], wishes: [Wish], start: Int) -> Bool {
+  start >= 0
+    and start + sections.size <= wishes.size
+    and sections.size <= widths.size
+    and every at, section in sections { is_wish_for(wishes[start + at], section, widths[at]) }
+}
+
+proof fn a_met_wish_fits(wish: Wish, rows: Int, section: Section, width: Width) {
+  require is_wish_for(wish, section, width), wish.is_met_by(rows)
+  claim is_fit_length(rows, section, width)
 }
