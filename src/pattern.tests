@@ -232,3 +232,82 @@ test "the motif stays in its columns, however the edges and the neck move" (garm
     }
   }
 }
+
+type Few = Int where 1 <= it <= 9
+type Reach = Int where 0 <= it <= 30
+
+data Band { length: Few, extra_width: Small?, end_width: Reach?, chart: Chart?, bind_off: Few? }
+
+// A piece that no designer would draw. It may be a few stitches wide, come to a point, or flare out
+// within two rows.
+data Oddity { stitches: Tenths, rows: Tenths, width: Few, bands: [Band; 3], neck: (Few, Few)? }
+
+fn Oddity.source(self) -> Text {
+  var text = "", width: Int = @width
+  for chart in Chart.all {
+    text.add("motif {chart.name}, plus {chart.plus}\n  {chart.rows.replace("/", "\n  ")}\n")
+  }
+
+  text.add("piece odd\n")
+  for at, band in @bands {
+    text.add("  band{at}: {band.length} cm long")
+    if at == 0 or band.extra_width is not none {
+      width = max(width + (band.extra_width else 0), 1)
+      text.add(", {width} cm wide")
+    }
+
+    if band.end_width is some(end) {
+      width = end
+      text.add(", to {end} cm wide")
+    }
+
+    if band.chart is some(chart) { text.add(", in {chart.name}") }
+    text.add("\n")
+    if band.bind_off is some(tenths) { text.add("  step{at}: bind off 0.{tenths} cm\n") }
+  }
+
+  if @neck is some((across, down)) { text.add("  neck: {across} cm wide, {down} cm deep\n") }
+  text
+}
+
+// These are all the reasons that NOTES.md gives for refusing such a piece.
+const refusals: List<Text> = [
+  "at most double or halve",
+  "too narrow here",
+  "the neck is too wide",
+  "can't reach below",
+]
+
+test "an odd piece is refused for a reason, or can be knitted as it's measured" (odd: Oddity) {
+  design = read_design(odd.source())
+  gauge = Gauge {
+    stitches: PerCm(Number.units(odd.stitches * 50)),
+    rows: PerCm(Number.units(odd.rows * 50)),
+  }
+
+  pieces = compile(design, gauge) catch problem {
+    expect refusals.any(reason => problem.message.contains(reason))
+    return
+  }
+
+  pattern = pattern_text(design, gauge, pieces, :compact)
+  piece = knit(pattern)[0]
+  expect piece.rows == knit(pattern_text(design, gauge, pieces, :every_row))[0].rows
+
+  // Each line of the table ends like this: `band1  2.0  (2)  5.0 to 3.0  (5 to 3)`.
+  table_rows = pattern.lines().map(line => line.trim_prefix("odd").words().list())
+  var done = 0
+  for at, rows in section_rows(pattern) {
+    name = design.pieces[0].sections[at].name
+    line = table_rows.first_where(words => words.first() == name) else panic("it's in the table")
+    numbers = line.filter(word => word[0].is_digit() and not word.ends_with(")"))
+    done += rows
+    expect numbers[0] == centimeters(2 * rows, odd.rows)
+    if piece.rows[done - 1].size == 1 {
+      expect numbers[numbers.size - 1]
+        == centimeters(2 * (count_after(piece, done) - 2), odd.stitches)
+    }
+  }
+
+  expect done == piece.rows.size
+}
