@@ -49,6 +49,11 @@ test "whole repeats are counted after the rows that change the count" {
   expect piece.row_counts == [12, 8]
 }
 
+test "a length rounds to the nearest pair of rows, and a tie rounds up" {
+  piece = pieces_of("piece a\n lower: 4.499 cm long, 3 cm wide\n upper: 4.5 cm long")[0]
+  expect piece.row_counts == [8, 10]
+}
+
 // The stitches on each shoulder, in the order they're worked, after each row of the neck.
 fn shoulders(neck: Str) -> List<(Int, Int)> {
   piece = pieces_of("piece a\n body: 5 cm long, 20 cm wide\n neck: {neck}")[0]
@@ -58,6 +63,7 @@ fn shoulders(neck: Str) -> List<(Int, Int)> {
 test "a neck is bound off in the middle, and then widens evenly" {
   expect shoulders("8 cm wide, 3 cm deep") == [(9, 9), (9, 9), (8, 8), (8, 8), (7, 7), (7, 7)]
   expect shoulders("8 cm wide, 1 cm deep") == [(7, 7), (7, 7)]
+  expect shoulders("8 cm wide, 2 cm deep, 6 cm flat") == [(8, 8), (8, 8), (7, 7), (7, 7)]
 }
 
 test "a shallow V is bound off in steps, where each shoulder's row starts at the neck" {

@@ -96,6 +96,23 @@ test "edges that would round apart are given the same rows" with scenarios {
   })
 }
 
+test "a neck is measured and announced, and both shoulders' stitches are in the key"
+    with scenarios {
+  design = """
+    piece front
+      body: 1 cm long, 12 cm wide
+      yoke: 2 cm long
+      neck: 4 cm wide, 2 cm deep, 2 cm flat
+    """
+  with_tool(() => {
+    printed = run_command("- --stitches 1 --rows 2", input: design).stdout
+    expect printed.lines().any(line => line.words().list() == ["neck", "2.0", "(2)", "4.0", "(4)"])
+    expect printed.count("The neck opens") == 1
+    expect printed.contains("yoke: 4 rows in stockinette\n  The neck opens in row 3. ")
+    expect printed.contains("\nk2tog: ") and printed.contains("\nssk: ")
+  })
+}
+
 test "--size picks the measurements" with scenarios {
   design = "sizes S L\npiece scarf\n  all: 9 cm long, 10/20 cm wide"
   with_tool(() => {

@@ -17,11 +17,13 @@ test "a motif has to keep its count, within a row and between rows" {
   expect complaint("motif a\n k2 yo")
     == "2: this row uses 2 stitches but makes 3, and a motif has to keep its count"
   expect complaint("motif a\n k2\n k3") == "3: this row uses 3 stitches, but the row before left 2"
+  expect complaint("motif a\n k3\n k2") == "3: this row uses 2 stitches, but the row before left 3"
 }
 
 test "a cable never comes up on the wrong side" {
   expect complaint("motif a\n c4f\n k4") == "accepted"
   expect complaint("motif a\n k4\n c4f").starts_with("3: c4f is only worked on the right side")
+  expect complaint("motif a\n k4\n k4\n k4\n c4f").starts_with("5: c4f is only worked on the right")
   expect complaint("motif a\n c4f\n k4\n k4").starts_with("2: c4f is only worked on the right side")
 }
 

@@ -20,6 +20,15 @@ test "a plain section follows whole repeats, and two motifs meet at a count that
   expect settle([wish(400, 8), wish(400, 12)], [join((0, 1), (1, 2))]) == [48, 48]
 }
 
+test "whole repeats keep their count, even if a shorter plain section has to give way" {
+  expect settle([wish(100), wish(420, 4), wish(520, 8)], [join((0, 2), (2, 3))]) == [12, 44, 56]
+  expect settle([wish(60), wish(420, 4), wish(480, 8)], [join((0, 2), (2, 3))]) == [4, 44, 48]
+}
+
+test "a tie in a seam rounds up" {
+  expect settle([wish(410), wish(410)], [join((0, 1), (1, 2))]) == [42, 42]
+}
+
 test "a sleeve matches both the front and the back" {
   wishes = [wish(112), wish(312), wish(424), wish(208), wish(216)]
   expect settle(wishes, [join((2, 3), (0, 2)), join((2, 3), (3, 5))]) == [12, 30, 42, 20, 22]
@@ -53,6 +62,13 @@ test "a tangle of seams is refused in good time" {
 
 fn is_even(join: Join, rows: [Size]) -> Bool {
   rows[join.one.from..join.one.to].sum() == rows[join.other.from..join.other.to].sum()
+}
+
+test "a tangle that has an answer is solved, though it takes hundreds of dead ends" {
+  wishes = [2, 4, 2, 8, 14, 2, 2, 14].map(step => wish(380, step))
+  joins = [join((4, 7), (1, 4)), join((0, 6), (2, 8)), join((0, 6), (1, 7))]
+  rows = settle(wishes, joins)
+  expect joins.all(each => is_even(each, rows))
 }
 
 type Tenths = Int where 1 <= it <= 200

@@ -45,3 +45,15 @@ test "widths that can't be knitted are refused" {
     "b: 1 cm long, {each("4", "21")} cm wide",
   ]) fails Problem { line: 3, .. }
 }
+
+test "a row can exactly double or halve the count, and all but the edges can be bound off" {
+  first = "a: 4 cm long, 10 cm wide"
+  expect counts_of([first, "b: 1 cm long, 20 cm wide"]) == [(20, 20), (40, 40)]
+  expect counts_of([first, "b: 1 cm long, 5 cm wide"]) == [(20, 20), (10, 10)]
+  expect counts_of([first, "b: bind off 5 cm"]) == [(20, 20), (20, 0)]
+}
+
+test "a motif above an underarm is fitted to the width that's left" {
+  expect counts_of(["a: 4 cm long, 30 cm wide", "b: bind off 3 cm", "c: 4 cm long, in lace"])
+    == [(60, 60), (60, 48), (49, 49)]
+}

@@ -19,3 +19,11 @@ done
 "$PROGRAM" "$examples/raglan.knit" --size 4y --stitches 2.2 --rows 3 > out
 grep -qxF '  Rows 19-74: repeat rows 15-18 14 times. [75]' out
 grep -qxF 'Sew the two edges of sleeve rows 1-84 together, 84 rows each.' out
+
+# A pattern that couldn't be written mustn't look as if it had been.
+if [ -c /dev/full ]; then
+  code=0
+  "$PROGRAM" "$examples/cabled-vest.knit" --stitches 2 --rows 3 > /dev/full 2> error || code=$?
+  [ "$code" = 3 ]
+  grep -q '^sweater: the pattern is incomplete' error
+fi
