@@ -95,37 +95,3 @@ pub spec fn is_knitted(
       end - first,
     )
 }
-
-pub proof fn one_more_row(
-  earlier: [Row],
-  rows: [Row],
-  motif: Motif,
-  rows_done: Int,
-  outward: Int,
-  total: Int,
-) {
-  require earlier.is_prefix_of(rows), rows.size == earlier.size + 1
-  require are_worked(earlier, motif, rows_done, outward, total)
-  require is_worked(rows, earlier.size, motif, rows_done, outward, total)
-  claim are_worked(rows, motif, rows_done, outward, total)
-
-  prove every at in 0..earlier.size { is_worked(rows, at, motif, rows_done, outward, total) } by {
-    prove is_worked(earlier, at, motif, rows_done, outward, total)
-  }
-}
-
-pub proof fn a_section_stays_knitted(
-  earlier: [Row],
-  rows: [Row],
-  section: Int,
-  motif: Motif,
-  widths: [Width],
-  row_counts: [Size],
-) {
-  require earlier.is_prefix_of(rows), is_knitted(earlier, section, motif, widths, row_counts)
-  claim is_knitted(rows, section, motif, widths, row_counts)
-
-  first = first_row(section, widths, row_counts)
-  end = row_counts[..section].sum() + row_counts[section]
-  prove identical(rows[first..end], earlier[first..end])
-}

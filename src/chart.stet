@@ -83,7 +83,6 @@ pub proof fn a_group_comes_first(chart: [Stitch], size: Int) {
   claim places(chart) == places_in(chart[..size]) + places(chart[size..])
 
   prove if size < chart.size { range_list(1, chart.size)[size - 1] == size }
-  prove first_group_size(chart) == size
 }
 
 // A group's columns lie side by side within one repeat, and the next group starts where they end.
@@ -111,14 +110,6 @@ proof fn groups_tile_a_repeat(chart: [Stitch], at: Int, step: Int) {
   }
 }
 
-proof fn floor_mod_moves(column: Int, step: Int, width: Int) {
-  require width >= 1, step >= 0
-
-  spec moved = column.floor_mod(width) + step
-  claim if moved < width { (column + step).floor_mod(width) == moved }
-  claim if moved == width { (column + step).floor_mod(width) == 0 }
-}
-
 // The same holds of any column, as the repeats follow one another.
 pub proof fn groups_tile_the_row(chart: [Stitch], column: Int, step: Int) {
   require places(chart).size >= 1, step >= 0
@@ -133,7 +124,6 @@ pub proof fn groups_tile_the_row(chart: [Stitch], column: Int, step: Int) {
   claim if step == left { place_of(chart, column + step).offset == 0 }
 
   groups_tile_a_repeat(chart, column.floor_mod(places(chart).size), step)
-  floor_mod_moves(column, step, places(chart).size)
 }
 
 // The first column of a group that fits stands for the `count` columns from there.

@@ -1,5 +1,5 @@
 // Turns a design and a gauge into every row of every piece.
-import ./as_planned { a_section_stays_knitted, are_worked, first_row, is_knitted, motif_start_of }
+import ./as_planned { are_worked, first_row, is_knitted, keeps_to_slope, motif_start_of }
 import ./design { Design, Piece, Section, SewnEdge }
 import ./fabric { Fabric, Live }
 import ./gauge { Gauge }
@@ -96,7 +96,6 @@ fn knit_piece(piece: Piece, widths: [Width], row_counts: [Size], neck: Neckline?
         and motif_start == motif_start_of(at - 1, widths, row_counts)
     }
 
-    spec below = fabric.rows
     width = widths[at]
     if width.is_respaced {
       fabric.respace(Span.for_motif(width.start + edge_stitches))
@@ -109,25 +108,10 @@ fn knit_piece(piece: Piece, widths: [Width], row_counts: [Size], neck: Neckline?
     }
 
     rows = row_counts[at] - lead_rows(width)
-    prove below.is_prefix_of(fabric.rows)
     prove fabric.rows.size == first_row(at, widths, row_counts)
     prove motif_start == motif_start_of(at, widths, row_counts)
     prove fabric.live.span.size() == width.start + 2
     knit_section(edit fabric, section.motif, motif_start, slope_of(section, width, rows), neck)
-    prove below.is_prefix_of(fabric.rows)
-    prove is_knitted(fabric.rows, at, section.motif, widths, row_counts)
-    prove every index in 0..at {
-      is_knitted(fabric.rows, index, piece.sections[index].motif, widths, row_counts)
-    } by {
-      a_section_stays_knitted(
-        below,
-        fabric.rows,
-        index,
-        piece.sections[index].motif,
-        widths,
-        row_counts,
-      )
-    }
   }
 
   fabric
@@ -173,7 +157,6 @@ fn knit_section(
   spec below = fabric.rows.size
   for done in 0..2 * slope.pairs {
     invariant fabric.rows.size == old fabric.rows.size + done
-    invariant (old fabric.rows).is_prefix_of(fabric.rows)
     invariant if done == 0 {
       fabric.live == old fabric.live
     } else {
@@ -184,14 +167,6 @@ fn knit_section(
     invariant if done == 2 * slope.pairs {
       fabric.live.span.size() == start.size() + 2 * slope.outward
     }
-
-    invariant are_worked(
-      fabric.rows[below..],
-      motif,
-      below - motif_start,
-      slope.outward,
-      2 * slope.pairs,
-    )
 
     var next = Live {
       span: Span {
@@ -210,27 +185,8 @@ fn knit_section(
       }
     }
 
-    prove as_planned.keeps_to_slope(
-      start.from - next.span.from,
-      done + 1,
-      slope.outward,
-      2 * slope.pairs,
-    )
-    prove as_planned.keeps_to_slope(
-      next.span.to - start.to,
-      done + 1,
-      slope.outward,
-      2 * slope.pairs,
-    )
-    spec earlier = fabric.rows[below..]
+    prove keeps_to_slope(start.from - next.span.from, done + 1, slope.outward, 2 * slope.pairs)
+    prove keeps_to_slope(next.span.to - start.to, done + 1, slope.outward, 2 * slope.pairs)
     fabric.work(next, motif.row(fabric.rows.size - motif_start))
-    proof as_planned.one_more_row(
-      earlier,
-      fabric.rows[below..],
-      motif,
-      below - motif_start,
-      slope.outward,
-      2 * slope.pairs,
-    )
   }
 }

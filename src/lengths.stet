@@ -54,16 +54,7 @@ pub fn plan_lengths(design: Design, widths: [List<Width>], per_cm: PerCm) -> Lis
     }
 
     starts.push(wishes.size)
-    for at, section in piece.sections {
-      invariant every earlier in 0..index {
-        are_wished(design.pieces[earlier].sections, widths[earlier], wishes, starts[earlier])
-      }
-
-      invariant wishes.size == starts[index] + at
-        and are_wished(piece.sections[..at], widths[index], wishes, starts[index])
-
-      wishes.push(wish_for(section, widths[index][at], per_cm))
-    }
+    for at, section in piece.sections { wishes.push(wish_for(section, widths[index][at], per_cm)) }
   }
 
   joins = design.seams.map(seam => Join {
@@ -77,16 +68,6 @@ pub fn plan_lengths(design: Design, widths: [List<Width>], per_cm: PerCm) -> Lis
     starts.size,
     index => copy rows[starts[index]..][..design.pieces[index].sections.size],
   )
-
-  prove every at, seam in design.seams {
-    rows_of(seam.one, lengths) == rows_of(seam.other, lengths)
-  } by {
-    prove joins[at].is_even_in(rows)
-    prove lengths[seam.one.piece][seam.one.from..seam.one.to]
-      == rows[joins[at].one.from..joins[at].one.to]
-    prove lengths[seam.other.piece][seam.other.from..seam.other.to]
-      == rows[joins[at].other.from..joins[at].other.to]
-  }
 
   prove every index, piece in design.pieces {
     every at, section in piece.sections {

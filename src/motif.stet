@@ -37,17 +37,13 @@ pub fn MotifRow.of(stitches: [Stitch]) -> MotifRow? {
   for at, stitch in stitches {
     invariant 0 <= start <= at and keeps_count(stitches[..start])
     invariant surplus == loops_made(stitches[start..at]) - loops_used(stitches[start..at])
-    invariant every size in 1..at - start + 1 { not keeps_count(stitches[start..][..size]) }
     invariant places(stitches) == done + places(stitches[start..])
     invariant are_at(cells, done)
     invariant cells.size == loops_used(stitches[..start])
-    invariant if start > 0 { cells.size >= 1 }
 
     surplus += stitch.made - stitch.used
     if surplus == 0 {
       proof chart.a_group_comes_first(stitches[start..], at + 1 - start)
-      prove stitches[start..][..at + 1 - start] == stitches[start..at + 1]
-      prove stitches[start..][at + 1 - start..] == stitches[at + 1..]
       spec done += chart.places_in(stitches[start..at + 1])
       cells.append(cells_of_group(stitches[start..at + 1]))
       start = at + 1

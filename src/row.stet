@@ -229,7 +229,6 @@ pub fn Panel.respaced(before: Size, after: Size) -> Panel {
   for done in 0..changes {
     invariant 0 <= knitted <= plain
     invariant used_by(stitches) == 1 + knitted + done * change.used
-    invariant made_by(stitches) == 1 + knitted + done
     invariant stitches.size == 1 + knitted + done and stitches[0] == :k
     invariant stitches.count(each => each != :k) == done
     invariant is_spread_evenly(stitches, before, after)

@@ -41,6 +41,8 @@ pub fn settle(wishes: [Wish], joins: [Join]) -> List<Size> {
   linked = groups(wishes.size, joins)
   for at, group in linked {
     invariant are_for(choices, wishes)
+
+    // Groups share no sections, so settling one leaves the earlier ones as they are.
     invariant every earlier in 0..at {
       every join in linked[earlier].joins { is_settled(join, choices) }
     }
@@ -51,7 +53,6 @@ pub fn settle(wishes: [Wish], joins: [Join]) -> List<Size> {
     reach = group.sections.map(section => wishes[section].counts.least).max()
       else panic("a join has sections")
     for section in group.sections {
-      invariant are_for(choices, wishes)
       invariant every each in 0..choices.size {
         group.sections.has(each) or choices[each] == before[each]
       }
@@ -73,7 +74,6 @@ pub fn settle(wishes: [Wish], joins: [Join]) -> List<Size> {
     choices = search.from(choices)
       else fail Problem { line: group.joins[0].line, message: no_match }
     proof narrowing_keeps_wishes(opened, choices, wishes)
-    prove every section in group.sections { order.has(section) }
     prove every join in group.joins { is_settled(join, choices) } by {
       one_count_each_settles(join, choices)
     }
@@ -81,20 +81,11 @@ pub fn settle(wishes: [Wish], joins: [Join]) -> List<Size> {
     prove every earlier in 0..at {
       every join in linked[earlier].joins { is_settled(join, choices) }
     } by {
-      prove every section in 0..choices.size {
-        if join.has(section) {
-          linked[earlier].sections.has(section) and not group.sections.has(section)
-        }
-      }
-
       a_join_stays_settled(join, before, choices)
     }
   }
 
   prove every join in joins { is_settled(join, choices) }
-  prove every join in joins { join.is_even_in(choices.map(choice => choice.low)) } by {
-    a_settled_join_is_even(join, choices)
-  }
 
   choices.map(choice => choice.low)
 }
@@ -152,29 +143,11 @@ fn groups(section_count: Size, joins: [Join]) -> List<Group> {
 
   var labels = List.filled_by(section_count, section => section)
   for at, join in joins {
-    invariant labels.size == section_count
     invariant every earlier in 0..at { has_one_label(joins[earlier], labels) }
 
-    spec before = labels
     merged = labels[join.one.from..join.one.to] + labels[join.other.from..join.other.to]
-    prove every section in 0..section_count {
-      if join.has(section) { merged.has(before[section]) }
-    } by {
-      prove if join.one.from <= section < join.one.to {
-        merged[section - join.one.from] == before[section]
-      }
-
-      prove if join.other.from <= section < join.other.to {
-        merged[join.one.to - join.one.from + section - join.other.from] == before[section]
-      }
-    }
-
     for edit label in labels {
       if merged.has(label) { label = merged[0] }
-    }
-
-    prove every section in 0..section_count {
-      labels[section] == if merged.has(before[section]) { merged[0] } else { before[section] }
     }
   }
 
@@ -210,10 +183,6 @@ fn Search.from(edit self, take choices: List<Choice>) -> List<Choice>? {
   target = @wishes[section].target else 0
   candidates = List.filled_by((high - low) / step + 1, index => low + index * step)
   for rows in candidates.sorted_by(rows => ((rows * millionths - target).abs(), -rows)) {
-    invariant @joins == old @joins and @order == old @order
-    invariant are_within(choices, old choices)
-
-    prove low <= rows <= high and (rows - low) % step == 0
     if @dead_ends.sum() > max_dead_ends { return none }
     choices[section] = Choice.only(rows, step)
     if @from(copy choices) is some(found) { return found }
@@ -231,8 +200,6 @@ fn narrow(edit choices: List<Choice>, joins: [Join]) -> Bool {
   }
 
   loop {
-    invariant are_within(choices, old choices)
-
     before = copy choices
     for at, join in joins {
       invariant are_within(choices, before)

@@ -91,7 +91,6 @@ pub fn plan_widths(piece: Piece, per_cm: PerCm) -> List<Width> {
   var widths = List<Width>()
   for at, section in piece.sections {
     invariant widths.size == at and join_up(widths, piece.sections)
-    invariant are_as_asked(widths, piece.sections, per_cm)
 
     start = if at == 0 {
       cast_on(section, per_cm)

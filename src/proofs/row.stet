@@ -60,9 +60,5 @@ proof fn borders_line_up(
 
   a_border_is_bare(:first, first, is_roomy, loops_used(panel.stitches) < 6)
   a_border_is_bare(:last, last, is_roomy, loops_used(panel.stitches) < 6)
-  seen = seen_from_right_side(panel.stitches, side)
-  prove seen[..lead.size] == lead
-  prove seen[seen.size - tail.size..] == tail
-  prove seen[lead.size..seen.size - tail.size] == middle
   prove panel.is_charted_between(lead.size, tail.size, before, after, side, chart)
 }

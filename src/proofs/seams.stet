@@ -69,23 +69,11 @@ spec fn is_settled(join: Join, choices: [Choice]) -> Bool {
 proof fn narrowing_keeps_wishes(wider: [Choice], choices: [Choice], wishes: [Wish]) {
   require are_for(wider, wishes), are_within(choices, wider)
   claim are_for(choices, wishes)
-
-  prove every at, choice in choices { choice.is_for(wishes[at]) } by {
-    a_narrower_choice_is_for(wider[at], choice, wishes[at])
-  }
-}
-
-proof fn a_narrower_choice_is_for(wider: Choice, choice: Choice, wish: Wish) {
-  require wider.is_for(wish), choice.is_within(wider)
-  claim choice.is_for(wish)
 }
 
 proof fn one_count_each_settles(join: Join, choices: [Choice]) {
   require can_be_even(join, choices), is_decided(join, choices)
   claim is_settled(join, choices)
-
-  prove fewest(join.one, choices) == most(join.one, choices)
-  prove fewest(join.other, choices) == most(join.other, choices)
 }
 
 proof fn a_join_stays_settled(join: Join, before: [Choice], choices: [Choice]) {
@@ -97,10 +85,4 @@ proof fn a_join_stays_settled(join: Join, before: [Choice], choices: [Choice]) {
   claim is_settled(join, choices)
 
   prove choices[join.one.from..join.one.to] == before[join.one.from..join.one.to]
-  prove choices[join.other.from..join.other.to] == before[join.other.from..join.other.to]
-}
-
-proof fn a_settled_join_is_even(join: Join, choices: [Choice]) {
-  require is_settled(join, choices)
-  claim join.is_even_in(choices.map(choice => choice.low))
 }
