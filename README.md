@@ -66,13 +66,22 @@ Names are single words. A measurement is one number, or one for each size with `
 **A seam** names two edges that are sewn row for row, each as one section or a run such as `hem..body`. You give them equal lengths, and they get equal numbers of rows.
 
 ## What's proved, and what's tested
-These are proved, whenever a pattern comes out, given the table of how many loops each stitch uses and makes. It isn't proved that the program never stops with an internal error.
-- Each row that's worked out uses exactly the stitches that the cast-on or the row before left, on both shoulders together.
-- Any part of a motif's row, wherever it's cut off, makes as many stitches as it uses.
-- A slope ends on exactly its count, and is within half a stitch of the straight line after each pair of rows. Laying out a piece from its slopes is only tested.
-- Rounding picks the nearest of the counts that it's offered, and a count is turned into the nearest millimeter. Which counts suit a motif, and which are measured, is only tested.
-- Folded rows unfold to the same rows, and repeating "to last 3 sts" gives the same stitches as the full row. Putting them into words is only tested.
+The proofs start from a design that has been read, and end at the rows that are worked out, before they're put into words. They hold whenever a pattern comes out.
 
-That sewn edges have equal numbers of rows is checked on every run, before anything is printed.
+These are proved:
+- **Counts.** Each row uses exactly the stitches that the cast-on or the row before left, on both shoulders together. Any part of a motif's row, wherever it's cut off, makes as many stitches as it uses.
+- **The motif stays aligned.** Between the edge stitches and their shaping, each row is the chart's next row, with every stitch in its own column, on either side of the work and on both shoulders. Plain stitches only stand in for a cable or a lace group that an edge or its shaping cuts through. The motif only starts afresh where it's new, or the count is changed across a row.
+- **Seams.** Edges that are sewn together have equal numbers of rows. Every section has an even number, and whole repeats if you asked for them.
+- **Widths.** Where a motif starts, the count is whole repeats plus its extra stitches. A new width is met to within half a repeat, unless one repeat is already too wide. The top of a shaped section is planned to within a stitch, unless rounding has put its start beyond that. Each section is knitted from and to exactly its planned counts, taking a neck's opening as part of the width.
+- **Even shaping.** A piece's outer edges are within half a stitch of the straight line after each pair of rows, and in between they're at most a row ahead of it or behind it. A slope never turns back, and only binds off at a row's start or casts on at its end. In a row that changes the count evenly, each increase or decrease is within half a stitch of the middle of its share.
+- **Rounding** picks the nearest of the counts that it's offered, and a count is turned into the nearest millimeter.
+- **Repeats.** Folded rows unfold to the same rows, and repeating "to last 3 sts" gives the same stitches as the full row.
 
-The rest is tested, including reading a design and keeping the motif aligned. A simulated knitter follows the printed patterns of generated garments, and checks each count, each seam, the measurements and the motif's columns.
+These are only tested:
+- The tables of stitches, which the proofs trust: the loops that each uses and makes, what it becomes on the wrong side, its plain stand-in and its words in the key. The tests check every entry.
+- Reading a design, and printing the pattern and its measurements.
+- That a section's rows are near its length, and which section gives way in a seam.
+- A neck's size, place and slope, and where the two plain rows go that change a count.
+- That a sound design is accepted. It isn't proved that the search for even seams finds an answer if there is one, or that the program never stops with an internal error.
+
+A simulated knitter follows the printed patterns of generated garments, and checks each count, each seam, the measurements and every stitch of the motif. It checks the counts and measurements of tiny, pointed and steep pieces too.
