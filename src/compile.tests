@@ -83,3 +83,26 @@ test "a neck has to leave shoulders, and lie within the last motif" {
 test "a neck as deep as the last motif starts after the rows that change the count" {
   expect shoulders("8 cm wide, 3 cm deep\n yoke: 3 cm long, 22 cm wide").size == 4
 }
+
+// A strip of 20 cm squares, each in whole repeats of its motif.
+fn strip(name: Str, motifs: Str) -> Text {
+  var text = "piece {name}\n"
+  for at, motif in motifs.words().list() {
+    text.add(" square{at + 1}: 20 cm long, 20 cm wide, in {motif}, whole repeats\n")
+  }
+
+  text
+}
+
+// The nearest counts make 386 rows and 390. Moving four squares by one repeat makes both 386.
+test "two strips of a patchwork blanket get equal rows" {
+  design = read_design(
+    "motif eight\n{" k\n".repeat(8)}motif ten\n{" p\n".repeat(10)}"
+      + strip("left", "eight eight eight eight eight ten eight eight")
+      + strip("right", "ten ten eight eight eight ten eight eight")
+      + "sew left square1..square8 to right square1..square8"
+  )
+
+  pieces = compile(design, Gauge { stitches: 2, rows: 2.4 })
+  expect pieces.map(piece => piece.fabric.rows.size) == [386, 386]
+}
