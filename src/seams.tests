@@ -102,3 +102,52 @@ test "it's refused only if trying every count finds nothing" (
     expect wishes[at].counts.has(count) and (count - wishes[at].nearest()).abs() <= 6
   }
 }
+
+type Height = Int where 2 <= it <= 12
+type Rows = Int where 20 <= it <= 64
+type Pick = Int where 0 <= it <= 2
+
+// A square in one of the blanket's three motifs, which may start with a change of count.
+data Square { motif: Pick, is_respaced: Bool }
+
+// Every total that a strip could have, if no square moves further than `reach`.
+fn totals_by_trying(strip: [Wish], reach: Int) -> Set<Int> {
+  var totals = Set.of([0])
+  for square in strip {
+    var longer = Set<Int>()
+    for rows in square.nearest() - reach..=square.nearest() + reach {
+      if not square.counts.has(rows) { continue }
+      for total in totals { longer.add(total + rows) }
+    }
+
+    totals = longer
+  }
+
+  totals
+}
+
+test "strips that are sewn side by side are refused only if no length suits them all" (
+  heights: [Height; 3],
+  rows: Rows,
+  squares: [Square; 30],  // five strips of six
+  seam_order: [u8; 4],
+) {
+  wishes = squares.map(square => {
+    step = 2 * heights[square.motif]
+    least = step + if square.is_respaced { 2 } else { 0 }
+    Wish { counts: Counts { least, step }, target: rows * millionths }
+  })
+
+  joins = [0, 1, 2, 3]
+    .sorted_by(at => seam_order[at])
+    .map(at => join((6 * at, 6 * at + 6), (6 * at + 6, 6 * at + 12)))
+  reach = wishes.map(square => square.counts.least).max() else panic("there are 30")
+  totals = wishes.chunks(6).map(strip => totals_by_trying(strip, reach))
+  if totals[0].any(total => totals.all(each => each.has(total))) {
+    settled = settle(wishes, joins)
+    expect joins.all(each => is_even(each, settled))
+    for at, count in settled { expect (count - wishes[at].nearest()).abs() <= reach }
+  } else {
+    expect settle(wishes, joins) fails Problem { .. }
+  }
+}
