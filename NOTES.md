@@ -27,6 +27,6 @@ The spec is a brief, so these were decided without the owner.
 - Shaping is on right-side rows if there are enough, and otherwise on any rows. If it's steeper than a stitch per row, it's bound off at the start of rows, or cast on at their end. A step of a single stitch is worked as a decrease.
 - A cable, or a yarn over with its decrease and what lies between, is worked whole or not at all. At an edge its columns are knitted, or purled where the chart has purls.
 - Cables, sk2p and s2kp are refused in a motif's row that would come up on the wrong side.
-- To even out a seam, sections with whole repeats and short sections keep their nearest row counts, and long ones give way. None moves from its nearest count by more than the tallest repeat in the seams that it's linked to, plus the two rows of a change of count. If no such counts are found, the design is refused. The search gives up after 20,000 dead ends.
+- To even out a seam, sections with whole repeats and short sections keep their nearest row counts, and long ones give way. None moves from its nearest count by more than the tallest repeat in the seams that it's linked to, plus the two rows of a change of count. If no such counts are found, the design is refused. Only where two sewn edges share some of their sections, but not all, may the search miss an answer: it gives up after 20,000 dead ends.
 - A neck has to lie within the piece's last motif and width, and leave each shoulder two stitches. If it was asked to fit there and only rounding prevents that, it's made shallower.
 - Rows are numbered through a whole piece, but a repeat only refers to rows of its own section. It starts on the right side, and stands for at least four rows.

@@ -4,6 +4,7 @@ part proofs/seams
 
 import ./gauge { Counts, Ideal, millionths }
 import ./source { Problem }
+import ./totals { Totals, can_agree }
 
 // The row counts that suit a section, and the length that it should be near. A section with no
 // target has exactly the least count.
@@ -66,6 +67,7 @@ pub fn settle(wishes: [Wish], joins: [Join]) -> List<Size> {
     var search = Search {
       wishes,
       joins: group.joins,
+      equal_runs: equal_runs(group.joins),
       order,
       dead_ends: List.filled(wishes.size, 0),
     }
@@ -159,10 +161,34 @@ fn groups(section_count: Size, joins: [Join]) -> List<Group> {
   })
 }
 
-// `dead_ends` counts, for each section, how often none of its counts would do.
-type Search { wishes: [Wish], joins: [Join], order: [Size], dead_ends: List<Int> }
+// Sorts the edges into lists that have to be equally long, such as all the strips of a blanket.
+fn equal_runs(joins: [Join]) -> List<List<Run>> {
+  var lists = List<List<Run>>()
+  for join in joins {
+    var merged: List<Run> = [join.one, join.other]
+    for runs in lists {
+      if not runs.has(join.one) and not runs.has(join.other) { continue }
+      for run in runs { merged.push_unique(run) }
+    }
 
-// Seams can be tangled into a puzzle that would take years. A sweater meets a handful of dead ends.
+    lists.retain(runs => not merged.has(runs[0]))
+    lists.push(merged)
+  }
+
+  lists
+}
+
+// `dead_ends` counts, for each section, how often none of its counts would do.
+type Search {
+  wishes: [Wish],
+  joins: [Join],
+  equal_runs: List<List<Run>>,
+  order: [Size],
+  dead_ends: List<Int>,
+}
+
+// Dead ends only come up where two edges share some of their sections, but not all. Such seams can
+// be tangled into a puzzle that would take years.
 const max_dead_ends = 20_000
 
 // Fixes the sections one at a time, each as near to its length as the joins allow. They're taken in
@@ -176,6 +202,12 @@ fn Search.from(edit self, take choices: List<Choice>) -> List<Choice>? {
   }
 
   if not narrow(edit choices, @joins) { return none }
+
+  // Narrowing only compares the fewest and the most rows, but repeats leave gaps in between.
+  if not @equal_runs.all(runs => can_agree(runs.map(run => totals_of(choices, run)))) {
+    return none
+  }
+
   undecided = @order.filter(section => choices[section].low < choices[section].high)
   section = undecided.min_by(each => -@dead_ends[each]) else return choices
 
@@ -233,4 +265,14 @@ fn narrow_edge(edit choices: List<Choice>, edge: Run, across: Run) -> Bool {
 fn extent(choices: [Choice], run: Run) -> (Int, Int) {
   part = choices[run.from..run.to]
   (part.sum(choice => choice.low), part.sum(choice => choice.high))
+}
+
+// Every number of rows that a run of sections could have. Those with one step make a single term.
+fn totals_of(choices: [Choice], run: Run) -> Totals {
+  var totals = Totals.new()
+  for step, alike in choices[run.from..run.to].group_by(choice => choice.step) {
+    totals.add(alike.sum(choice => choice.low), alike.sum(choice => choice.high), step)
+  }
+
+  totals
 }
