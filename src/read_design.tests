@@ -100,6 +100,11 @@ test "a measurement is the same for all sizes, or has a value for each" {
     == "3: 1/2 has 2 measurements, but the design lists 3 sizes"
 }
 
+test "sizes may be listed with commas and no spaces" {
+  design = read_design("sizes 104,110,116\npiece a\n b: 4 cm long, 30/33/36 cm wide", "110")
+  expect design.pieces[0].sections[0].width == 33
+}
+
 test "a size has to be chosen from the design's list" {
   expect complaint(sized) == "1: choose one of these with --size: 2y, 4y, 6y"
   expect complaint(sized, "8y") == "1: choose one of these with --size: 2y, 4y, 6y"
