@@ -105,6 +105,17 @@ test "sizes may be listed with commas and no spaces" {
   expect design.pieces[0].sections[0].width == 33
 }
 
+test "each size gets its own measurement, however the list is spaced" {
+  names = each("S M L", "2y 4y 6y", "2 4 6", "98/104 110/116 122/128").words().list()
+  gaps = [" ", "\t", ",", ", ", " ,", " , "]
+  list = "{names[0]}{each(gaps)}{names[1]}{each(gaps)}{names[2]}{each("", ",")}"
+  widths: List<Cm> = [30, 33, 36]
+  for at, name in names {
+    design = read_design("sizes {list}\npiece a\n b: 4 cm long, 30/33/36 cm wide", name)
+    expect design.pieces[0].sections[0].width == widths[at]
+  }
+}
+
 test "a size has to be chosen from the design's list" {
   expect complaint(sized) == "1: choose one of these with --size: 2y, 4y, 6y"
   expect complaint(sized, "8y") == "1: choose one of these with --size: 2y, 4y, 6y"
