@@ -19,6 +19,7 @@ The spec is a brief, so these were decided without the owner.
 7. The counts suit my motif, and the finished measurements are those of what I'll really knit.
 
 ## Other rules
+- Sizes are separated by spaces or commas, so a size's name has no comma in it.
 - Every row has a stockinette stitch at each edge, including the neck's edges. The two outer ones come on top of the width. Where fewer than six stitches are worked, a decrease may take an edge stitch's place.
 - Where a motif or a new width starts, the count is the nearest that's whole repeats (at least one) plus the motif's extra stitches. A tie rounds up. A new motif at the same width keeps the count if that suits it.
 - If that changes the count, the section begins with a knit row that increases or decreases evenly, and a purl row. They count toward its length, and the motif then starts afresh. A change that more than doubles or halves the count is refused.

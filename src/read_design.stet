@@ -74,7 +74,7 @@ fn read_sizes(all_blocks: [Block], wanted: Str?) -> Sizes {
     fail Problem { line: 1, message: "the design lists no sizes, so leave out --size" }
   }
 
-  names = words_after_keyword(block).map(word => Text(word.trim_suffix(",")))
+  names = words_after_keyword(block).flat_map(word => words(word.replace(",", " ")))
   if Set.of(names).size < names.size { fail block.heading.problem("a size is listed twice") }
   chosen = names.find_where(name => wanted is some(word) and word == name)
     else fail block.heading.problem("choose one of these with --size: {names.join(", ")}")
