@@ -58,6 +58,17 @@ spec fn Width.starts_well(self, section: Section, is_new_width: Bool, per_cm: Pe
     and (is_near or not (is_new_width or @is_respaced))
 }
 
+// A section that gives no new width is as wide as the one below ended. It keeps the same stitches
+// too, unless it has a new motif that they don't suit.
+spec fn Width.takes_over(self, below: Width, section: Section, motif_below: Motif) -> Bool {
+  if section.width is some(asked) and asked != below.asked_end { return true }
+  live = below.start + 2 * below.outward
+  in_repeats = live - section.motif.plus
+  suits = in_repeats >= section.motif.width() and in_repeats % section.motif.width() == 0
+  @asked_start == below.asked_end
+    and (@start == live or (section.motif.name != motif_below.name and not suits))
+}
+
 // A shaped section ends within a stitch of its width, unless it starts beyond that already.
 spec fn Width.ends_well(self, section: Section, per_cm: PerCm) -> Bool {
   match section.work {
@@ -69,7 +80,9 @@ spec fn Width.ends_well(self, section: Section, per_cm: PerCm) -> Bool {
     }
     :bind_off(amount) => {
       over = excess(-@outward, amount, per_cm)
-      @outward < 0 and (2 * over.abs() <= millionths or (over > 0 and @outward == -1))
+      @asked_end.units == @asked_start.units - 2 * amount.units
+        and @outward < 0
+        and (2 * over.abs() <= millionths or (over > 0 and @outward == -1))
     }
   }
 }
@@ -77,7 +90,9 @@ spec fn Width.ends_well(self, section: Section, per_cm: PerCm) -> Bool {
 pub spec fn are_as_asked(widths: [Width], sections: [Section], per_cm: PerCm) -> Bool {
   widths.size <= sections.size and every at, width in widths {
     is_new_width = at == 0 or width.asked_start != widths[at - 1].asked_end
-    width.starts_well(sections[at], is_new_width, per_cm) and width.ends_well(sections[at], per_cm)
+    width.starts_well(sections[at], is_new_width, per_cm)
+      and width.ends_well(sections[at], per_cm)
+      and (at == 0 or width.takes_over(widths[at - 1], sections[at], sections[at - 1].motif))
   }
 }
 
@@ -129,6 +144,7 @@ fn cast_on(section: Section, per_cm: PerCm) -> Width {
 fn carry_on(section: Section, below: Width, motif_below: Motif, per_cm: PerCm) -> Width {
   claim if succeeds {
     result.starts_well(section, result.asked_start != below.asked_end, per_cm)
+      and result.takes_over(below, section, motif_below)
   }
 
   asked = section.width else below.asked_end
