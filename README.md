@@ -80,8 +80,8 @@ These are proved:
 These are only tested:
 - The tables of stitches, which the proofs trust: the loops that each uses and makes, what it becomes on the wrong side, its plain stand-in and its words in the key. The tests check every entry.
 - Reading a design, and printing the pattern and its measurements.
-- That a section's rows are near its length, and which section gives way in a seam.
+- That a section's rows are near its length, and which section gives way in a seam. A short one can change a lot beside whole repeats, so look at the finished measurements.
 - A neck's size, place and slope, and where the two plain rows go that change a count.
-- That a sound design is accepted. It isn't proved that the search for even seams finds an answer if there is one, or that the program never stops with an internal error.
+- That a sound design is accepted. The search for even seams can miss an answer where two sewn edges share some of their sections, but not all. It isn't proved that the program never stops with an internal error.
 
 A simulated knitter follows the printed patterns of generated garments, and checks each count, each seam, the measurements and every stitch of the motif. It checks the counts and measurements of tiny, pointed and steep pieces too.
