@@ -106,3 +106,36 @@ test "two strips of a patchwork blanket get equal rows" {
   pieces = compile(design, Gauge { stitches: 2, rows: 2.4 })
   expect pieces.map(piece => piece.fabric.rows.size) == [386, 386]
 }
+
+// A 4 cm hem, and a body in whole repeats of a motif that's `height` rows tall.
+fn hemmed(name: Str, body_cm: Int, height: Size) -> Text {
+  "motif of_{name}\n{" k\n".repeat(height - 2)} p\n p\n"
+    + "piece {name}\n hem: 4 cm long, 30 cm wide\n"
+    + " body: {body_cm} cm long, in of_{name}, whole repeats\n"
+}
+
+// The rows of each section of a back and a front that are sewn together, at 3 rows per cm.
+fn sewn_rows(pieces: Str) -> List<List<Size>> {
+  design = read_design("{pieces}sew back hem..body to front hem..body")
+  compile(design, Gauge { stitches: 2, rows: 3 }).map(piece => piece.row_counts)
+}
+
+test "a hem stays near its length beside whole repeats, whichever piece is first" {
+  back = hemmed("back", 20, 24)
+  front = hemmed("front", 20, 10)
+  expect sewn_rows(back + front) == [[12, 72], [14, 70]]
+  expect sewn_rows(front + back) == [[12, 70], [10, 72]]
+}
+
+test "a seam that only a ruined hem could even out is refused" {
+  expect sewn_rows(hemmed("back", 22, 24) + hemmed("front", 22, 16)) fails Problem { line: 49, .. }
+}
+
+test "a section may give way by exactly a quarter of its length, and no more" {
+  left = "motif ten\n{" k\n".repeat(8)} p\n p\npiece left\n strip: 8 cm long, 5 cm wide, in ten"
+  right = "piece right\n strip: 8 cm long, 5 cm wide\nsew left strip to right strip"
+  design = read_design("{left}, whole repeats\n{right}")
+  expect compile(design, Gauge { stitches: 2, rows: 2 }).map(piece => piece.row_counts[0])
+    == [20, 20]
+  expect compile(design, Gauge { stitches: 2, rows: 1.999 }) fails Problem { line: 16, .. }
+}
