@@ -15,7 +15,7 @@ import ./widths { Width, are_as_asked, edge_stitches, join_up, plan_widths }
 pub data Knitted { widths: List<Width>, row_counts: List<Size>, neck: Neckline?, fabric: Fabric }
 
 spec fn Knitted.is_true_to(self, piece: Piece, gauge: Gauge) -> Bool {
-  are_fit_lengths(@row_counts, piece.sections, @widths)
+  are_fit_lengths(@row_counts, piece.sections, @widths, gauge.rows)
     and join_up(@widths, piece.sections)
     and are_as_asked(@widths, piece.sections, gauge.stitches)
     and every at, section in piece.sections {

@@ -1,7 +1,7 @@
 // Chooses how many rows each section has. It's always an even number, so that every section starts
 // on the right side.
 import ./design { Design, Section, SewnEdge }
-import ./gauge { Counts, PerCm, ideal }
+import ./gauge { Counts, PerCm, ideal, millionths }
 import ./seams { Join, Run, Wish, settle }
 import ./widths { Width }
 
@@ -19,10 +19,39 @@ spec fn is_fit_length(rows: Int, section: Section, width: Width) -> Bool {
     and (not stretch.has_whole_repeats or in_motif % section.motif.rows.size == 0)
 }
 
-pub spec fn are_fit_lengths(row_counts: [Size], sections: [Section], widths: [Width]) -> Bool {
+// Whether no other fit length is nearer to `asked`, which is in millionths of a row. Of two that
+// are as near, it's the longer.
+spec fn is_nearest_length(rows: Int, asked: Int, section: Section, width: Width) -> Bool {
+  is_fit_length(rows, section, width) and every other: Int {
+    if is_fit_length(other, section, width) {
+      (rows * millionths - asked).abs() < (other * millionths - asked).abs()
+        or ((rows * millionths - asked).abs() == (other * millionths - asked).abs()
+          and other <= rows)
+    }
+  }
+}
+
+// Whatever it's sewn to, a section is within a quarter of the length that was asked for, or within
+// two rows of its nearest count.
+spec fn is_near_length(rows: Int, section: Section, width: Width, per_cm: PerCm) -> Bool {
+  :knit(stretch) = section.work else return true
+  asked = stretch.length.units * per_cm.units
+  4 * (rows * millionths - asked).abs() <= asked
+    or any nearest in rows - 2..=rows + 2 { is_nearest_length(nearest, asked, section, width) }
+}
+
+pub spec fn are_fit_lengths(
+  row_counts: [Size],
+  sections: [Section],
+  widths: [Width],
+  per_cm: PerCm,
+) -> Bool {
   row_counts.size == sections.size
     and widths.size >= sections.size
-    and every at, section in sections { is_fit_length(row_counts[at], section, widths[at]) }
+    and every at, section in sections {
+      is_fit_length(row_counts[at], section, widths[at])
+        and is_near_length(row_counts[at], section, widths[at], per_cm)
+    }
 }
 
 pub spec fn rows_of(edge: SewnEdge, lengths: [List<Size>]) -> Int {
@@ -42,7 +71,7 @@ pub fn plan_lengths(design: Design, widths: [List<Width>], per_cm: PerCm) -> Lis
 
   claim if succeeds {
     result.size == design.pieces.size and every at, piece in design.pieces {
-      are_fit_lengths(result[at], piece.sections, widths[at])
+      are_fit_lengths(result[at], piece.sections, widths[at], per_cm)
     }
   }
 
