@@ -8,7 +8,6 @@ The spec is a brief, so these were decided without the owner.
 - **May a motif change the stitch count from row to row?** No. Lace that does so on purpose is refused, because it can't be told from a typing mistake.
 - **Does each motif have its own gauge?** No, one gauge covers the garment.
 - **How large can things be?** A measurement is at most 1,000 cm, a gauge at most 10 per cm, and a motif's row at most 10,000 stitches. The spec gives no limits. These catch a slip that would fill the memory, and a gauge that was counted over 10 cm, except in the very thickest yarn: `--stitches 8 --rows 10` is taken as per cm.
-- **Should a short section give way before whole repeats do?** It does. Sew a back and a front, each a 4 cm hem and a 20 cm body, in whole repeats of 24 and of 10 rows. At 3 rows per cm one hem can come out 0.7 cm, or 8 cm, which only the table of measurements shows. The bodies could move by a repeat, or the design be refused.
 - **Should the two rows that change a count be able to spoil a seam?** They can. If both edges are whole repeats of one four-row motif, and at this gauge only one starts with a change of count, they never match and the design is refused. The other edge could get two plain rows too.
 - **Should a seam's search go on longer?** Where sewn edges partly overlap, it can refuse a design that has an answer. That happened to about 1 in 90 random patchworks with such seams.
 - **Should rounding be made up for further up a piece?** It isn't. Twenty 1 cm stripes at 3 rows per cm come to 26.7 cm. And if a 24-stitch motif rounds a 30 cm hem to 36 cm, a stockinette body above it stays 36 cm, even if it says `30 cm wide` again.
@@ -20,7 +19,7 @@ The spec is a brief, so these were decided without the owner.
 1. Each row uses exactly the stitches that the row before left on my needle.
 2. The motif stays lined up, column above column, however the edges move.
 3. Part of a motif never gains or loses me a stitch.
-4. Edges that I sew together row for row have the same number of rows.
+4. Edges that I sew together row for row have the same number of rows. Evening them never moves a section beyond the limit that README.md gives.
 5. The shaping is spread evenly, and ends on exactly the count that it should.
 6. Following the repeats gives me the same stitches as if every row were written out.
 7. The counts suit my motif, and the finished measurements are those of what I'll really knit.
@@ -35,6 +34,6 @@ The spec is a brief, so these were decided without the owner.
 - Shaping is on right-side rows if there are enough, and otherwise on any rows. If it's steeper than a stitch per row, it's bound off at the start of rows, or cast on at their end. A step of a single stitch is worked as a decrease.
 - A cable, or a yarn over with its decrease and what lies between, is worked whole or not at all. At an edge its columns are knitted, or purled where the chart has purls.
 - Cables, sk2p and s2kp are refused in a motif's row that would come up on the wrong side.
-- To even out a seam, plain sections give way before those with whole repeats, and the longest go first. None moves from its nearest count by more than the tallest repeat in the seams that it's linked to, plus the two rows of a change of count. A repeat with an odd number of rows counts double. If no such counts are found, the design is refused. Only where two sewn edges share some of their sections, but not all, may the search miss an answer: it gives up after 20,000 dead ends.
+- To even out a seam, plain sections give way before those with whole repeats, and taller repeats keep their count before shorter ones. Among like repeats the longest section gives way first, and of two like sections the later in the file. Besides README.md's limit, none moves from its nearest count by more than the tallest repeat in the seams that it's linked to, plus the two rows of a change of count. A repeat with an odd number of rows counts double. Only where two sewn edges share some of their sections, but not all, may the search miss an answer: it gives up after 20,000 dead ends.
 - A neck has to lie within the piece's last motif and width, and leave each shoulder two stitches. If it was asked to fit there and only rounding prevents that, it's made shallower.
 - Rows are numbered through a whole piece, but a repeat only refers to rows of its own section. It starts on the right side, and stands for at least four rows.

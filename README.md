@@ -63,7 +63,7 @@ Names are single words. A measurement is one number, or one for each size with `
 
 **A neck** is a line of a piece, such as `neck: 14 cm wide, 5 cm deep, 7 cm flat`. It's cut into the top, and the flat part is its bottom. That's half the width unless you say otherwise, and `0 cm flat` makes a V.
 
-**A seam** names two edges that are sewn row for row, each as one section or a run such as `hem..body`. You give them equal lengths, and they get equal numbers of rows.
+**A seam** names two edges that are sewn row for row, each as one section or a run such as `hem..body`. You give them equal lengths, and they get equal numbers of rows. To get there, a section may be given a count that's within two rows of its nearest count, or within a quarter of the length that you asked for, in rows and unrounded. Exactly a quarter is allowed, and the limit covers whole repeats too. A section also moves no further than about the tallest repeat in the seams that it's linked to. If no such counts are found, the design is refused.
 
 ## What's proved, and what's tested
 The proofs start from a design that has been read, and end at the rows that are worked out, before they're put into words. They hold whenever a pattern comes out.
@@ -71,7 +71,7 @@ The proofs start from a design that has been read, and end at the rows that are 
 These are proved:
 - **Counts.** Each row uses exactly the stitches that the cast-on or the row before left, on both shoulders together. Any part of a motif's row, wherever it's cut off, makes as many stitches as it uses.
 - **The motif stays aligned.** Between the edge stitches and their shaping, each row is the chart's next row, with every stitch in its own column, on either side of the work and on both shoulders. Plain stitches only stand in for a cable or a lace group that an edge or its shaping cuts through. The motif only starts afresh where it's new, or the count is changed across a row.
-- **Seams.** Edges that are sewn together have equal numbers of rows. Every section has an even number, and whole repeats if you asked for them.
+- **Seams.** Edges that are sewn together have equal numbers of rows. Every section has an even number, and whole repeats if you asked for them. Its count is within two rows of the nearest such count, or within a quarter of the length that you asked for.
 - **Widths.** Where a motif starts, the count is whole repeats plus its extra stitches. A new width is met to within half a repeat, unless one repeat is already too wide. Any other section keeps the stitches below it, unless they don't suit its new motif, and then it's fitted to the width that's left. The top of a shaped section is planned to within a stitch, unless rounding has put its start beyond that. Each section is knitted from and to exactly its planned counts, taking a neck's opening as part of the width.
 - **Even shaping.** A piece's outer edges are within half a stitch of the straight line after each pair of rows, and in between they're at most a row ahead of it or behind it. A slope never turns back, and only binds off at a row's start or casts on at its end. In a row that changes the count evenly, each increase or decrease is within half a stitch of the middle of its share.
 - **Rounding** picks the nearest of the counts that it's offered, and a count is turned into the nearest millimeter.
@@ -80,7 +80,7 @@ These are proved:
 These are only tested:
 - The tables of stitches, which the proofs trust: the loops that each uses and makes, what it becomes on the wrong side, its plain stand-in and its words in the key. The tests check every entry.
 - Reading a design, and printing the pattern and its measurements.
-- That a section's rows are near its length, and which section gives way in a seam. A short one can change a lot beside whole repeats, so look at the finished measurements.
+- Which section gives way in a seam, that it moves no further than the tallest repeat, and that a section in no seam gets exactly its nearest count.
 - A neck's size, place and slope, and where the two plain rows go that change a count.
 - That a sound design is accepted. The search for even seams can miss an answer where two sewn edges share some of their sections, but not all. It isn't proved that the program never stops with an internal error.
 

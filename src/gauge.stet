@@ -28,14 +28,20 @@ pub data Counts { least: Size, step: Size } where step >= 1
 
 pub fn Counts.has(self, count: Int) -> Bool { count >= @least and (count - @least) % @step == 0 }
 
-// The count that's nearest to the ideal. A tie goes to the larger, since children grow.
-pub fn Counts.nearest(self, target: Ideal) -> Size {
-  claim @has(result)
-  claim every other: Int {
+// Whether each other count is further from the ideal, or is as far and smaller.
+pub spec fn Counts.is_nearest(self, count: Int, target: Int) -> Bool {
+  miss = (count * millionths - target).abs()
+  @has(count) and every other: Int {
     if @has(other) {
-      (result * millionths - target).abs() <= (other * millionths - target).abs()
+      miss < (other * millionths - target).abs()
+        or (miss == (other * millionths - target).abs() and other <= count)
     }
   }
+}
+
+// The count that's nearest to the ideal. A tie goes to the larger, since children grow.
+pub fn Counts.nearest(self, target: Ideal) -> Size {
+  claim @is_nearest(result, target)
 
   // So it's within half a step, unless even the least count is too many.
   claim -@step * millionths < 2 * (result * millionths - target)

@@ -79,7 +79,7 @@ pub fn plan_lengths(design: Design, widths: [List<Width>], per_cm: PerCm) -> Lis
   for index, piece in design.pieces {
     invariant starts.size == index
     invariant every earlier in 0..index {
-      are_wished(design.pieces[earlier].sections, widths[earlier], wishes, starts[earlier])
+      are_wished(design.pieces[earlier].sections, widths[earlier], per_cm, wishes, starts[earlier])
     }
 
     starts.push(wishes.size)
@@ -101,9 +101,16 @@ pub fn plan_lengths(design: Design, widths: [List<Width>], per_cm: PerCm) -> Lis
   prove every index, piece in design.pieces {
     every at, section in piece.sections {
       is_fit_length(lengths[index][at], section, widths[index][at])
+        and is_near_length(lengths[index][at], section, widths[index][at], per_cm)
     }
   } by {
-    a_met_wish_fits(wishes[starts[index] + at], lengths[index][at], section, widths[index][at])
+    a_met_wish_fits(
+      wishes[starts[index] + at],
+      lengths[index][at],
+      section,
+      widths[index][at],
+      per_cm,
+    )
   }
 
   lengths
@@ -114,7 +121,7 @@ fn run_along(edge: SewnEdge, starts: [Size]) -> Run {
 }
 
 fn wish_for(section: Section, width: Width, per_cm: PerCm) -> Wish {
-  claim is_wish_for(result, section, width)
+  claim is_wish_for(result, section, width, per_cm)
 
   :knit(stretch) = section.work
     else return Wish { counts: Counts { least: 2, step: 2 }, target: none }
@@ -126,23 +133,31 @@ fn wish_for(section: Section, width: Width, per_cm: PerCm) -> Wish {
   }
 }
 
-spec fn is_wish_for(wish: Wish, section: Section, width: Width) -> Bool {
+spec fn is_wish_for(wish: Wish, section: Section, width: Width, per_cm: PerCm) -> Bool {
   is_fit_length(wish.counts.least, section, width) and match section.work {
-    :knit(stretch) => wish.counts.step % 2 == 0
-      and (not stretch.has_whole_repeats or wish.counts.step % section.motif.rows.size == 0)
+    :knit(stretch) => wish.target == ideal(stretch.length, per_cm)
+      and every rows: Int { wish.counts.has(rows) == is_fit_length(rows, section, width) }
     :bind_off(_) => wish.target is none
   }
 }
 
 // Whether the wishes from index `start` on are those of these sections.
-spec fn are_wished(sections: [Section], widths: [Width], wishes: [Wish], start: Int) -> Bool {
+spec fn are_wished(
+  sections: [Section],
+  widths: [Width],
+  per_cm: PerCm,
+  wishes: [Wish],
+  start: Int,
+) -> Bool {
   start >= 0
     and start + sections.size <= wishes.size
     and sections.size <= widths.size
-    and every at, section in sections { is_wish_for(wishes[start + at], section, widths[at]) }
+    and every at, section in sections {
+      is_wish_for(wishes[start + at], section, widths[at], per_cm)
+    }
 }
 
-proof fn a_met_wish_fits(wish: Wish, rows: Int, section: Section, width: Width) {
-  require is_wish_for(wish, section, width), wish.is_met_by(rows)
-  claim is_fit_length(rows, section, width)
+proof fn a_met_wish_fits(wish: Wish, rows: Int, section: Section, width: Width, per_cm: PerCm) {
+  require is_wish_for(wish, section, width, per_cm), wish.is_met_by(rows)
+  claim is_fit_length(rows, section, width) and is_near_length(rows, section, width, per_cm)
 }

@@ -3,6 +3,7 @@ import ./compile { compile }
 import ./gauge { Number, PerCm }
 import ./knitter { Work, exact, knit, known, loops, made, number, used }
 import ./read_design { read_design }
+import ./source { Problem }
 
 // Each row of a chart is one repeat, as seen from the right side.
 table Chart | plus: Int | rows: Str {
@@ -62,6 +63,16 @@ fn Garment.source(self) -> Text {
     """
 }
 
+// A panel of under six rows is a single repeat of a four-row chart, and may not grow to two. The
+// back can't be that short if its body starts with a change of count.
+fn Garment.is_too_short_to_sew(self) -> Bool {
+  @has_whole_repeats
+    and @chart_rows().size == 4
+    and (@body_length * 10 + 25) * @rows < 600
+    and @stitches_for(@width - 2, repeat: 4, plus: 2) != @body_stitches()
+}
+
+// One that's too short to sew has to be refused, and is then printed without whole repeats.
 fn Garment.printed(self, style: Style) -> Text {
   design = read_design(@source())
   gauge = Gauge {
@@ -69,17 +80,23 @@ fn Garment.printed(self, style: Style) -> Text {
     rows: PerCm(Number.units(@rows * 100)),
   }
 
+  if @is_too_short_to_sew() {
+    expect compile(design, gauge) fails Problem { line: 17, .. }
+    return Garment { ..self, has_whole_repeats: false }.printed(style)
+  }
+
   pattern_text(design, gauge, compile(design, gauge), style)
 }
 
 fn Garment.chart_rows(self) -> List<List<Text>> { @chart.rows.split('/').map(row => exact(row)) }
 
-// The stitches between the edges where the chart starts, by trying every number of repeats.
-fn Garment.body_stitches(self) -> Int {
-  counts = List.filled_by(200, repeats => (repeats + 1) * used(@chart_rows()[0]) + @chart.plus)
-  counts.min_by(count => ((count * 10 - @width * @stitches).abs(), -count))
-    else panic("there are 200")
+// The stitches between the edges where a motif starts, by trying every number of repeats.
+fn Garment.stitches_for(self, cm: Int, repeat: Int, plus: Int) -> Int {
+  counts = List.filled_by(200, repeats => (repeats + 1) * repeat + plus)
+  counts.min_by(count => ((count * 10 - cm * @stitches).abs(), -count)) else panic("there are 200")
 }
+
+fn Garment.body_stitches(self) -> Int { @stitches_for(@width, used(@chart_rows()[0]), @chart.plus) }
 
 // The stitches on the needle after `rows` rows.
 fn count_after(piece: Work, rows: Int) -> Int {

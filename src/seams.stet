@@ -22,9 +22,15 @@ pub spec fn Join.is_even_in(self, rows: [Size]) -> Bool {
 }
 
 pub spec fn Wish.is_met_by(self, rows: Int) -> Bool {
-  rows >= @counts.least
-    and (rows - @counts.least) % @counts.step == 0
-    and (@target is not none or rows == @counts.least)
+  rows >= @counts.least and (rows - @counts.least) % @counts.step == 0 and @is_near(rows)
+}
+
+// Whether `rows` is within a quarter of the target, or within two rows of the nearest count.
+pub spec fn Wish.is_near(self, rows: Int) -> Bool {
+  target = @target else return rows == @counts.least
+  4 * (rows * millionths - target).abs() <= target or any nearest: Int {
+    (rows - nearest).abs() <= 2 and @counts.is_nearest(nearest, target)
+  }
 }
 
 // Returns a row count for each section. Those that repeat least often or are shortest get their
@@ -112,13 +118,19 @@ fn Choice.between(self, least: Int, most: Int) -> Choice? {
 
 fn Wish.nearest(self) -> Size { @counts.nearest(@target else 0) }
 
+// The counts that a seam may give the section. They're within two rows of its nearest count or a
+// quarter of its length, and never further than `reach` from its nearest count.
 fn Wish.within(self, reach: Size) -> Choice {
   claim result.is_for(self)
 
   nearest = @nearest()
   step = @counts.step
-  slack = if @target is none { 0 } else { reach.round_down(step) }
-  Choice { low: max(nearest - slack, @counts.least), high: nearest + slack, step }
+  target = @target else return Choice.only(nearest, step)
+  shortest = min(nearest - 2, (3 * target).ceil_div(4 * millionths))
+  longest = max(nearest + 2, 5 * target / (4 * millionths))
+  below = min(nearest - max(shortest, @counts.least), reach)
+  above = min(longest - nearest, reach)
+  Choice { low: nearest - below.round_down(step), high: nearest + above.round_down(step), step }
 }
 
 // Joins that share sections, and so have to be settled together.

@@ -48,15 +48,34 @@ test "repeats that only meet far from the length are refused" {
 }
 
 test "a tall repeat only gives leeway to the sections that it's linked to" {
-  wishes = [wish(400, 14), wish(400, 18), wish(1260, 126), wish(1260)]
+  wishes = [wish(4400, 14), wish(4400, 18), wish(3780, 126), wish(3780)]
   expect settle(wishes, [join((0, 1), (1, 2)), join((2, 3), (3, 4))]) fails Problem { .. }
-  expect settle(wishes, [join((0, 1), (1, 2)), join((1, 2), (2, 3))]) == [126, 126, 126, 126]
+  expect settle(wishes, [join((0, 1), (1, 2)), join((1, 2), (2, 3))]) == [378, 378, 378, 378]
+}
+
+test "a short section gives way by two rows, and a long one by a quarter of its length" {
+  // Each has the rows that are asked for, and the fewest and the most that a seam may give.
+  for (asked, fewest, most) in [(1, 2, 4), (5, 4, 8), (12, 10, 14), (16, 12, 20), (39, 30, 48)] {
+    for rows in 2..60 by 2 {
+      fixed = Wish { counts: Counts { least: rows, step: 2 }, target: none }
+
+      // The tall repeat is only there to give leeway.
+      wishes = [wish(10 * asked), fixed, wish(1000, 100)]
+      joins = [join((0, 1), (1, 2)), join((1, 3), (1, 3))]
+      if fewest <= rows <= most {
+        expect settle(wishes, joins) == [rows, rows, 100]
+      } else {
+        expect settle(wishes, joins) fails Problem { .. }
+      }
+    }
+  }
 }
 
 // Together the seams make the two motifs equal, which can't be seen until all the rest are chosen.
 test "a tangle of seams is refused in good time" {
-  plain = List.filled(10, wish(400))
-  wishes = plain + [wish(400, 14)] + plain + [wish(400, 18)]
+  tenths = each(400, 1660)
+  plain = List.filled(10, wish(tenths))
+  wishes = plain + [wish(tenths, 14)] + plain + [wish(tenths, 18)]
   expect settle(wishes, [join((0, 10), (11, 21)), join((0, 11), (11, 22))]) fails Problem { .. }
 }
 
@@ -65,7 +84,7 @@ fn is_even(join: Join, rows: [Size]) -> Bool {
 }
 
 test "a tangle that has an answer is solved, though it takes hundreds of dead ends" {
-  wishes = [2, 4, 2, 8, 14, 2, 2, 14].map(step => wish(380, step))
+  wishes = [2, 4, 2, 8, 14, 2, 2, 14].map(step => wish(940, step))
   joins = [join((4, 7), (1, 4)), join((0, 6), (2, 8)), join((0, 6), (1, 7))]
   rows = settle(wishes, joins)
   expect joins.all(each => is_even(each, rows))
@@ -77,6 +96,12 @@ type Place = Int where 0 <= it <= 3
 
 fn run_between(one: Place, other: Place) -> (Size, Size) { (min(one, other), max(one, other) + 1) }
 
+// Whether a count is within two rows of the nearest, or within a quarter of the length.
+fn is_allowed(section: Wish, rows: Int) -> Bool {
+  length = section.target else panic("these sections have lengths")
+  (rows - section.nearest()).abs() <= 2 or 3 * length <= 4 * rows * millionths <= 5 * length
+}
+
 test "it's refused only if trying every count finds nothing" (
   sections: [(Tenths, Pairs); 4],
   places: [[Place; 4]; 2],
@@ -84,11 +109,12 @@ test "it's refused only if trying every count finds nothing" (
   wishes = sections.map(((tenths, pairs)) => wish(tenths, 2 * pairs))
   joins = places.map(at => join(run_between(at[0], at[1]), run_between(at[2], at[3])))
   rows = settle(wishes, joins) catch _ {
-    // Every section may always move by its own repeat, so none of those choices can work.
+    // A section may move by its own repeat where that's allowed, so no such choice can work.
     for code in 0..81 {
       tried = List.filled_by(4, at => {
         step = wishes[at].counts.step
-        Size(max(wishes[at].nearest() + (code / 3.pow(at) % 3 - 1) * step, step))
+        moved = max(wishes[at].nearest() + (code / 3.pow(at) % 3 - 1) * step, step)
+        Size(if is_allowed(wishes[at], moved) { moved } else { wishes[at].nearest() })
       })
 
       expect not joins.all(each => is_even(each, tried))
@@ -100,23 +126,24 @@ test "it's refused only if trying every count finds nothing" (
   expect joins.all(each => is_even(each, rows))
   for at, count in rows {
     expect wishes[at].counts.has(count) and (count - wishes[at].nearest()).abs() <= 6
+    expect is_allowed(wishes[at], count)
   }
 }
 
 type Height = Int where 2 <= it <= 12
-type Rows = Int where 20 <= it <= 64
+type Rows = Int where 20 <= it <= 128
 type Pick = Int where 0 <= it <= 2
 
 // A square in one of the blanket's three motifs, which may start with a change of count.
 data Square { motif: Pick, is_respaced: Bool }
 
-// Every total that a strip could have, if no square moves further than `reach`.
+// Every total that a strip could have, if no square moves further than `reach` or than is allowed.
 fn totals_by_trying(strip: [Wish], reach: Int) -> Set<Int> {
   var totals = Set.of([0])
   for square in strip {
     var longer = Set<Int>()
     for rows in square.nearest() - reach..=square.nearest() + reach {
-      if not square.counts.has(rows) { continue }
+      if not square.counts.has(rows) or not is_allowed(square, rows) { continue }
       for total in totals { longer.add(total + rows) }
     }
 
@@ -146,7 +173,9 @@ test "strips that are sewn side by side are refused only if no length suits them
   if totals[0].any(total => totals.all(each => each.has(total))) {
     settled = settle(wishes, joins)
     expect joins.all(each => is_even(each, settled))
-    for at, count in settled { expect (count - wishes[at].nearest()).abs() <= reach }
+    for at, count in settled {
+      expect (count - wishes[at].nearest()).abs() <= reach and is_allowed(wishes[at], count)
+    }
   } else {
     expect settle(wishes, joins) fails Problem { .. }
   }

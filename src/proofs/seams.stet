@@ -31,7 +31,9 @@ spec fn are_within(choices: [Choice], wider: [Choice]) -> Bool {
 }
 
 spec fn Choice.is_for(self, wish: Wish) -> Bool {
-  @step == wish.counts.step and wish.is_met_by(@low) and (wish.target is not none or @is_decided())
+  @step == wish.counts.step and wish.is_met_by(@low) and every rows in @low..=@high {
+    if wish.counts.has(rows) { wish.is_near(rows) }
+  }
 }
 
 spec fn are_for(choices: [Choice], wishes: [Wish]) -> Bool {
