@@ -96,6 +96,24 @@ test "edges that would round apart are given the same rows" with scenarios {
   })
 }
 
+test "a body is decreased to its own width above a hem that was rounded up" with scenarios {
+  design = """
+    motif wide
+      k12 p12
+    piece back
+      hem: 4 cm long, 30 cm wide, in wide
+      body: 20 cm long, 30 cm wide, in stockinette
+    """
+  with_tool(() => {
+    printed = run_command("- --stitches 2 --rows 3", input: design).stdout
+    expect printed.contains("Cast on 74 sts.\n")
+    expect printed.contains(
+      "  Row 13 (RS): k3, *k2tog, k4; rep from * to last 5 sts, k2tog, k3. [62]\n"
+    )
+    expect printed.contains("      body      20.0  (20)      30.0  (30)\n")
+  })
+}
+
 test "a neck is measured and announced, and both shoulders' stitches are in the key"
     with scenarios {
   design = """

@@ -1,7 +1,15 @@
 import ./read_design { read_design }
 import ./source { Problem }
 
-const motifs = "motif rib, plus 2\n k2 p2\nmotif lace, plus 1\n k yo ssk k k2tog yo\n k6\n"
+const motifs = """
+  motif rib, plus 2
+    k2 p2
+  motif lace, plus 1
+    k yo ssk k k2tog yo
+    k6
+  motif wide
+    k12 p12
+  """
 
 // The widths of these sections, at 2 stitches per cm.
 fn widths_of(sections: [Str]) -> List<Width> {
@@ -56,4 +64,26 @@ test "a row can exactly double or halve the count, and all but the edges can be 
 test "a motif above an underarm is fitted to the width that's left" {
   expect counts_of(["a: 4 cm long, 30 cm wide", "b: bind off 3 cm", "c: 4 cm long, in lace"])
     == [(60, 60), (60, 48), (49, 49)]
+}
+
+// At this gauge the hem is rounded to 72 stitches, which is 36 cm.
+const wide_hem = "a: 4 cm long, 30 cm wide, in wide"
+
+test "a width that's given again is met, though the section below was rounded far from it" {
+  expect counts_of([wide_hem, "b: 20 cm long, 30 cm wide, in stockinette"]) == [(72, 72), (60, 60)]
+  expect counts_of([wide_hem, "b: 2 cm long, in stockinette", "c: 2 cm long, 30 cm wide"])
+    == [(72, 72), (72, 72), (60, 60)]
+}
+
+test "stitches are kept if they're a stitch from the width, or half a repeat, and no further" {
+  for (asked, count) in [("30.5", 62), ("30.499", 61)] {
+    hem = "a: 2 cm long, {asked} cm wide, in rib"
+    expect counts_of([hem, "b: 2 cm long, {asked} cm wide, in stockinette"])[1].0 == count
+  }
+
+  expect counts_of([wide_hem, "b: 2 cm long, 30 cm wide"]) == [(72, 72), (72, 72)]
+  for (bound_off, left, count) in [("2", "26", 64), ("2.001", "25.998", 48)] {
+    sections = [wide_hem, "b: bind off {bound_off} cm", "c: 2 cm long, {left} cm wide"]
+    expect counts_of(sections)[2].0 == count
+  }
 }
