@@ -46,6 +46,19 @@ spec fn excess(count: Int, asked: Cm, per_cm: PerCm) -> Int {
   count * millionths - asked.units * per_cm.units
 }
 
+// Whether `count` stitches are within half a repeat of the width, or one stitch if that's more.
+spec fn is_near_width(count: Int, asked: Cm, motif: Motif, per_cm: PerCm) -> Bool {
+  miss = excess(count, asked, per_cm).abs()
+  2 * miss <= motif.width() * millionths or miss <= millionths
+}
+
+// A width that the design gives is met, whatever lies below, unless one repeat is already too wide.
+spec fn Width.meets_given_width(self, section: Section, per_cm: PerCm) -> Bool {
+  given = section.width else return true
+  is_near_width(@start, given, section.motif, per_cm)
+    or (@start == section.motif.width() + section.motif.plus and excess(@start, given, per_cm) > 0)
+}
+
 // Where a motif begins, the count is whole repeats and its extra stitches. A count that's chosen
 // afresh is within half a repeat of the width, unless a single repeat is already too wide.
 spec fn Width.starts_well(self, section: Section, is_new_width: Bool, per_cm: PerCm) -> Bool {
@@ -90,7 +103,8 @@ spec fn Width.ends_well(self, section: Section, per_cm: PerCm) -> Bool {
 pub spec fn are_as_asked(widths: [Width], sections: [Section], per_cm: PerCm) -> Bool {
   widths.size <= sections.size and every at, width in widths {
     is_new_width = at == 0 or width.asked_start != widths[at - 1].asked_end
-    width.starts_well(sections[at], is_new_width, per_cm)
+    width.meets_given_width(sections[at], per_cm)
+      and width.starts_well(sections[at], is_new_width, per_cm)
       and width.ends_well(sections[at], per_cm)
       and (at == 0 or width.takes_over(widths[at - 1], sections[at], sections[at - 1].motif))
   }
