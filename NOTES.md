@@ -10,7 +10,7 @@ The spec is a brief, so these were decided without the owner.
 - **How large can things be?** A measurement is at most 1,000 cm, a gauge at most 10 per cm, and a motif's row at most 10,000 stitches. The spec gives no limits. These catch a slip that would fill the memory, and a gauge that was counted over 10 cm, except in the very thickest yarn: `--stitches 8 --rows 10` is taken as per cm.
 - **Should the two rows that change a count be able to spoil a seam?** They can. If both edges are whole repeats of one four-row motif, and at this gauge only one starts with a change of count, they never match and the design is refused. The other edge could get two plain rows too.
 - **Should a seam's search go on longer?** Where sewn edges partly overlap, it can refuse a design that has an answer. That happened to about 1 in 90 random patchworks with such seams.
-- **Should rounding be made up for further up a piece?** It isn't. Twenty 1 cm stripes at 3 rows per cm come to 26.7 cm. And if a 24-stitch motif rounds a 30 cm hem to 36 cm, a stockinette body above it stays 36 cm, even if it says `30 cm wide` again.
+- **Should rounding be made up for further up a piece?** It isn't. Twenty 1 cm stripes at 3 rows per cm come to 26.7 cm.
 - **What does a seam mean when it names the same edge twice?** That piece's own two edges, as on a sleeve, even with `make 2`. A front and a back have to be two pieces.
 - **May a shoulder slope all the way to the neck?** No, since that leaves it one stitch. The top has to be at least a stitch wider than the neck on each side.
 - **What if an edge's increase falls beside a motif's own m1?** The row says `m1 twice`, though there's one strand to lift. That part of the motif could be worked plain.
@@ -23,11 +23,13 @@ The spec is a brief, so these were decided without the owner.
 5. The shaping is spread evenly, and ends on exactly the count that it should.
 6. Following the repeats gives me the same stitches as if every row were written out.
 7. The counts suit my motif, and the finished measurements are those of what I'll really knit.
+8. Every width that I give for a section's bottom is met to within half a repeat or one stitch, unless one repeat is already too wide.
 
 ## Other rules
 - Sizes are separated by spaces or commas, so a size's name has no comma in it.
 - Every row has a stockinette stitch at each edge, including the neck's edges. The two outer ones come on top of the width. Where fewer than six stitches are worked, a decrease may take an edge stitch's place.
-- Where a motif or a new width starts, the count is the nearest that's whole repeats (at least one) plus the motif's extra stitches. A tie rounds up. A new motif at the same width keeps the count if that suits it.
+- Where a motif or a new width starts, the count is the nearest that's whole repeats (at least one) plus the motif's extra stitches. A tie rounds up.
+- A section that gives no width keeps the stitches below it, if they suit any new motif. So does one that gives the width that the section below was asked to end on, but only if they're at most half a repeat of its own motif from that width, or one stitch if that's more. Otherwise it's a new width like any other, so it can be refused as too large a change, or because a neck would reach below it.
 - If that changes the count, the section begins with a knit row that increases or decreases evenly, and a purl row. They count toward its length, and the motif then starts afresh. A change that more than doubles or halves the count is refused.
 - The top of a shaped section is the nearest count that moves both edges alike, whatever the motif. If rounding would make a narrowing section widen, or the reverse, it stays straight.
 - Every section has an even number of rows, and at least two. `whole repeats` counts from the section's own first row of motif.

@@ -55,7 +55,7 @@ Names are single words. A measurement is one number, or one for each size with `
 | Part | Meaning |
 |-|-|
 | `4 cm long` | Its length. |
-| `30 cm wide` | Its width at the bottom, between the seams. Only the first section needs one. Later, a new width is made by increasing or decreasing across one row. |
+| `30 cm wide` | Its width at the bottom, between the seams. Only the first section needs one. Later, a new width is made by increasing or decreasing across one row. Give the same width again to get back to it after a wide motif has rounded it off. |
 | `to 20 cm wide` | Its width at the top, reached by shaping both edges. |
 | `in rib` | Its motif, which carries on upward until another is named. |
 | `whole repeats` | Rounds its length to whole repeats of the motif's rows. |
@@ -72,7 +72,7 @@ These are proved:
 - **Counts.** Each row uses exactly the stitches that the cast-on or the row before left, on both shoulders together. Any part of a motif's row, wherever it's cut off, makes as many stitches as it uses.
 - **The motif stays aligned.** Between the edge stitches and their shaping, each row is the chart's next row, with every stitch in its own column, on either side of the work and on both shoulders. Plain stitches only stand in for a cable or a lace group that an edge or its shaping cuts through. The motif only starts afresh where it's new, or the count is changed across a row.
 - **Seams.** Edges that are sewn together have equal numbers of rows. Every section has an even number, and whole repeats if you asked for them. Its count is within two rows of the nearest such count, or within a quarter of the length that you asked for.
-- **Widths.** Where a motif starts, the count is whole repeats plus its extra stitches. A new width is met to within half a repeat, unless one repeat is already too wide. Any other section keeps the stitches below it, unless they don't suit its new motif, and then it's fitted to the width that's left. The top of a shaped section is planned to within a stitch, unless rounding has put its start beyond that. Each section is knitted from and to exactly its planned counts, taking a neck's opening as part of the width.
+- **Widths.** Where a motif starts, the count is whole repeats plus its extra stitches. Every width that you give for a section's bottom is met to within half a repeat or one stitch, and a new one to within half a repeat, unless one repeat is already too wide. A section that gives no width, or the same again when the stitches are already that near, keeps the stitches below it, unless they don't suit its new motif, and then it's fitted to the width that's left. The top of a shaped section is planned to within a stitch, unless rounding has put its start beyond that. Each section is knitted from and to exactly its planned counts, taking a neck's opening as part of the width.
 - **Even shaping.** A piece's outer edges are within half a stitch of the straight line after each pair of rows, and in between they're at most a row ahead of it or behind it. A slope never turns back, and only binds off at a row's start or casts on at its end. In a row that changes the count evenly, each increase or decrease is within half a stitch of the middle of its share.
 - **Rounding** picks the nearest of the counts that it's offered, and a count is turned into the nearest millimeter.
 - **Repeats.** Folded rows unfold to the same rows, and repeating "to last 3 sts" gives the same stitches as the full row.

@@ -71,11 +71,22 @@ spec fn Width.starts_well(self, section: Section, is_new_width: Bool, per_cm: Pe
     and (is_near or not (is_new_width or @is_respaced))
 }
 
-// A section that gives no new width is as wide as the one below ended. It keeps the same stitches
-// too, unless it has a new motif that they don't suit.
-spec fn Width.takes_over(self, below: Width, section: Section, motif_below: Motif) -> Bool {
-  if section.width is some(asked) and asked != below.asked_end { return true }
+// A section that gives no width is as wide as the one below ended. It keeps the same stitches too,
+// unless it has a new motif that they don't suit. So does one that gives that width again, if the
+// stitches are near it.
+spec fn Width.takes_over(
+  self,
+  below: Width,
+  section: Section,
+  motif_below: Motif,
+  per_cm: PerCm,
+) -> Bool {
   live = below.start + 2 * below.outward
+  if section.width is some(asked)
+      and (asked != below.asked_end or not is_near_width(live, asked, section.motif, per_cm)) {
+    return true
+  }
+
   in_repeats = live - section.motif.plus
   suits = in_repeats >= section.motif.width() and in_repeats % section.motif.width() == 0
   @asked_start == below.asked_end
@@ -106,7 +117,8 @@ pub spec fn are_as_asked(widths: [Width], sections: [Section], per_cm: PerCm) ->
     width.meets_given_width(sections[at], per_cm)
       and width.starts_well(sections[at], is_new_width, per_cm)
       and width.ends_well(sections[at], per_cm)
-      and (at == 0 or width.takes_over(widths[at - 1], sections[at], sections[at - 1].motif))
+      and (at == 0
+        or width.takes_over(widths[at - 1], sections[at], sections[at - 1].motif, per_cm))
   }
 }
 
@@ -153,19 +165,29 @@ fn cast_on(section: Section, per_cm: PerCm) -> Width {
   straight(count, asked, starts_motif: true, is_respaced: false)
 }
 
-// A section takes over the stitches below it, unless it has a new width or a motif that they don't
-// suit.
+// Whether `count` stitches will do for a section, without being fitted to a width that it gives.
+fn will_do(count: Int, section: Section, per_cm: PerCm) -> Bool {
+  given = section.width else return true
+  2 * (count * millionths - ideal(given, per_cm)).abs()
+    <= max(section.motif.width(), 2) * millionths
+}
+
+// A section takes over the stitches below it, unless it has a new width, a width that they're too
+// far from, or a motif that they don't suit.
 fn carry_on(section: Section, below: Width, motif_below: Motif, per_cm: PerCm) -> Width {
   claim if succeeds {
     result.starts_well(section, result.asked_start != below.asked_end, per_cm)
-      and result.takes_over(below, section, motif_below)
+      and result.meets_given_width(section, per_cm)
+      and result.takes_over(below, section, motif_below, per_cm)
   }
 
   asked = section.width else below.asked_end
   is_new_motif = section.motif.name != motif_below.name
   counts = suiting(section.motif)
   live = below.end()
-  keeps_count = asked == below.asked_end and (not is_new_motif or counts.has(live))
+  keeps_count = asked == below.asked_end
+    and will_do(live, section, per_cm)
+    and (not is_new_motif or counts.has(live))
   count = if keeps_count { live } else { counts.nearest(ideal(asked, per_cm)) }
   if not can_respace(live + edge_stitches, count + edge_stitches) {
     fail section.problem(

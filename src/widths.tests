@@ -76,6 +76,10 @@ test "a width that's given again is met, though the section below was rounded fa
 }
 
 test "stitches are kept if they're a stitch from the width, or half a repeat, and no further" {
+  expect counts_of([
+    "a: 2 cm long, 30 cm wide, in lace",
+    "b: 2 cm long, 30 cm wide, in stockinette",
+  ]) == [(61, 61), (61, 61)]
   for (asked, count) in [("30.5", 62), ("30.499", 61)] {
     hem = "a: 2 cm long, {asked} cm wide, in rib"
     expect counts_of([hem, "b: 2 cm long, {asked} cm wide, in stockinette"])[1].0 == count
@@ -85,5 +89,18 @@ test "stitches are kept if they're a stitch from the width, or half a repeat, an
   for (bound_off, left, count) in [("2", "26", 64), ("2.001", "25.998", 48)] {
     sections = [wide_hem, "b: bind off {bound_off} cm", "c: 2 cm long, {left} cm wide"]
     expect counts_of(sections)[2].0 == count
+  }
+}
+
+test "a width that's given again is fitted like any new one" {
+  widths = widths_of([wide_hem, "b: bind off 2.001 cm", "c: 2 cm long, 25.998 cm wide"])
+  expect widths[2].is_respaced and widths[2].starts_motif
+
+  // The width is 10 stitches, but one repeat is 24, which is more than a row can halve.
+  narrow_hem = "a: 4 cm long, 5 cm wide, in wide"
+  expect not widths_of([narrow_hem, "b: 2 cm long, 5 cm wide"])[1].starts_motif
+  expect widths_of([narrow_hem, "b: 2 cm long, 5 cm wide, in stockinette"]) fails Problem {
+    line: 3,
+    ..,
   }
 }
