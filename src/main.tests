@@ -114,6 +114,43 @@ test "a body is decreased to its own width above a hem that was rounded up" with
   })
 }
 
+test "a sleeve's increase doesn't share a strand with its motif's" with scenarios {
+  vee = """
+    motif vee
+      m1 k2 k2tog
+      k4
+    piece sleeve
+      arm: 2 cm long, 6 cm wide, to 8 cm wide, in vee
+    """
+  twig = """
+    motif twig
+      k1 p1 p2tog m1p
+      k4
+      k4
+      k1 m1 k2tog k1
+    piece sleeve
+      arm: 2 cm long, 4 cm wide, to 8 cm wide, in twig
+    """
+  with_tool(() => {
+    expect run_command("- --stitches 2 --rows 2", input: vee).stdout.contains("""
+      arm: 4 rows in vee
+        Row 1 (RS): k1, m1, k4, *m1, k2, k2tog; rep from * to last st, m1, k1.
+            [16]
+        Row 2 (WS): purl to end. [16]
+        Row 3 (RS): k1, m1, k1, *m1, k2, k2tog; rep from * to last 2 sts, k1, m1,
+            k1. [18]
+        Row 4 (WS): purl to end. [18]
+      """)
+    expect run_command("- --stitches 2 --rows 2 --every-row", input: twig).stdout.contains("""
+      arm: 4 rows in twig
+        Row 1 (RS): k1, m1, k1, p1, p2tog, m1p, k1, p3, m1, k1. [12]
+        Row 2 (WS): p1, m1p, p10, m1p, p1. [14]
+        Row 3 (RS): k1, m1, k12, m1, k1. [16]
+        Row 4 (WS): p1, m1p, (p2tog, m1p, p2) twice, p2tog, m1p, p4, m1p, p1. [18]
+      """)
+  })
+}
+
 test "a neck is measured and announced, and both shoulders' stitches are in the key"
     with scenarios {
   design = """

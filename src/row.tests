@@ -46,3 +46,30 @@ test "the gaps across a row differ by one stitch at most, and are never empty be
     }
   }
 }
+
+// A row of four columns of `chart`, which increases at both edges.
+fn widened(chart: [Stitch], side: Side) -> List<Stitch> {
+  motif = MotifRow.of(chart) else panic("it's balanced")
+  Panel.shaped(Span { from: -1, to: 5 }, Span { from: -2, to: 6 }, side, motif).stitches
+}
+
+test "a group is worked plain where its increase would be beside the edge's" {
+  lifted = each(Stitch.m1, Stitch.m1p)
+  expect widened([lifted, :p2tog], :right) == [:k, :m1, :p, :p, lifted, :p2tog, :m1, :k]
+  expect widened([:p2tog, lifted], :right) == [:k, :m1, :p2tog, lifted, :p, :p, :m1, :k]
+  expect widened([:m1, :p2tog], :wrong) == [:p, :m1p, :k2tog, :m1p, :k, :k, :m1p, :p]
+  expect widened([:p2tog, :m1p], :wrong) == [:p, :m1p, :k, :k, :m1, :k2tog, :m1p, :p]
+  expect widened([lifted, :p, :k3tog, lifted], :right) == [:k, :m1, :p, :k, :k, :k, :m1, :k]
+}
+
+test "a yarn over stays beside an edge's increase" {
+  expect widened([:yo, :p, :k3tog, :yo], :right) == [:k, :m1, :yo, :p, :k3tog, :yo, :m1, :k]
+}
+
+test "a motif's increase stays beside an edge that doesn't increase" {
+  motif = MotifRow.of([:m1, :k3tog, :m1]) else panic("it's balanced")
+  before = Span { from: -1, to: 4 }
+  expect Panel.shaped(before, before, :right, motif).stitches == [:k, :m1, :k3tog, :m1, :k]
+  expect Panel.shaped(before, Span { from: -1, to: 6 }, :right, motif)
+    == Panel { stitches: [:k, :m1, :k3tog, :m1, :k], cast_on: 2 }
+}
