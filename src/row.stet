@@ -68,8 +68,14 @@ spec fn Margin.is_bare(self, decrease: Stitch, is_narrow: Bool) -> Bool {
     or (@stitches == [decrease] and is_narrow)
 }
 
+// Whether the edge's increase lifts the same strand as `beside`, the motif's nearest stitch.
+spec fn Margin.shares_strand(self, beside: Stitch?) -> Bool {
+  @stitches == [:k, :m1] and (beside == :m1 or beside == :m1p)
+}
+
 // Whether all but the first `lead` and the last `tail` of the stitches that are seen are the
-// chart's. They have to be on the same columns of `before`, which they use, and of `after`.
+// chart's. They have to be on the same columns of `before`, which they use, and of `after`, and to
+// leave an edge's increase its strand.
 spec fn Panel.is_charted_between(
   self,
   lead: Int,
@@ -96,11 +102,14 @@ spec fn Panel.is_charted_between(
   is_narrow = loops_used(@stitches) < 6
   from = before.from + first.used()
   to = before.to - last.used()
+  middle = seen[lead..seen.size - tail]
   first.is_bare(:ssk, is_narrow)
     and last.is_bare(:k2tog, is_narrow)
     and from == after.from + first.made()
     and to == after.to - last.made()
-    and seen[lead..seen.size - tail] == charted(chart, from, to)
+    and middle == charted(chart, from, to)
+    and not first.shares_strand(middle.first())
+    and not last.shares_strand(middle.last())
 }
 
 // Whether the panel works a row of the chart from edge to edge, with each stitch in its column.
