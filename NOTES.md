@@ -13,7 +13,6 @@ The spec is a brief, so these were decided without the owner.
 - **Should rounding be made up for further up a piece?** It isn't. Twenty 1 cm stripes at 3 rows per cm come to 26.7 cm.
 - **What does a seam mean when it names the same edge twice?** That piece's own two edges, as on a sleeve, even with `make 2`. A front and a back have to be two pieces.
 - **May a shoulder slope all the way to the neck?** No, since that leaves it one stitch. The top has to be at least a stitch wider than the neck on each side.
-- **What if an edge's increase falls beside a motif's own m1?** The row says `m1 twice`, though there's one strand to lift. That part of the motif could be worked plain.
 
 ## Rules that must always hold
 1. Each row uses exactly the stitches that the row before left on my needle.
@@ -24,6 +23,7 @@ The spec is a brief, so these were decided without the owner.
 6. Following the repeats gives me the same stitches as if every row were written out.
 7. The counts suit my motif, and the finished measurements are those of what I'll really knit.
 8. Every width that I give for a section's bottom is met to within half a repeat or one stitch, unless one repeat is already too wide.
+9. An edge's increase never shares its strand with the motif's: it never stands right beside the motif's m1 or m1p.
 
 ## Other rules
 - Sizes are separated by spaces or commas, so a size's name has no comma in it.
@@ -34,7 +34,7 @@ The spec is a brief, so these were decided without the owner.
 - The top of a shaped section is the nearest count that moves both edges alike, whatever the motif. If rounding would make a narrowing section widen, or the reverse, it stays straight.
 - Every section has an even number of rows, and at least two. `whole repeats` counts from the section's own first row of motif.
 - Shaping is on right-side rows if there are enough, and otherwise on any rows. If it's steeper than a stitch per row, it's bound off at the start of rows, or cast on at their end. A step of a single stitch is worked as a decrease.
-- A cable, or a yarn over with its decrease and what lies between, is worked whole or not at all. At an edge its columns are knitted, or purled where the chart has purls.
+- A cable, or a yarn over with its decrease and what lies between, is worked whole or not at all. At an edge its columns are knitted, or purled where the chart has purls. It's worked plain like that too in a row where its m1 or m1p would stand right beside an edge's increase, though not for a yarn over.
 - Cables, sk2p and s2kp are refused in a motif's row that would come up on the wrong side.
 - To even out a seam, plain sections give way before those with whole repeats, and taller repeats keep their count before shorter ones. Among like repeats the longest section gives way first, and of two like sections the later in the file. Besides README.md's limit, none moves from its nearest count by more than the tallest repeat in the seams that it's linked to, plus the two rows of a change of count. A repeat with an odd number of rows counts double. Only where two sewn edges share some of their sections, but not all, may the search miss an answer: it gives up after 20,000 dead ends.
 - A neck has to lie within the piece's last motif and width, and leave each shoulder two stitches. If it was asked to fit there and only rounding prevents that, it's made shallower.

@@ -70,7 +70,8 @@ The proofs start from a design that has been read, and end at the rows that are 
 
 These are proved:
 - **Counts.** Each row uses exactly the stitches that the cast-on or the row before left, on both shoulders together. Any part of a motif's row, wherever it's cut off, makes as many stitches as it uses.
-- **The motif stays aligned.** Between the edge stitches and their shaping, each row is the chart's next row, with every stitch in its own column, on either side of the work and on both shoulders. Plain stitches only stand in for a cable or a lace group that an edge or its shaping cuts through. The motif only starts afresh where it's new, or the count is changed across a row.
+- **The motif stays aligned.** Between the edge stitches and their shaping, each row is the chart's next row, with every stitch in its own column, on either side of the work and on both shoulders. Plain stitches only stand in for a cable or a lace group that an edge or its shaping cuts through, or whose m1 or m1p would stand right beside an edge's increase. The motif only starts afresh where it's new, or the count is changed across a row.
+- **Increases.** An edge's increase is never right beside the motif's own m1 or m1p, at either edge and on either side of the work.
 - **Seams.** Edges that are sewn together have equal numbers of rows. Every section has an even number, and whole repeats if you asked for them. Its count is within two rows of the nearest such count, or within a quarter of the length that you asked for.
 - **Widths.** Where a motif starts, the count is whole repeats plus its extra stitches. Every width that you give for a section's bottom is met to within half a repeat or one stitch, and a new one to within half a repeat, unless one repeat is already too wide. A section that gives no width, or the same again when the stitches are already that near, keeps the stitches below it, unless they don't suit its new motif, and then it's fitted to the width that's left. The top of a shaped section is planned to within a stitch, unless rounding has put its start beyond that. Each section is knitted from and to exactly its planned counts, taking a neck's opening as part of the width.
 - **Even shaping.** A piece's outer edges are within half a stitch of the straight line after each pair of rows, and in between they're at most a row ahead of it or behind it. A slope never turns back, and only binds off at a row's start or casts on at its end. In a row that changes the count evenly, each increase or decrease is within half a stitch of the middle of its share.

@@ -1,5 +1,6 @@
 // What it means for stitches to be lined up with a row of a chart. Only claims use this module. It
 // reads the chart as the designer wrote it, and knows nothing of how motif.stet stores it.
+import ./motif { Increases }
 import ./stitch { Stitch, stand_in }
 
 pub spec fn loops_used(stitches: [Stitch]) -> Int {
@@ -51,16 +52,36 @@ pub spec fn stand_ins(stitches: [Stitch]) -> [Stitch] {
     + range_list(0, last.used).map(loop_index => stand_in(last, loop_index))
 }
 
-// Whether the whole of the column's group lies in the columns from `from` up to `to`.
-pub spec fn group_fits(chart: [Stitch], column: Int, from: Int, to: Int) -> Bool {
+pub spec fn lifts_a_strand(stitch: Stitch?) -> Bool { stitch == :m1 or stitch == :m1p }
+
+// Whether the whole of the column's group lies in the columns from `from` up to `to`, with no
+// lifted stitch right beside an edge's increase.
+pub spec fn group_fits(
+  chart: [Stitch],
+  column: Int,
+  from: Int,
+  to: Int,
+  increases: Increases,
+) -> Bool {
   place = place_of(chart, column)
-  from <= column - place.offset and column - place.offset + loops_used(place.group) <= to
+  start = column - place.offset
+  end = start + loops_used(place.group)
+  from <= start
+    and end <= to
+    and not (start == from and increases.first and lifts_a_strand(place.group.first()))
+    and not (end == to and increases.last and lifts_a_strand(place.group.last()))
 }
 
-// A group that fits is worked from its first column. One that an edge cuts is worked plain.
-spec fn worked_at(chart: [Stitch], column: Int, from: Int, to: Int) -> [Stitch] {
+// A group that fits is worked from its first column. Any other is worked plain.
+spec fn worked_at(
+  chart: [Stitch],
+  column: Int,
+  from: Int,
+  to: Int,
+  increases: Increases,
+) -> [Stitch] {
   place = place_of(chart, column)
-  if group_fits(chart, column, from, to) {
+  if group_fits(chart, column, from, to, increases) {
     if place.offset == 0 { place.group } else { [] }
   } else {
     [stand_ins(place.group).get(place.offset) else Stitch.k]
@@ -68,13 +89,19 @@ spec fn worked_at(chart: [Stitch], column: Int, from: Int, to: Int) -> [Stitch] 
 }
 
 // The stitches that the chart has for the columns from `from` up to `to`. What a column gets
-// depends on the edges only if one of them cuts its group.
-pub spec fn charted(chart: [Stitch], from: Int, to: Int) -> [Stitch] {
-  charted_up_to(chart, to, from, to)
+// depends on the edges only if one of them cuts its group, or needs its strand.
+pub spec fn charted(chart: [Stitch], from: Int, to: Int, increases: Increases) -> [Stitch] {
+  charted_up_to(chart, to, from, to, increases)
 }
 
-pub spec fn charted_up_to(chart: [Stitch], end: Int, from: Int, to: Int) -> [Stitch] {
-  range_list(from, end).flat_map(column => worked_at(chart, column, from, to))
+pub spec fn charted_up_to(
+  chart: [Stitch],
+  end: Int,
+  from: Int,
+  to: Int,
+  increases: Increases,
+) -> [Stitch] {
+  range_list(from, end).flat_map(column => worked_at(chart, column, from, to, increases))
 }
 
 pub proof fn a_group_comes_first(chart: [Stitch], size: Int) {
@@ -126,15 +153,41 @@ pub proof fn groups_tile_the_row(chart: [Stitch], column: Int, step: Int) {
   groups_tile_a_repeat(chart, column.floor_mod(places(chart).size), step)
 }
 
+// Either all of a group's columns fit, or none does.
+pub proof fn a_group_fits_as_one(
+  chart: [Stitch],
+  column: Int,
+  from: Int,
+  to: Int,
+  increases: Increases,
+) {
+  require places(chart).size >= 1
+  claim if place_of(chart, column + 1).offset != 0 {
+    group_fits(chart, column + 1, from, to, increases)
+      == group_fits(chart, column, from, to, increases)
+  }
+
+  groups_tile_the_row(chart, column, 1)
+}
+
 // The first column of a group that fits stands for the `count` columns from there.
-pub proof fn a_group_is_worked_once(chart: [Stitch], column: Int, count: Int, from: Int, to: Int) {
+pub proof fn a_group_is_worked_once(
+  chart: [Stitch],
+  column: Int,
+  count: Int,
+  from: Int,
+  to: Int,
+  increases: Increases,
+) {
   decreases count
   require places(chart).size >= 1, place_of(chart, column).offset == 0
-  require group_fits(chart, column, from, to)
+  require group_fits(chart, column, from, to, increases)
   require 1 <= count <= loops_used(place_of(chart, column).group)
-  claim charted_up_to(chart, column + count, from, to)
-    == charted_up_to(chart, column, from, to) + place_of(chart, column).group
+  claim charted_up_to(chart, column + count, from, to, increases)
+    == charted_up_to(chart, column, from, to, increases) + place_of(chart, column).group
 
   groups_tile_the_row(chart, column, count - 1)
-  if count > 1 { a_group_is_worked_once(chart, column, count - 1, from, to) }
+  if count > 1 {
+    a_group_is_worked_once(chart, column, count - 1, from, to, increases)
+  }
 }

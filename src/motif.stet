@@ -84,32 +84,56 @@ fn cells_of_group(group: [Stitch]) -> List<Cell> {
 
 pub fn MotifRow.width(self) -> Size { @cells.size }
 
+// Whether it's made from the strand between two stitches, which can only be lifted once.
+fn is_lifted(stitch: Stitch?) -> Bool { stitch is some(:m1 | :m1p) }
+
+// Whether each edge of a row has an increase right beside the motif.
+pub data Increases { first: Bool = false, last: Bool = false }
+
 // The stitches for the columns from `from` up to `to`, as seen from the right side. A group is
-// worked whole or not at all, so a yarn over never loses its decrease to an edge.
-pub fn MotifRow.across(self, from: Int, to: Int) -> List<Stitch> {
+// worked whole or not at all, so a yarn over never loses its decrease to an edge. It's also worked
+// plain if it would lift the same strand as an edge's increase.
+pub fn MotifRow.across(
+  self,
+  from: Int,
+  to: Int,
+  increases: Increases = Increases {},
+) -> List<Stitch> {
   require from <= to
   claim used_by(result) == to - from and made_by(result) == to - from
-  claim result == charted(@written, from, to)
+  claim result == charted(@written, from, to, increases)
+  claim not (increases.first and chart.lifts_a_strand(result.first()))
+  claim not (increases.last and chart.lifts_a_strand(result.last()))
 
   var stitches = List<Stitch>(), column = from
   while column < to {
     invariant used_by(stitches) == column - from and made_by(stitches) == column - from
     invariant from <= column <= to
-    invariant stitches == charted_up_to(@written, column, from, to)
+    invariant stitches == charted_up_to(@written, column, from, to, increases)
+    invariant not (increases.first and chart.lifts_a_strand(stitches.first()))
+    invariant not (increases.last and column == to and chart.lifts_a_strand(stitches.last()))
 
-    // The loop only stops inside a group if an edge cuts it.
+    // The loop only stops inside a group that's worked plain.
     invariant chart.place_of(@written, column).offset == 0
-      or not chart.group_fits(@written, column, from, to)
+      or not chart.group_fits(@written, column, from, to, increases)
 
     cell = @cells[column.floor_mod(@cells.size)]
     spec place = chart.place_of(@written, column)
     prove cell.is_at(place)
-    proof chart.groups_tile_the_row(@written, column, 1)
+    proof chart.a_group_fits_as_one(@written, column, from, to, increases)
     proof chart.groups_tile_the_row(@written, column, cell.width)
-    if cell.width <= to - column {
-      prove charted_up_to(@written, column + cell.width, from, to) == stitches + cell.group by {
+    shares_strand = (increases.first and column == from and is_lifted(cell.group.first()))
+      or (increases.last and cell.width == to - column and is_lifted(cell.group.last()))
+    prove if place.offset == 0 {
+      chart.group_fits(@written, column, from, to, increases)
+        == (cell.width <= to - column and not shares_strand)
+    }
+
+    if cell.width <= to - column and not shares_strand {
+      prove charted_up_to(@written, column + cell.width, from, to, increases)
+          == stitches + cell.group by {
         if place.offset == 0 {
-          chart.a_group_is_worked_once(@written, column, cell.width, from, to)
+          chart.a_group_is_worked_once(@written, column, cell.width, from, to, increases)
         }
       }
 

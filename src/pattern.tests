@@ -13,6 +13,7 @@ table Chart | plus: Int | rows: Str {
   cable     | 2         | "p2, c4f/p2, k4/t3b, t3f/k2, p2, k2"
   twisted   | 3         | "ktbl, slb, ptbl, slf, yo, ptbl, ssp, m1p, p3tog, yo, m1, k3tog, p2tog, yo, m1"
   braid     | 0         | "c6b, c2f, p1, c4b/p13/c6f, c2b, yo, sk2p, yo, p2/k13"
+  twig      | 0         | "m1, k2, k2tog/k1, p1, p2tog, m1p/m1p, k3tog, m1, k1"
 }
 
 test "the charts have every stitch between them" {
@@ -160,13 +161,17 @@ fn seen_from_right_side(stitch: Str) -> Text {
 
 // Lays copies of a chart's row side by side, with one starting at column 0, and cuts out the
 // columns from `from` up to `to`. What's left of a group that's cut through is knitted or purled.
-fn cut_from(chart: [Text], from: Int, to: Int) -> List<Text> {
+// So is one whose m1 or m1p would be on one of the `lifted` strands, each of which lies just before
+// the column with its number.
+fn cut_from(chart: [Text], from: Int, to: Int, lifted: [Int]) -> List<Text> {
   var stitches = List<Text>(), group = List<Text>(), column = from - from.floor_mod(used(chart))
   while column < to {
     for stitch in chart {
       group.push(stitch)
       if used(group) != made(group) { continue }
-      if from <= column and column + used(group) <= to {
+      lifts_again = (lifted.has(column) and group[0] is "m1" | "m1p")
+        or (lifted.has(column + used(group)) and group[group.size - 1] is "m1" | "m1p")
+      if from <= column and column + used(group) <= to and not lifts_again {
         stitches += group
       } else {
         for at, letter in group.map(each => known(each).takes).join("").char_list() {
@@ -202,7 +207,10 @@ fn is_aligned(stitches: [Text], from: Int, chart: [Text], size: fn(Str) -> Int) 
     if first + last > stitches.size { return false }
     inner = stitches[first..stitches.size - last]
     column = from + stitches[..first].sum(stitch => size(stitch))
-    inner == cut_from(chart, column, column + used(inner))
+    var lifted = List<Int>()
+    if stitches[..first].has("m1") { lifted.push(column) }
+    if stitches[stitches.size - last..].has("m1") { lifted.push(column + used(inner)) }
+    inner == cut_from(chart, column, column + used(inner), lifted)
   }))
 }
 
@@ -211,6 +219,14 @@ test "a plain stitch may only stand in for a group that an edge cuts through" {
   expect is_aligned(exact("k1, k2, p1, c4f, p1, k3, k1"), 2, chart, stitch => loops(stitch).0)
   for wrong in ["k3, p1, k4, p1, k4", "k3, p1, c4f, k5", "k2, p1, c4f, p1, k5", "p1, k2, p1, k1"] {
     expect not is_aligned(exact(wrong), 2, chart, stitch => loops(stitch).0)
+  }
+}
+
+test "a plain stitch has to stand in for a group whose strand an edge has lifted" {
+  chart = exact("m1, k2tog")
+  expect is_aligned(exact("k1, m1, k2, m1, k2tog, k1"), -1, chart, stitch => loops(stitch).0)
+  for wrong in ["k1, m1, m1, k2tog, m1, k2tog, k1", "k1, m1, k4, k1", "k1, k2, m1, k2tog, k1"] {
+    expect not is_aligned(exact(wrong), -1, chart, stitch => loops(stitch).0)
   }
 }
 

@@ -2,8 +2,8 @@
 // which goes into the seam. Single increases and decreases are worked just inside it.
 part proofs/row
 
-import ./chart { charted, loops_made, loops_used }
-import ./motif { MotifRow }
+import ./chart { charted, lifts_a_strand, loops_made, loops_used }
+import ./motif { Increases, MotifRow }
 import ./shaping { Edge, spread }
 import ./stitch { Stitch, from_behind, made_by, used_by }
 
@@ -68,9 +68,11 @@ spec fn Margin.is_bare(self, decrease: Stitch, is_narrow: Bool) -> Bool {
     or (@stitches == [decrease] and is_narrow)
 }
 
+spec fn Margin.has_increase(self) -> Bool { @stitches == [:k, :m1] }
+
 // Whether the edge's increase lifts the same strand as `beside`, the motif's nearest stitch.
 spec fn Margin.shares_strand(self, beside: Stitch?) -> Bool {
-  @stitches == [:k, :m1] and (beside == :m1 or beside == :m1p)
+  @has_increase() and lifts_a_strand(beside)
 }
 
 // Whether all but the first `lead` and the last `tail` of the stitches that are seen are the
@@ -103,11 +105,12 @@ spec fn Panel.is_charted_between(
   from = before.from + first.used()
   to = before.to - last.used()
   middle = seen[lead..seen.size - tail]
+  increases = Increases { first: first.has_increase(), last: last.has_increase() }
   first.is_bare(:ssk, is_narrow)
     and last.is_bare(:k2tog, is_narrow)
     and from == after.from + first.made()
     and to == after.to - last.made()
-    and middle == charted(chart, from, to)
+    and middle == charted(chart, from, to, increases)
     and not first.shares_strand(middle.first())
     and not last.shares_strand(middle.last())
 }
@@ -182,6 +185,7 @@ pub fn Panel.shaped(before: Span, after: Span, side: Side, motif: MotifRow) -> P
     + motif.across(
       before.from + border_width(first, is_roomy),
       before.to - border_width(last, is_roomy),
+      Increases { first: first == 1, last: last == 1 },
     )
     + border(:last, last, is_roomy)
 

@@ -27,6 +27,7 @@ proof fn a_border_is_bare(edge: Edge, outward: Int, is_roomy: Bool, is_narrow: B
   claim margin.is_bare(if edge == :first { :ssk } else { :k2tog }, is_narrow)
   claim margin.used() == border_width(outward, is_roomy)
   claim margin.made() == border_width(outward, is_roomy) + outward
+  claim margin.has_increase() == (outward == 1)
   claim border(edge, outward, is_roomy).size <= 2
 }
 
@@ -48,6 +49,7 @@ proof fn borders_line_up(
     chart,
     before.from + border_width(first, is_roomy),
     before.to - border_width(last, is_roomy),
+    Increases { first: first == 1, last: last == 1 },
   )
 
   require at_start <= 1, panel.bound_off == if at_start < -1 { -at_start } else { 0 }
@@ -55,6 +57,8 @@ proof fn borders_line_up(
   require is_roomy or (first != -1 and last != -1) or loops_used(panel.stitches) < 6
   require side == :right or every stitch in panel.stitches { from_behind(stitch) is not none }
   require seen_from_right_side(panel.stitches, side) == lead + middle + tail
+  require first != 1 or not lifts_a_strand(middle.first())
+  require last != 1 or not lifts_a_strand(middle.last())
 
   claim panel.is_lined_up(before, after, side, chart)
 
