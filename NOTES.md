@@ -1,18 +1,8 @@
 # Notes
 
 ## Open questions
-The spec is a brief, so these were decided without the owner.
-
-- **What if two edges that are sewn together are given different lengths?** The design is refused, since either length could be the mistake. "Equal lengths" means equal numbers of rows, even if one edge slopes more than the other. Bound-off edges, such as shoulders, aren't matched.
-- **Is knitting in the round wanted?** The spec speaks of pieces and seams, so every piece is knitted flat, from the bottom up, and shaped alike at both edges. A cardigan's front can't be described.
-- **May a motif change the stitch count from row to row?** No. Lace that does so on purpose is refused, because it can't be told from a typing mistake.
-- **Does each motif have its own gauge?** No, one gauge covers the garment.
-- **How large can things be?** A measurement is at most 1,000 cm, a gauge at most 10 per cm, and a motif's row at most 10,000 stitches. The spec gives no limits. These catch a slip that would fill the memory, and a gauge that was counted over 10 cm, except in the very thickest yarn: `--stitches 8 --rows 10` is taken as per cm.
-- **Should the two rows that change a count be able to spoil a seam?** They can. If both edges are whole repeats of one four-row motif, and at this gauge only one starts with a change of count, they never match and the design is refused. The other edge could get two plain rows too.
-- **Should a seam's search go on longer?** Where sewn edges partly overlap, it can refuse a design that has an answer. That happened to about 1 in 90 random patchworks with such seams.
-- **Should rounding be made up for further up a piece?** It isn't. Twenty 1 cm stripes at 3 rows per cm come to 26.7 cm.
-- **What does a seam mean when it names the same edge twice?** That piece's own two edges, as on a sleeve, even with `make 2`. A front and a back have to be two pieces.
-- **May a shoulder slope all the way to the neck?** No, since that leaves it one stitch. The top has to be at least a stitch wider than the neck on each side.
+- **Should a yarn over between two increases keep them apart?** It does, since the owner said that a yarn over beside an increase is unchanged. So a sleeve that widens in `yo m1 k3tog` is told `k1, m1, yo, m1, ...`. But a yarn over uses no stitch, so both lift the same strand, which rule 9 is meant to prevent. That group could be worked plain too.
+- **What about `m1 twice` that isn't an edge's increase beside the motif's?** It's still printed in two cases. A piece that narrows to 0 cm and widens again says `k1, m1 twice, k1`, with an increase for each edge. And a motif can have it by itself, as `m1 k3tog m1` does where two repeats meet. One of the two could be a yarn over, or the design be refused.
 
 ## Rules that must always hold
 1. Each row uses exactly the stitches that the row before left on my needle.
@@ -27,7 +17,7 @@ The spec is a brief, so these were decided without the owner.
 
 ## Other rules
 - Sizes are separated by spaces or commas, so a size's name has no comma in it.
-- Every row has a stockinette stitch at each edge, including the neck's edges. The two outer ones come on top of the width. Where fewer than six stitches are worked, a decrease may take an edge stitch's place.
+- Every row has a stockinette stitch at each edge, including the neck's edges. The two outer ones come on top of the width.
 - Where a motif or a new width starts, the count is the nearest that's whole repeats (at least one) plus the motif's extra stitches. A tie rounds up.
 - A section that gives no width keeps the stitches below it, if they suit any new motif. So does one that gives the width that the section below was asked to end on, but only if they're at most half a repeat of its own motif from that width, or one stitch if that's more. Otherwise it's a new width like any other, so it can be refused as too large a change, or because a neck would reach below it.
 - If that changes the count, the section begins with a knit row that increases or decreases evenly, and a purl row. They count toward its length, and the motif then starts afresh. A change that more than doubles or halves the count is refused.
@@ -36,6 +26,19 @@ The spec is a brief, so these were decided without the owner.
 - Shaping is on right-side rows if there are enough, and otherwise on any rows. If it's steeper than a stitch per row, it's bound off at the start of rows, or cast on at their end. A step of a single stitch is worked as a decrease.
 - A cable, or a yarn over with its decrease and what lies between, is worked whole or not at all. At an edge its columns are knitted, or purled where the chart has purls. It's worked plain like that too in a row where its m1 or m1p would stand right beside an edge's increase, though not for a yarn over.
 - Cables, sk2p and s2kp are refused in a motif's row that would come up on the wrong side.
-- To even out a seam, plain sections give way before those with whole repeats, and taller repeats keep their count before shorter ones. Among like repeats the longest section gives way first, and of two like sections the later in the file. Besides README.md's limit, none moves from its nearest count by more than the tallest repeat in the seams that it's linked to, plus the two rows of a change of count. A repeat with an odd number of rows counts double. Only where two sewn edges share some of their sections, but not all, may the search miss an answer: it gives up after 20,000 dead ends.
+- To even out a seam, plain sections give way before those with whole repeats, and taller repeats keep their count before shorter ones. Among like repeats the longest section gives way first, and of two like sections the later in the file. Besides README.md's limit, none moves from its nearest count by more than the tallest repeat in the seams that it's linked to, plus the two rows of a change of count. A repeat with an odd number of rows counts double.
 - A neck has to lie within the piece's last motif and width, and leave each shoulder two stitches. If it was asked to fit there and only rounding prevents that, it's made shallower.
 - Rows are numbered through a whole piece, but a repeat only refers to rows of its own section. It starts on the right side, and stands for at least four rows.
+
+### Decided by the owner
+- Two edges that are sewn together but given different lengths are refused, since either length could be the mistake. "Equal lengths" means equal numbers of rows, even if one edge slopes more than the other. Bound-off edges, such as shoulders, aren't matched.
+- Whole repeats that a change of count keeps from matching are refused too, as when both edges are in one four-row motif and only one starts with the two rows that change the count.
+- Where two sewn edges share some of their sections, but not all, the search may refuse a design that has an answer. It gives up after 20,000 dead ends.
+- A seam that names the same edge twice means that piece's own two edges, as on a sleeve, even with `make 2`. A front and a back have to be two pieces.
+- Every piece is knitted flat, from the bottom up, and shaped alike at both edges. So there's no knitting in the round, and a cardigan's front can't be described.
+- A motif keeps its count from row to row. Lace that changes it on purpose is refused, because it can't be told from a typing mistake.
+- One gauge covers the garment, whatever its motifs.
+- Each section's length is rounded by itself, so equal stripes stay equal. Twenty 1 cm stripes at 3 rows per cm come to 26.7 cm.
+- A shoulder keeps two stitches, so it can't slope all the way to the neck. The top has to be at least a stitch wider than the neck on each side.
+- Where fewer than six stitches are worked, a decrease may take an edge stitch's place.
+- A measurement is at most 1,000 cm, a gauge at most 10 per cm, and a motif's row at most 10,000 stitches. These catch a slip that would fill the memory, and a gauge that was counted over 10 cm, except in the very thickest yarn: `--stitches 8 --rows 10` is taken as per cm.
