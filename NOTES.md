@@ -20,7 +20,7 @@
 - Every row has a stockinette stitch at each edge, including the neck's edges. The two outer ones come on top of the width.
 - Where a motif or a new width starts, the count is the nearest that's whole repeats (at least one) plus the motif's extra stitches. A tie rounds up.
 - A section that gives no width keeps the stitches below it, if they suit any new motif. So does one that gives the width that the section below was asked to end on, but only if they're at most half a repeat of its own motif from that width, or one stitch if that's more. Otherwise it's a new width like any other, so it can be refused as too large a change, or because a neck would reach below it.
-- If that changes the count, the section begins with a knit row that increases or decreases evenly, and a purl row. They count toward its length, and the motif then starts afresh. A change that more than doubles or halves the count is refused.
+- If a new motif or width changes the count, the section begins with a knit row that increases or decreases evenly, and a purl row. They count toward its length, and the motif then starts afresh. A change that more than doubles or halves the count is refused.
 - The top of a shaped section is the nearest count that moves both edges alike, whatever the motif. If rounding would make a narrowing section widen, or the reverse, it stays straight.
 - Every section has an even number of rows, and at least two. `whole repeats` counts from the section's own first row of motif.
 - Shaping is on right-side rows if there are enough, and otherwise on any rows. If it's steeper than a stitch per row, it's bound off at the start of rows, or cast on at their end. A step of a single stitch is worked as a decrease.
