@@ -1,8 +1,7 @@
 # Notes
 
 ## Open questions
-- **Should a yarn over between two increases keep them apart?** It does, since the owner said that a yarn over beside an increase is unchanged. So a sleeve that widens in `yo m1 k3tog` is told `k1, m1, yo, m1, ...`. But a yarn over uses no stitch, so both lift the same strand, which rule 9 is meant to prevent. That group could be worked plain too.
-- **What about `m1 twice` that isn't an edge's increase beside the motif's?** It's still printed in two cases. A piece that narrows to 0 cm and widens again says `k1, m1 twice, k1`, with an increase for each edge. And a motif can have it by itself, as `m1 k3tog m1` does where two repeats meet. One of the two could be a yarn over, or the design be refused.
+None.
 
 ## Rules that must always hold
 1. Each row uses exactly the stitches that the row before left on my needle.
@@ -14,23 +13,39 @@
 7. The counts suit my motif, and the finished measurements are those of what I'll really knit.
 8. Every width that I give for a section's bottom is met to within half a repeat or one stitch, unless one repeat is already too wide.
 9. An edge's increase never shares its strand with the motif's: it never stands right beside the motif's m1 or m1p.
+10. A panel stays in the middle, column above column, and each of its charts keeps its rhythm however the edges, neck or ground change.
+11. With a panel, every width that I give for a section's bottom is met to within one stitch.
+12. Working "to panel" gives the same stitches as the row written out.
 
 ## Other rules
 - Sizes are separated by spaces or commas, so a size's name has no comma in it.
 - Every row has a stockinette stitch at each edge, including the neck's edges. The two outer ones come on top of the width.
-- Where a motif or a new width starts, the count is the nearest that's whole repeats (at least one) plus the motif's extra stitches. A tie rounds up.
+- Where a motif or a new width starts without a panel, the count is the nearest that's whole repeats (at least one) plus the motif's extra stitches. A tie rounds up.
 - A section that gives no width keeps the stitches below it, if they suit any new motif. So does one that gives the width that the section below was asked to end on, but only if they're at most half a repeat of its own motif from that width, or one stitch if that's more. Otherwise it's a new width like any other, so it can be refused as too large a change, or because a neck would reach below it.
-- If a new motif or width changes the count, the section begins with a knit row that increases or decreases evenly, and a purl row. They count toward its length, and the motif then starts afresh. A change that more than doubles or halves the count is refused.
+- If a new motif, panel or width changes the count, the section begins with a knit row that increases or decreases evenly, and a purl row. They count toward its length, and the motif then starts afresh. A change that more than doubles or halves the count is refused.
 - The top of a shaped section is the nearest count that moves both edges alike, whatever the motif. If rounding would make a narrowing section widen, or the reverse, it stays straight.
 - Every section has an even number of rows, and at least two. `whole repeats` counts from the section's own first row of motif.
 - Shaping is on right-side rows if there are enough, and otherwise on any rows. If it's steeper than a stitch per row, it's bound off at the start of rows, or cast on at their end. A step of a single stitch is worked as a decrease.
 - A cable, or a yarn over with its decrease and what lies between, is worked whole or not at all. At an edge its columns are knitted, or purled where the chart has purls. It's worked plain like that too in a row where its m1 or m1p would stand right beside an edge's increase, though not for a yarn over.
 - Cables, sk2p and s2kp are refused in a motif's row that would come up on the wrong side.
 - To even out a seam, plain sections give way before those with whole repeats, and taller repeats keep their count before shorter ones. Among like repeats the longest section gives way first, and of two like sections the later in the file. Besides README.md's limit, none moves from its nearest count by more than the tallest repeat in the seams that it's linked to, plus the two rows of a change of count. A repeat with an odd number of rows counts double.
-- A neck has to lie within the piece's last motif and width, and leave each shoulder two stitches. If it was asked to fit there and only rounding prevents that, it's made shallower.
+- A neck has to lie within the piece's last motif, panel and width, and leave each shoulder two stitches. If it was asked to fit there and only rounding prevents that, it's made shallower.
 - Rows are numbered through a whole piece, but a repeat only refers to rows of its own section. It starts on the right side, and stands for at least four rows.
 
+### Panels
+- Naming the same motifs again, in the same order, doesn't start a new panel, and `no panel` does nothing where there's none. An unknown motif, an empty list, or two such parts in one section is refused.
+- With a panel, a width is fitted to the nearest count that leaves equal sides, whatever the ground's repeat. A tie rounds up. If that's fewer stitches than the panel has, not counting the edge stitches, it's refused.
+- The stitches below suit a new panel if it fits with equal sides. They always suit a new ground under the same panel, even once shaping has cut into it. With a panel, a width that's given again keeps them only if they're within one stitch of it. Where a panel ends, the ground counts as a new motif.
+- The ground is counted outward from the panel. In right-side order, it ends with a whole repeat and its extra stitches just before the panel, and starts at its first stitch just after.
+- Each chart cycles through its own rows. All start at their first row where a panel starts, or after the two plain rows that change a count. Where only the ground is new, it starts at its first row and the panel runs on.
+- Edges, shaping and necks cut through a panel as through any motif. A group that's cut off, there or where two charts meet, is worked plain.
+- Whole repeats and seams go by the section's tallest chart, ground included.
+- Wherever a panel starts at its first row, a note under the heading says where it lies before that row is worked. It comes before any note about the neck.
+- A row, or a shoulder's share of it, is worded in three parts, and no run or repeat reaches from one into the next. So `p3, p1` or `m1, m1` can stand where they meet. The panel has exact counts, and each side, with its edge stitch and shaping, is worded like a whole row. It's worded as one for `--every-row`, for the first shoulder of the row that opens a neck, and wherever edge stitches and shaping leave none of the panel to work.
+
 ### Decided by the owner
+- A yarn over keeps two increases apart, so a sleeve that widens in `yo m1 k3tog` is told `k1, m1, yo, m1`.
+- `m1 twice` is printed where charts ask for it, also where two meet, and where a piece widens from nothing.
 - Two edges that are sewn together but given different lengths are refused, since either length could be the mistake. "Equal lengths" means equal numbers of rows, even if one edge slopes more than the other. Bound-off edges, such as shoulders, aren't matched.
 - Whole repeats that a change of count keeps from matching are refused too, as when both edges are in one four-row motif and only one starts with the two rows that change the count.
 - Where two sewn edges share some of their sections, but not all, the search may refuse a design that has an answer. It gives up after 20,000 dead ends.
