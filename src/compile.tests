@@ -5,7 +5,7 @@ fn pieces_of(source: Str) -> List<Knitted> {
   compile(read_design(source), Gauge { stitches: 1, rows: 2 })
 }
 
-fn counts(piece: Knitted) -> List<Int> { piece.fabric.rows.map(row => row.panel.made()) }
+fn counts(piece: Knitted) -> List<Int> { piece.fabric.rows.map(row => row.share.made()) }
 
 test "a piece is cast on, respaced, bound off at the edges and tapered" {
   piece = pieces_of("""
@@ -31,9 +31,9 @@ test "a motif carries on through the next section, in its rows and its columns" 
       lower: 1 cm long, 3 cm wide, to 5 cm wide, in steps
       upper: 2 cm long
     """)[0]
-  expect piece.fabric.rows[0].panel.stitches == [:k, :m1, :p, :k, :k, :m1, :k]
-  expect piece.fabric.rows[2].panel.stitches == [:k, :k, :k, :p, :k, :k, :k]
-  expect piece.fabric.rows[4].panel.stitches == [:k, :k, :p, :k, :k, :p, :k]
+  expect piece.fabric.rows[0].share.stitches == [:k, :m1, :p, :k, :k, :m1, :k]
+  expect piece.fabric.rows[2].share.stitches == [:k, :k, :k, :p, :k, :k, :k]
+  expect piece.fabric.rows[4].share.stitches == [:k, :k, :p, :k, :k, :p, :k]
 }
 
 test "whole repeats are counted after the rows that change the count" {
@@ -57,7 +57,7 @@ test "a length rounds to the nearest pair of rows, and a tie rounds up" {
 // The stitches on each shoulder, in the order they're worked, after each row of the neck.
 fn shoulders(neck: Str) -> List<(Int, Int)> {
   piece = pieces_of("piece a\n body: 5 cm long, 20 cm wide\n neck: {neck}")[0]
-  piece.fabric.rows.filter_map(row => row.second.map(second => (row.panel.made(), second.made())))
+  piece.fabric.rows.filter_map(row => row.second.map(second => (row.share.made(), second.made())))
 }
 
 test "a neck is bound off in the middle, and then widens evenly" {

@@ -1,13 +1,13 @@
 // The rows of one piece. They can only be added here, and only by working what's on the needle.
 import ./motif { MotifRow }
-import ./row { Panel, Side, Span, can_respace, has_room }
+import ./row { Share, Side, Span, can_respace, has_room }
 import ./stitch { Stitch }
 
 // Once a neck has opened, a row goes on across the other shoulder with a second ball of yarn.
 pub data Row {
   side: Side,
-  panel: Panel,
-  second: Panel? = none,
+  share: Share,
+  second: Share? = none,
   opens_neck: Bool = false,
   layout: ProofOnly<Layout>,
 }
@@ -23,11 +23,11 @@ pub spec fn Row.is_lined_up(self) -> Bool {
   opening = after.opening
     else return @second is none
       and before.opening is none
-      and @panel.is_lined_up(before.span, after.span, @side, chart)
+      and @share.is_lined_up(before.span, after.span, @side, chart)
 
   second = @second else return false
   gap = before.opening else Span { from: opening.from, to: opening.from }
-  (first, last) = if @side == :right { (@panel, second) } else { (second, @panel) }
+  (first, last) = if @side == :right { (@share, second) } else { (second, @share) }
   first.is_lined_up(
     Span { ..before.span, to: gap.from },
     Span { ..after.span, to: opening.from },
@@ -43,11 +43,11 @@ pub spec fn Row.is_lined_up(self) -> Bool {
 }
 
 spec fn Row.used(self) -> Int {
-  @panel.used() + if @second is some(panel) { panel.used() } else { 0 }
+  @share.used() + if @second is some(share) { share.used() } else { 0 }
 }
 
 spec fn Row.made(self) -> Int {
-  @panel.made() + if @second is some(panel) { panel.made() } else { 0 }
+  @share.made() + if @second is some(share) { share.made() } else { 0 }
 }
 
 // The stitches on the needle, which are those of `span` that aren't in the neck's opening.
@@ -124,15 +124,15 @@ fn row_between(live: Live, next: Live, side: Side, motif: MotifRow) -> Row {
 
   layout: ProofOnly<Layout> = proof_only(Layout { before: live, after: next, chart: motif.written })
   opening = next.opening
-    else return Row { side, layout, panel: Panel.shaped(live.span, next.span, side, motif) }
+    else return Row { side, layout, share: Share.shaped(live.span, next.span, side, motif) }
   before = live.shoulders(opening)
   after = next.shoulders(opening)
-  first = Panel.shaped(before.0, after.0, side, motif)
-  last = Panel.shaped(before.1, after.1, side, motif)
+  first = Share.shaped(before.0, after.0, side, motif)
+  last = Share.shaped(before.1, after.1, side, motif)
   opens_neck = live.opening is none
   match side {
-    :right => Row { side, panel: first, second: last, opens_neck, layout }
-    :wrong => Row { side, panel: last, second: first, opens_neck, layout }
+    :right => Row { side, share: first, second: last, opens_neck, layout }
+    :wrong => Row { side, share: last, second: first, opens_neck, layout }
   }
 }
 
@@ -145,7 +145,7 @@ pub fn Fabric.respace(edit self, next: Span) {
 
   after = Live { span: next }
   layout: ProofOnly<Layout> = proof_only(Layout { before: @live, after, chart: none })
-  @add(Row { side: :right, panel: Panel.respaced(@live.size(), next.size()), layout }, after)
+  @add(Row { side: :right, share: Share.respaced(@live.size(), next.size()), layout }, after)
 }
 
 // Renumbers the columns, so that a new motif starts just inside the edge stitch.

@@ -7,7 +7,7 @@ import ./fabric { Row }
 import ./folding { Passage, fold }
 import ./gauge { Gauge, measure, number_text }
 import ./stitch { Stitch }
-import ./wording { Counting, panel_text, sts, times }
+import ./wording { Counting, share_text, sts, times }
 
 const page_width = 80
 
@@ -146,21 +146,21 @@ fn row_range(first: Int, count: Size) -> Text { "{first}-{first + count - 1}" }
 // The side is part of the text, so that a row is never folded with one on the other side.
 fn row_text(row: Row, counting: Counting) -> Text {
   start = "({row.side.label}): "
-  second = row.second else return start + panel_text(row.panel, counting)
+  second = row.second else return start + share_text(row.share, counting)
 
   // Until the shoulders have parted, a knitter can't see where the first one ends.
   if row.opens_neck {
-    return "{start}{panel_text(row.panel, :exact)}. Join a second ball: {panel_text(second, counting)}"
+    return "{start}{share_text(row.share, :exact)}. Join a second ball: {share_text(second, counting)}"
   }
 
-  "{start}{panel_text(row.panel, counting)}. Other ball: {panel_text(second, counting)}"
+  "{start}{share_text(row.share, counting)}. Other ball: {share_text(second, counting)}"
 }
 
 fn count_text(row: Row) -> Text {
   if row.second is some(second) {
-    "{row.panel.made()}+{second.made()}"
+    "{row.share.made()}+{second.made()}"
   } else {
-    "{row.panel.made()}"
+    "{row.share.made()}"
   }
 }
 
@@ -185,7 +185,7 @@ fn key(pieces: [Knitted]) -> Text {
   var used = Set<Stitch>()
   for piece in pieces {
     for row in piece.fabric.rows {
-      used.extend(row.panel.stitches)
+      used.extend(row.share.stitches)
       if row.second is some(second) { used.extend(second.stitches) }
     }
   }

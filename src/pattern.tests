@@ -42,7 +42,7 @@ data Garment {
   neck_flat: Small,
 }
 
-// The back and the front differ only in the neck. The panel is sewn to the back.
+// The back and the front differ only in the neck. The strip is sewn to the back.
 fn Garment.source(self) -> Text {
   """
     motif rib, plus 2
@@ -56,15 +56,15 @@ fn Garment.source(self) -> Text {
       top: {@top_length} cm long, to {@width + @top_taper} cm wide
     piece front, like back
       neck: 6 cm wide, {min(@neck_depth, @top_length)} cm deep, {@neck_flat} cm flat
-    piece panel
+    piece strip
       all: {@body_length + 2}.5 cm long, 9 cm wide, in chart{if @has_whole_repeats { ", whole repeats" } else { "" }}
-    sew back hem..body to panel all
+    sew back hem..body to strip all
     sew back hem..body to front hem..body
     sew back top to front top
     """
 }
 
-// A panel of under six rows is a single repeat of a four-row chart, and may not grow to two. The
+// A strip of under six rows is a single repeat of a four-row chart, and may not grow to two. The
 // back can't be that short if its body starts with a change of count.
 fn Garment.is_too_short_to_sew(self) -> Bool {
   @has_whole_repeats
@@ -122,10 +122,10 @@ test "the compact pattern knits the same as the one with every row" (garment: Ga
 
 test "sewn edges have the same number of rows, and are near their length" (garment: Garment) {
   pattern = garment.printed(:compact)
-  [back, front, panel] = knit(pattern) else panic("there are three pieces")
+  [back, front, strip] = knit(pattern) else panic("there are three pieces")
   side = section_rows(pattern)[..2].sum()
-  expect panel.rows.size == side and front.rows.size == back.rows.size
-  expect pattern.contains("Sew back rows 1-{side} to panel rows 1-{side}, {side} rows each.")
+  expect strip.rows.size == side and front.rows.size == back.rows.size
+  expect pattern.contains("Sew back rows 1-{side} to strip rows 1-{side}, {side} rows each.")
   expect pattern.contains("Sew back rows 1-{side} to front rows 1-{side}, {side} rows each.")
   expect (side * 100 - (garment.body_length * 10 + 25) * garment.rows).abs() <= 600
 }

@@ -28,15 +28,15 @@ pub fn has_room(before: Span, after: Span) -> Bool {
   min(before.to, after.to) - max(before.from, after.from) >= 2
 }
 
-// What's worked in one row with one ball of yarn, in the order that it's worked. Binding off leaves
-// one more stitch on the right needle, which is the edge stitch and isn't among `stitches`.
-pub data Panel { bound_off: Size = 0, stitches: List<Stitch>, cast_on: Size = 0 }
+// One ball of yarn's share of a row, in the order that it's worked. Binding off leaves one more
+// stitch on the right needle, which is the edge stitch and isn't among `stitches`.
+pub data Share { bound_off: Size = 0, stitches: List<Stitch>, cast_on: Size = 0 }
 
-pub fn Panel.used(self) -> Int {
+pub fn Share.used(self) -> Int {
   used_by(@stitches) + if @bound_off > 0 { @bound_off + 1 } else { 0 }
 }
 
-pub fn Panel.made(self) -> Int {
+pub fn Share.made(self) -> Int {
   made_by(@stitches) + @cast_on + if @bound_off > 0 { 1 } else { 0 }
 }
 
@@ -46,7 +46,7 @@ spec fn seen_from_right_side(stitches: [Stitch], side: Side) -> [Stitch] {
   stitches.reversed().map(stitch => from_behind(stitch) else stitch)
 }
 
-// One edge of a panel. Its `stitches` are as seen from the right side, with the outermost first.
+// One edge of a share. Its `stitches` are as seen from the right side, with the outermost first.
 spec data Margin { bound_off: Int, cast_on: Int, stitches: List<Stitch> }
 
 // Binding off leaves one stitch on the needle.
@@ -78,7 +78,7 @@ spec fn Margin.shares_strand(self, beside: Stitch?) -> Bool {
 // Whether all but the first `lead` and the last `tail` of the stitches that are seen are the
 // chart's. They have to be on the same columns of `before`, which they use, and of `after`, and to
 // leave an edge's increase its strand.
-spec fn Panel.is_charted_between(
+spec fn Share.is_charted_between(
   self,
   lead: Int,
   tail: Int,
@@ -115,8 +115,8 @@ spec fn Panel.is_charted_between(
     and not last.shares_strand(middle.last())
 }
 
-// Whether the panel works a row of the chart from edge to edge, with each stitch in its column.
-pub spec fn Panel.is_lined_up(
+// Whether the share works a row of the chart from edge to edge, with each stitch in its column.
+pub spec fn Share.is_lined_up(
   self,
   before: Span,
   after: Span,
@@ -168,7 +168,7 @@ fn turned_over(seen: [Stitch]) -> List<Stitch> {
 }
 
 // Works the stitches of `before` in the motif, and moves their edges to those of `after`.
-pub fn Panel.shaped(before: Span, after: Span, side: Side, motif: MotifRow) -> Panel {
+pub fn Share.shaped(before: Span, after: Span, side: Side, motif: MotifRow) -> Share {
   require has_room(before, after)
   claim result.used() == before.size() and result.made() == after.size()
   claim result.is_lined_up(before, after, side, motif.written)
@@ -191,14 +191,14 @@ pub fn Panel.shaped(before: Span, after: Span, side: Side, motif: MotifRow) -> P
 
   prove used_by(seen) == before.size() - unworked(first) - unworked(last)
   prove made_by(seen) == used_by(seen) + single(first) + single(last)
-  panel = Panel {
+  share = Share {
     bound_off: if at_start < -1 { -at_start } else { 0 },
     stitches: if side == :right { seen } else { turned_over(seen) },
     cast_on: if at_end > 1 { at_end } else { 0 },
   }
 
-  proof borders_line_up(panel, before, after, side, motif.written, is_roomy)
-  panel
+  proof borders_line_up(share, before, after, side, motif.written, is_roomy)
+  share
 }
 
 // Whether one row can change the count, by at most doubling or halving what's between the edges.
@@ -228,7 +228,7 @@ spec fn is_spread_evenly(stitches: [Stitch], before: Int, after: Int) -> Bool {
 
 // A knit row that goes from `before` stitches to `after`, by changes that are spread evenly across
 // it.
-pub fn Panel.respaced(before: Size, after: Size) -> Panel {
+pub fn Share.respaced(before: Size, after: Size) -> Share {
   require before != after, can_respace(before, after)
   claim result.used() == before and result.made() == after
   claim result.bound_off == 0 and result.cast_on == 0
@@ -254,5 +254,5 @@ pub fn Panel.respaced(before: Size, after: Size) -> Panel {
   }
 
   stitches += knits(plain - knitted + 1)
-  Panel { stitches }
+  Share { stitches }
 }

@@ -1,7 +1,7 @@
 fn rib() -> MotifRow { MotifRow.of([:k, :k, :p, :p]) else panic("it's balanced") }
 
-fn ribbed(before: (Int, Int), after: (Int, Int), side: Side) -> Panel {
-  Panel.shaped(
+fn ribbed(before: (Int, Int), after: (Int, Int), side: Side) -> Share {
+  Share.shaped(
     Span { from: before.0, to: before.1 },
     Span { from: after.0, to: after.1 },
     side,
@@ -25,20 +25,20 @@ test "the last few stitches are decreased at the very edge" {
 }
 
 test "steps are bound off at the start of a row, and cast on at its end" {
-  expect ribbed((-1, 6), (1, 6), :right) == Panel { bound_off: 2, stitches: [:p, :p, :k, :k] }
-  expect ribbed((1, 4), (-2, 4), :wrong) == Panel { stitches: [:p, :k, :p], cast_on: 3 }
+  expect ribbed((-1, 6), (1, 6), :right) == Share { bound_off: 2, stitches: [:p, :p, :k, :k] }
+  expect ribbed((1, 4), (-2, 4), :wrong) == Share { stitches: [:p, :k, :p], cast_on: 3 }
 }
 
 test "a change of count is spread across the row" {
-  expect Panel.respaced(10, 12).stitches == [:k, :k, :k, :m1, :k, :k, :k, :k, :m1, :k, :k, :k]
-  expect Panel.respaced(10, 8).stitches == [:k, :k, :k2tog, :k, :k, :k2tog, :k, :k]
+  expect Share.respaced(10, 12).stitches == [:k, :k, :k, :m1, :k, :k, :k, :k, :m1, :k, :k, :k]
+  expect Share.respaced(10, 8).stitches == [:k, :k, :k2tog, :k, :k, :k2tog, :k, :k]
 }
 
 test "the gaps across a row differ by one stitch at most, and are never empty between increases" {
   for before in 3..40 {
     for after in 3..80 {
       if before == after or not can_respace(before, after) { continue }
-      gaps = Panel.respaced(before, after).stitches.split_where(stitch => stitch != :k)
+      gaps = Share.respaced(before, after).stitches.split_where(stitch => stitch != :k)
       inner = gaps[1..gaps.size - 1].map(gap => gap.size).sorted()
       if inner.is_empty() { continue }
       expect inner[inner.size - 1] - inner[0] <= 1
@@ -50,7 +50,7 @@ test "the gaps across a row differ by one stitch at most, and are never empty be
 // A row of four columns of `chart`, which increases at both edges.
 fn widened(chart: [Stitch], side: Side) -> List<Stitch> {
   motif = MotifRow.of(chart) else panic("it's balanced")
-  Panel.shaped(Span { from: -1, to: 5 }, Span { from: -2, to: 6 }, side, motif).stitches
+  Share.shaped(Span { from: -1, to: 5 }, Span { from: -2, to: 6 }, side, motif).stitches
 }
 
 test "a group is worked plain where its increase would be beside the edge's" {
@@ -69,7 +69,7 @@ test "a yarn over stays beside an edge's increase" {
 test "a motif's increase stays beside an edge that doesn't increase" {
   motif = MotifRow.of([:m1, :k3tog, :m1]) else panic("it's balanced")
   before = Span { from: -1, to: 4 }
-  expect Panel.shaped(before, before, :right, motif).stitches == [:k, :m1, :k3tog, :m1, :k]
-  expect Panel.shaped(before, Span { from: -1, to: 6 }, :right, motif)
-    == Panel { stitches: [:k, :m1, :k3tog, :m1, :k], cast_on: 2 }
+  expect Share.shaped(before, before, :right, motif).stitches == [:k, :m1, :k3tog, :m1, :k]
+  expect Share.shaped(before, Span { from: -1, to: 6 }, :right, motif)
+    == Share { stitches: [:k, :m1, :k3tog, :m1, :k], cast_on: 2 }
 }

@@ -1,6 +1,6 @@
 // Says in a knitter's words what to do in a row.
 import ./repeats { Split, split_at_repeat }
-import ./row { Panel }
+import ./row { Share }
 import ./stitch { Stitch, used_by }
 
 pub type Counting =
@@ -19,16 +19,16 @@ pub fn times(count: Int) -> Text {
   }
 }
 
-pub fn panel_text(panel: Panel, counting: Counting) -> Text {
+pub fn share_text(share: Share, counting: Counting) -> Text {
   var steps = List<Text>()
-  if panel.bound_off > 0 { steps.push("bind off {panel.bound_off} (1 st on needle)") }
-  if counting == :open and open_repeat(panel.stitches) is some(split) {
+  if share.bound_off > 0 { steps.push("bind off {share.bound_off} (1 st on needle)") }
+  if counting == :open and open_repeat(share.stitches) is some(split) {
     steps += exact_steps(split.head) + [open_step(split)] + exact_steps(split.tail)
   } else {
-    steps += exact_steps(panel.stitches)
+    steps += exact_steps(share.stitches)
   }
 
-  if panel.cast_on > 0 { steps.push("cast on {panel.cast_on}") }
+  if share.cast_on > 0 { steps.push("cast on {share.cast_on}") }
   steps.join(", ")
 }
 

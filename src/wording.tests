@@ -1,12 +1,12 @@
 fn worded(stitches: [Stitch], counting: Counting) -> Text {
-  panel_text(Panel { stitches: copy stitches }, counting)
+  share_text(Share { stitches: copy stitches }, counting)
 }
 
 fn ribbing(repeats: Size) -> List<Stitch> { [Stitch.k, :k, :p, :p].repeat(repeats) }
 
 test "runs are counted, between the stitches that are bound off and cast on" {
-  panel = Panel { bound_off: 2, stitches: [:k, :k, :yo, :yo, :k3tog, :p], cast_on: 3 }
-  expect panel_text(panel, each(Counting.all))
+  share = Share { bound_off: 2, stitches: [:k, :k, :yo, :yo, :k3tog, :p], cast_on: 3 }
+  expect share_text(share, each(Counting.all))
     == "bind off 2 (1 st on needle), k2, yo twice, k3tog, p1, cast on 3"
 }
 

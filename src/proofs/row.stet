@@ -32,7 +32,7 @@ proof fn a_border_is_bare(edge: Edge, outward: Int, is_roomy: Bool, is_narrow: B
 }
 
 proof fn borders_line_up(
-  panel: Panel,
+  share: Share,
   before: Span,
   after: Span,
   side: Side,
@@ -52,17 +52,17 @@ proof fn borders_line_up(
     Increases { first: first == 1, last: last == 1 },
   )
 
-  require at_start <= 1, panel.bound_off == if at_start < -1 { -at_start } else { 0 }
-  require at_end >= -1, panel.cast_on == if at_end > 1 { at_end } else { 0 }
-  require is_roomy or (first != -1 and last != -1) or loops_used(panel.stitches) < 6
-  require side == :right or every stitch in panel.stitches { from_behind(stitch) is not none }
-  require seen_from_right_side(panel.stitches, side) == lead + middle + tail
+  require at_start <= 1, share.bound_off == if at_start < -1 { -at_start } else { 0 }
+  require at_end >= -1, share.cast_on == if at_end > 1 { at_end } else { 0 }
+  require is_roomy or (first != -1 and last != -1) or loops_used(share.stitches) < 6
+  require side == :right or every stitch in share.stitches { from_behind(stitch) is not none }
+  require seen_from_right_side(share.stitches, side) == lead + middle + tail
   require first != 1 or not lifts_a_strand(middle.first())
   require last != 1 or not lifts_a_strand(middle.last())
 
-  claim panel.is_lined_up(before, after, side, chart)
+  claim share.is_lined_up(before, after, side, chart)
 
-  a_border_is_bare(:first, first, is_roomy, loops_used(panel.stitches) < 6)
-  a_border_is_bare(:last, last, is_roomy, loops_used(panel.stitches) < 6)
-  prove panel.is_charted_between(lead.size, tail.size, before, after, side, chart)
+  a_border_is_bare(:first, first, is_roomy, loops_used(share.stitches) < 6)
+  a_border_is_bare(:last, last, is_roomy, loops_used(share.stitches) < 6)
+  prove share.is_charted_between(lead.size, tail.size, before, after, side, chart)
 }
