@@ -1,6 +1,7 @@
 // A garment as its designer describes it, in centimeters. It doesn't depend on the yarn.
 import ./gauge { Cm }
 import ./motif { Motif }
+import ./panel { Panel }
 import ./source { Problem }
 
 pub data Design {
@@ -22,7 +23,14 @@ pub data Piece {
 pub data Neck { line: Int, width: Cm, depth: Cm, flat: Cm? = none }
 
 // A band across a piece. Without a `width`, it starts as wide as the section below it ended.
-pub data Section { line: Int, name: Text, motif: Motif, width: Cm? = none, work: Work }
+pub data Section {
+  line: Int,
+  name: Text,
+  motif: Motif,
+  panel: Panel? = none,
+  width: Cm? = none,
+  work: Work,
+}
 
 pub fn Section.problem(self, message: Str) -> Problem { Problem { line: @line, message } }
 

@@ -2,6 +2,7 @@
 import ./design { Design, Neck, Piece, Section, Stretch }
 import ./gauge { Cm, max_cm, read_number }
 import ./motif { Motif, stockinette }
+import ./panel { Panel }
 import ./read_motif { read_motif }
 import ./read_seam { read_seam }
 import ./source { Block, Line, Problem, blocks, clauses, words }
@@ -130,7 +131,8 @@ fn Scope.read_piece(self, block: Block, above: [Piece]) -> Piece {
     }
 
     motif = piece.sections.last()?.motif else stockinette()
-    piece.sections.push(@read_section(line, label, details, motif))
+    panel = piece.sections.last()?.panel
+    piece.sections.push(@read_section(line, label, details, motif, panel))
   }
 
   if piece.sections.is_empty() {
@@ -156,25 +158,37 @@ fn Scope.read_section(
   name: Str,
   details: [List<Text>],
   motif_below: Motif,
+  panel_below: Panel?,
 ) -> Section {
   if details is [["bind", "off", amount, "cm"]] {
     work = @read_positive_cm(line, amount)
-    return Section { line: line.number, name, motif: motif_below, work: :bind_off(work) }
+    return Section {
+      line: line.number,
+      name,
+      motif: motif_below,
+      panel: panel_below,
+      work: :bind_off(work),
+    }
   }
 
   var length: Cm? = none, width: Cm? = none, end_width: Cm? = none, motif: Motif? = none
-  var has_whole_repeats = false
+  var panel_motifs: List<Motif>? = none, has_whole_repeats = false
   for clause in details {
     match clause {
+      ["panel"] => fail line.problem(`a panel needs its motifs, as in "panel rope diamond rope"`)
+      ["panel", ..] => set_once(
+        edit panel_motifs,
+        clause[1..].map(word => @motif_named(line, word)),
+        line,
+        "panel",
+      )
+      ["no", "panel"] => set_once(edit panel_motifs, [], line, "panel")
       [amount, "cm", "long"] =>
         set_once(edit length, @read_positive_cm(line, amount), line, "length")
       [amount, "cm", "wide"] => set_once(edit width, @read_positive_cm(line, amount), line, "width")
       ["to", amount, "cm", "wide"] =>
         set_once(edit end_width, @read_cm(line, amount), line, "end width")
-      ["in", word] => {
-        named = @motifs.get(word) else fail line.problem("there's no motif named {word}")
-        set_once(edit motif, named, line, "motif")
-      }
+      ["in", word] => set_once(edit motif, @motif_named(line, word), line, "motif")
       ["whole", "repeats"] => has_whole_repeats = true
       else => fail unexpected(line, clause, section_clauses)
     }
@@ -186,7 +200,24 @@ fn Scope.read_section(
     has_whole_repeats,
   }
 
-  Section { line: line.number, name, motif: motif else motif_below, width, work: :knit(stretch) }
+  panel: Panel? = match panel_motifs {
+    none => panel_below
+    some([]) => none
+    some(motifs) => Panel { motifs }
+  }
+
+  Section {
+    line: line.number,
+    name,
+    motif: motif else motif_below,
+    panel,
+    width,
+    work: :knit(stretch),
+  }
+}
+
+fn Scope.motif_named(self, line: Line, name: Str) -> Motif {
+  @motifs.get(name) else fail line.problem("there's no motif named {name}")
 }
 
 fn Scope.read_neck(self, line: Line, details: [List<Text>]) -> Neck {
@@ -209,7 +240,7 @@ fn Scope.read_neck(self, line: Line, details: [List<Text>]) -> Neck {
   Neck { line: line.number, width: across, depth: down, flat }
 }
 
-const section_clauses = `"4 cm long", "30 cm wide", "to 20 cm wide", "in MOTIF", "whole repeats" or, alone, "bind off 2 cm"`
+const section_clauses = `"4 cm long", "30 cm wide", "to 20 cm wide", "in MOTIF", "panel MOTIF MOTIF", "no panel", "whole repeats" or, alone, "bind off 2 cm"`
 
 fn unexpected(line: Line, clause: [Text], examples: Str) -> Problem {
   line.problem("can't read \"{clause.join(" ")}\". Expected something like {examples}")

@@ -53,6 +53,35 @@ test "mistakes in a section are named" {
   expect complaint("piece a\n b: 1 cm long\n b: 1 cm long") == "3: a already has a section named b"
 }
 
+test "a panel carries on upward, until another is named or it's ended" {
+  pieces = read_design("""
+    piece back
+      hem: 4 cm long, no panel
+      body: 9 cm long, panel rope stockinette rope
+      underarm: bind off 2 cm
+    piece front, like back
+      chest: 2 cm long, in rope
+      yoke: 2 cm long, panel rope
+      band: 2 cm long, no panel
+      top: 2 cm long
+    motif rope
+      k4
+    """).pieces
+  names = pieces[1].sections.map(
+    section => section.panel.map(panel => panel.motifs.map(motif => motif.name).join(" "))
+  )
+  three = "rope stockinette rope"
+  expect names == [none, three, three, three, "rope", none, none]
+}
+
+test "mistakes in a panel are named" {
+  section = "piece a\n b: 4 cm long"
+  expect complaint("{section}, panel stockinette rope") == "2: there's no motif named rope"
+  expect complaint("{section}, panel").starts_with("2: a panel needs its motifs")
+  parts = ["panel stockinette", "no panel"]
+  expect complaint("{section}, {each(parts)}, {each(parts)}") == "2: the panel is given twice"
+}
+
 const two_pieces = """
   piece back
     hem: 4 cm long
