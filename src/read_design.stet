@@ -203,7 +203,7 @@ fn Scope.read_section(
   panel: Panel? = match panel_motifs {
     none => panel_below
     some([]) => none
-    some(motifs) => Panel { motifs }
+    some(motifs) => Panel { name: motifs.map(each => each.name).join(" "), motifs }
   }
 
   Section {

@@ -3,6 +3,7 @@
 import ./design { Piece, Section }
 import ./gauge { Cm, Counts, PerCm, ideal, millionths }
 import ./motif { Motif }
+import ./panel { Panel, columns_of }
 import ./row { can_respace }
 
 pub const edge_stitches = 2
@@ -13,7 +14,8 @@ pub data Width {
   outward: Int,  // how far each edge moves over the section
   asked_start: Cm,
   asked_end: Cm,
-  starts_motif: Bool,  // the motif begins afresh, at its first row and its first column
+  starts_motif: Bool,  // the section's own motif begins afresh, at its first row
+  starts_panel: Bool,  // so does each chart of its panel
   is_respaced: Bool,   // two plain rows come first, to change the count to `start`
 }
 
@@ -24,19 +26,23 @@ pub fn suiting(motif: Motif) -> Counts {
   Counts { least: motif.width() + motif.plus, step: motif.width() }
 }
 
-// The count only changes between two sections by respacing. The motif begins afresh just where it's
-// new or the count has changed, and otherwise it carries on.
-pub spec fn Width.follows(self, below: Width, is_new_motif: Bool) -> Bool {
+// The count only changes between two sections by respacing. Every chart begins afresh where the
+// count or the panel has changed, and a new motif does so by itself. Otherwise they carry on.
+pub spec fn Width.follows(self, below: Width, section: Section, section_below: Section) -> Bool {
+  all_start = @is_respaced or section.panel?.name != section_below.panel?.name
   @is_respaced == (@start != below.start + 2 * below.outward)
-    and @starts_motif == (is_new_motif or @is_respaced)
+    and @starts_motif == (all_start or section.motif.name != section_below.motif.name)
+    and @starts_panel == (all_start and section.panel is not none)
 }
 
 pub spec fn join_up(widths: [Width], sections: [Section]) -> Bool {
   widths.size <= sections.size and every at, width in widths {
     if at == 0 {
-      width.starts_motif and not width.is_respaced
+      width.starts_motif
+        and not width.is_respaced
+        and width.starts_panel == (sections[0].panel is not none)
     } else {
-      width.follows(widths[at - 1], sections[at].motif.name != sections[at - 1].motif.name)
+      width.follows(widths[at - 1], sections[at], sections[at - 1])
     }
   }
 }
@@ -46,51 +52,70 @@ spec fn excess(count: Int, asked: Cm, per_cm: PerCm) -> Int {
   count * millionths - asked.units * per_cm.units
 }
 
-// Whether `count` stitches are within half a repeat of the width, or one stitch if that's more.
-spec fn is_near_width(count: Int, asked: Cm, motif: Motif, per_cm: PerCm) -> Bool {
+// Whether `count` stitches are within one stitch of the width, or, with no panel, half a repeat.
+spec fn is_near_width(count: Int, asked: Cm, section: Section, per_cm: PerCm) -> Bool {
   miss = excess(count, asked, per_cm).abs()
-  2 * miss <= motif.width() * millionths or miss <= millionths
+  miss <= millionths or (section.panel is none and 2 * miss <= section.motif.width() * millionths)
 }
 
-// A width that the design gives is met, whatever lies below, unless one repeat is already too wide.
+spec fn leaves_equal_sides(count: Int, panel: Panel) -> Bool {
+  count >= columns_of(panel.motifs) and (count - columns_of(panel.motifs)) % 2 == 0
+}
+
+// A width that the design gives is met, whatever lies below, unless there's no panel and one repeat
+// is already too wide.
 spec fn Width.meets_given_width(self, section: Section, per_cm: PerCm) -> Bool {
   given = section.width else return true
-  is_near_width(@start, given, section.motif, per_cm)
-    or (@start == section.motif.width() + section.motif.plus and excess(@start, given, per_cm) > 0)
+  is_near_width(@start, given, section, per_cm)
+    or (section.panel is none
+      and @start == section.motif.width() + section.motif.plus
+      and excess(@start, given, per_cm) > 0)
 }
 
 // Where a motif begins, the count is whole repeats and its extra stitches. A count that's chosen
-// afresh is within half a repeat of the width, unless a single repeat is already too wide.
+// afresh is within half a repeat of the width, unless a single repeat is already too wide. With a
+// panel, it's the nearest that leaves equal sides, and the larger of two.
 spec fn Width.starts_well(self, section: Section, is_new_width: Bool, per_cm: PerCm) -> Bool {
+  if section.width is some(given) and given != @asked_start { return false }
+  over = excess(@start, @asked_start, per_cm)
+  is_chosen = is_new_width or @is_respaced
+  if section.panel is some(panel) {
+    return (leaves_equal_sides(@start, panel) or not (@starts_panel or is_chosen))
+      and (-millionths < over <= millionths or not is_chosen)
+  }
+
   repeat = section.motif.width()
   in_repeats = @start - section.motif.plus
-  over = excess(@start, @asked_start, per_cm)
   is_near = 2 * over.abs() <= repeat * millionths or (over > 0 and in_repeats == repeat)
-  (section.width is none or section.width == @asked_start)
-    and (not @starts_motif or (in_repeats >= repeat and in_repeats % repeat == 0))
-    and (is_near or not (is_new_width or @is_respaced))
+  (not @starts_motif or (in_repeats >= repeat and in_repeats % repeat == 0))
+    and (is_near or not is_chosen)
 }
 
 // A section that gives no width is as wide as the one below ended. It keeps the same stitches too,
-// unless it has a new motif that they don't suit. So does one that gives that width again, if the
-// stitches are near it.
+// unless they don't suit its new panel or, if it has no panel, its new motif. So does one that
+// gives that width again, if the stitches are near it.
 spec fn Width.takes_over(
   self,
   below: Width,
   section: Section,
-  motif_below: Motif,
+  section_below: Section,
   per_cm: PerCm,
 ) -> Bool {
   live = below.start + 2 * below.outward
   if section.width is some(asked)
-      and (asked != below.asked_end or not is_near_width(live, asked, section.motif, per_cm)) {
+      and (asked != below.asked_end or not is_near_width(live, asked, section, per_cm)) {
     return true
   }
 
   in_repeats = live - section.motif.plus
-  suits = in_repeats >= section.motif.width() and in_repeats % section.motif.width() == 0
-  @asked_start == below.asked_end
-    and (@start == live or (section.motif.name != motif_below.name and not suits))
+  suits = if section.panel is some(panel) {
+    section_below.panel?.name == panel.name or leaves_equal_sides(live, panel)
+  } else {
+    (section_below.panel is none and section_below.motif.name == section.motif.name)
+      or (in_repeats >= section.motif.width() and in_repeats % section.motif.width() == 0)
+  }
+
+  @asked_start == below.asked_end and (@start == live or not suits)
 }
 
 // A shaped section ends within a stitch of its width, unless it starts beyond that already.
@@ -117,8 +142,7 @@ pub spec fn are_as_asked(widths: [Width], sections: [Section], per_cm: PerCm) ->
     width.meets_given_width(sections[at], per_cm)
       and width.starts_well(sections[at], is_new_width, per_cm)
       and width.ends_well(sections[at], per_cm)
-      and (at == 0
-        or width.takes_over(widths[at - 1], sections[at], sections[at - 1].motif, per_cm))
+      and (at == 0 or width.takes_over(widths[at - 1], sections[at], sections[at - 1], per_cm))
   }
 }
 
@@ -136,7 +160,7 @@ pub fn plan_widths(piece: Piece, per_cm: PerCm) -> List<Width> {
     start = if at == 0 {
       cast_on(section, per_cm)
     } else {
-      carry_on(section, widths[at - 1], piece.sections[at - 1].motif, per_cm)
+      carry_on(section, widths[at - 1], piece.sections[at - 1], per_cm)
     }
 
     widths.push(with_shaping(section, start, per_cm))
@@ -145,15 +169,35 @@ pub fn plan_widths(piece: Piece, per_cm: PerCm) -> List<Width> {
   widths
 }
 
-fn straight(count: Size, asked: Cm, starts_motif: Bool, is_respaced: Bool) -> Width {
+fn straight(
+  count: Size,
+  asked: Cm,
+  starts_motif: Bool,
+  starts_panel: Bool,
+  is_respaced: Bool,
+) -> Width {
   Width {
     start: count,
     outward: 0,
     asked_start: asked,
     asked_end: asked,
     starts_motif,
+    starts_panel,
     is_respaced,
   }
+}
+
+// The count that's nearest to the width, of those that suit the section.
+fn fitted(section: Section, asked: Cm, per_cm: PerCm) -> Size {
+  panel = section.panel else return suiting(section.motif).nearest(ideal(asked, per_cm))
+  count = Counts { least: panel.width() % 2, step: 2 }.nearest(ideal(asked, per_cm))
+  if count < panel.width() {
+    fail section.problem(
+      "the panel is too wide at this gauge. It has {panel.width()} stitches, and this section has room for {count}"
+    )
+  }
+
+  count
 }
 
 fn cast_on(section: Section, per_cm: PerCm) -> Width {
@@ -161,41 +205,58 @@ fn cast_on(section: Section, per_cm: PerCm) -> Width {
 
   asked =
     section.width else fail section.problem(`a first section needs a width, such as "30 cm wide"`)
-  count = suiting(section.motif).nearest(ideal(asked, per_cm))
-  straight(count, asked, starts_motif: true, is_respaced: false)
+  count = fitted(section, asked, per_cm)
+  straight(
+    count,
+    asked,
+    starts_motif: true,
+    starts_panel: section.panel is not none,
+    is_respaced: false,
+  )
 }
 
 // Whether `count` stitches will do for a section, without being fitted to a width that it gives.
 fn will_do(count: Int, section: Section, per_cm: PerCm) -> Bool {
   given = section.width else return true
-  2 * (count * millionths - ideal(given, per_cm)).abs()
-    <= max(section.motif.width(), 2) * millionths
+  step = if section.panel is none { max(section.motif.width(), 2) } else { 2 }
+  2 * (count * millionths - ideal(given, per_cm)).abs() <= step * millionths
 }
 
 // A section takes over the stitches below it, unless it has a new width, a width that they're too
-// far from, or a motif that they don't suit.
-fn carry_on(section: Section, below: Width, motif_below: Motif, per_cm: PerCm) -> Width {
+// far from, or a motif or panel that they don't suit.
+fn carry_on(section: Section, below: Width, section_below: Section, per_cm: PerCm) -> Width {
   claim if succeeds {
     result.starts_well(section, result.asked_start != below.asked_end, per_cm)
       and result.meets_given_width(section, per_cm)
-      and result.takes_over(below, section, motif_below, per_cm)
+      and result.takes_over(below, section, section_below, per_cm)
   }
 
   asked = section.width else below.asked_end
-  is_new_motif = section.motif.name != motif_below.name
-  counts = suiting(section.motif)
+  changes_panel = section.panel?.name != section_below.panel?.name
+  is_new_motif = changes_panel or section.motif.name != section_below.motif.name
   live = below.end()
-  keeps_count = asked == below.asked_end
-    and will_do(live, section, per_cm)
-    and (not is_new_motif or counts.has(live))
-  count = if keeps_count { live } else { counts.nearest(ideal(asked, per_cm)) }
+  suits = if section.panel is some(panel) {
+    not changes_panel or Counts { least: panel.width(), step: 2 }.has(live)
+  } else {
+    not is_new_motif or suiting(section.motif).has(live)
+  }
+
+  keeps_count = asked == below.asked_end and will_do(live, section, per_cm) and suits
+  count = if keeps_count { live } else { fitted(section, asked, per_cm) }
   if not can_respace(live + edge_stitches, count + edge_stitches) {
     fail section.problem(
       "one row can't go from {live + edge_stitches} to {count + edge_stitches} stitches. It can at most double or halve the width"
     )
   }
 
-  straight(count, asked, starts_motif: is_new_motif or count != live, is_respaced: count != live)
+  is_respaced = count != live
+  straight(
+    count,
+    asked,
+    starts_motif: is_new_motif or is_respaced,
+    starts_panel: section.panel is not none and (changes_panel or is_respaced),
+    is_respaced,
+  )
 }
 
 // Both edges move alike, so the motif stays centered and a shaped width needn't be whole repeats.

@@ -104,3 +104,75 @@ test "a width that's given again is fitted like any new one" {
     ..,
   }
 }
+
+// In a panel, rib has 6 stitches and lace has 7.
+test "with a panel, a width is fitted to equal sides, whatever the ground's repeat" {
+  for (cm, panel, count) in [
+    ("30", "rib", 60),
+    ("30.499", "rib", 60),
+    ("30.5", "rib", 62),
+    ("29.999", "lace", 59),
+    ("30", "lace", 61),
+    ("30", "lace rib lace", 60),
+  ] {
+    expect counts_of(["a: 2 cm long, {cm} cm wide, in wide, panel {panel}"]) == [(count, count)]
+  }
+}
+
+// Returns the message, or "" if the widths are accepted.
+fn refusal_of(sections: [Str]) -> Text {
+  _ = widths_of(sections) catch problem { return "{problem.line}: {problem.message}" }
+  ""
+}
+
+test "a panel may fill the width, but is refused where it's fitted to less" {
+  expect counts_of(["a: 2 cm long, 2.5 cm wide, panel rib"]) == [(6, 6)]
+  expect refusal_of(["a: 2 cm long, 2.499 cm wide, panel rib"])
+    == "2: the panel is too wide at this gauge. It has 6 stitches, and this section has room for 4"
+
+  narrowed = "a: 2 cm long, 9 cm wide, to 2 cm wide, panel rib"
+  expect refusal_of([
+    narrowed,
+    "b: 2 cm long, {each("panel wide", "panel rib rib", "2.1 cm wide")}",
+  ]).starts_with("3: the panel is too wide")
+}
+
+// The count at the bottom of a section that lies above 60 stitches, and which charts start there.
+fn above(panel_below: Str, parts: Str) -> (Int, Bool, Bool) {
+  width = widths_of(["a: 2 cm long, 30 cm wide, {panel_below}", "b: 2 cm long, {parts}"])[1]
+  (width.start, width.starts_motif, width.starts_panel)
+}
+
+test "the stitches suit a new panel if it leaves equal sides, and every chart starts" {
+  below = each("no panel", "panel wide")
+  expect above(below, "panel rib") == (60, true, true)
+  expect above(below, "panel lace") == (61, true, true)
+  expect counts_of([wide_hem, "b: 2 cm long, panel rib"])[1].0 == 72
+}
+
+test "a panel runs on over a new ground, and starts again after a change of count" {
+  expect above("panel rib", "panel rib") == (60, false, false)
+  expect above("panel rib", "in lace") == (60, true, false)
+  expect above("panel rib", "30.4 cm wide, in lace") == (60, true, false)
+  expect above("panel rib", "31 cm wide") == (62, true, true)
+
+  narrowed = "a: 2 cm long, 9 cm wide, to 2 cm wide, panel rib"
+  expect counts_of([narrowed, "b: 2 cm long, {each("", "2 cm wide, ")}in lace"])[1].0 == 4
+}
+
+test "where a panel ends, the ground counts as a new motif" {
+  expect above("panel rib", "no panel") == (60, true, false)
+  expect above("in rib, panel rib", "no panel") == (62, true, false)
+  expect above("no panel", "no panel") == (60, false, false)
+}
+
+test "with a panel, a width that's given again keeps the stitches only within one stitch" {
+  expect counts_of([wide_hem, "b: 2 cm long, 30 cm wide, panel rib"])[1].0 == 60
+
+  // The stitches are 61, and then 59 after the underarm.
+  body = "a: 2 cm long, 30 cm wide, in wide, panel lace"
+  for (bound_off, left, count) in [("0.5", "29", 59), ("0.501", "28.998", 57)] {
+    expect counts_of([body, "b: bind off {bound_off} cm", "c: 2 cm long, {left} cm wide"])[2].0
+      == count
+  }
+}
