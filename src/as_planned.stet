@@ -1,7 +1,10 @@
 // What it means for the rows of a piece to be those that were planned. Only claims use this module.
 // A Fabric's own claims say that each row's stitches are those of its layout.
+import ./chart { written_rows }
+import ./design { Section }
 import ./fabric { Row }
 import ./motif { Motif }
+import ./panel { columns_of }
 import ./widths { Width }
 
 // Whether an edge that has moved by `offset` after `done` rows is within half a stitch of the
@@ -18,34 +21,41 @@ pub spec fn keeps_to_slope(offset: Int, done: Int, outward: Int, total: Int) -> 
         or is_on_line(offset, done - 1, outward, total)))
 }
 
-// Whether the row at `at` starts on the very columns that the row below left, works the motif's
-// next row, and leaves both edges on the slope. `rows_done` rows of the motif came before the
-// first.
+// Whether the row at `at` starts on the very columns that the row below left, works each chart's
+// next row, and leaves both edges on the slope. After a pair of rows they've moved alike, so what
+// was in the middle still is. Before the first, `motif_done` rows of the section's motif were
+// worked, and `panel_done` of its panel.
 spec fn is_worked(
   rows: [Row],
   at: Int,
-  motif: Motif,
-  rows_done: Int,
+  section: Section,
+  motif_done: Int,
+  panel_done: Int,
   outward: Int,
   total: Int,
 ) -> Bool {
   if at < 0 or at >= rows.size { return false }
   start = rows[0].layout.before.span
   layout = rows[at].layout
+  panel: [Motif] = if section.panel is some(named) { named.motifs } else { [] }
   (at == 0 or layout.before == rows[at - 1].layout.after)
-    and layout.chart == motif.rows[(rows_done + at).floor_mod(motif.rows.size)].written
+    and layout.chart == written_rows(section.motif, motif_done + at, panel, panel_done + at)
     and keeps_to_slope(start.from - layout.after.span.from, at + 1, outward, total)
     and keeps_to_slope(layout.after.span.to - start.to, at + 1, outward, total)
+    and (at % 2 == 0 or start.from - layout.after.span.from == layout.after.span.to - start.to)
 }
 
 pub spec fn are_worked(
   rows: [Row],
-  motif: Motif,
-  rows_done: Int,
+  section: Section,
+  motif_done: Int,
+  panel_done: Int,
   outward: Int,
   total: Int,
 ) -> Bool {
-  every at in 0..rows.size { is_worked(rows, at, motif, rows_done, outward, total) }
+  every at in 0..rows.size {
+    is_worked(rows, at, section, motif_done, panel_done, outward, total)
+  }
 }
 
 // Where a section's motif is first worked, after any two rows that change the count.
@@ -61,12 +71,20 @@ pub spec fn motif_start_of(section: Int, widths: [Width], row_counts: [Size]) ->
   motif_start_of(section - 1, widths, row_counts)
 }
 
-// Whether a section starts and ends on its planned counts, and works its motif in between. A new
-// motif starts just inside the edge stitch, and any other carries on in the columns below it.
+// The row on which the last panel began, as of a section.
+pub spec fn panel_start_of(section: Int, widths: [Width], row_counts: [Size]) -> Int {
+  if section < 0 or section >= widths.size { return 0 }
+  if widths[section].starts_panel { return first_row(section, widths, row_counts) }
+  panel_start_of(section - 1, widths, row_counts)
+}
+
+// Whether a section starts and ends on its planned counts, and works its charts in between. A panel
+// starts with as many stitches on each side, and a motif with no panel just inside the edge stitch.
+// Otherwise they carry on in the columns below.
 pub spec fn is_knitted(
   rows: [Row],
   section: Int,
-  motif: Motif,
+  asked: Section,
   widths: [Width],
   row_counts: [Size],
 ) -> Bool {
@@ -78,7 +96,9 @@ pub spec fn is_knitted(
   end = row_counts[..section].sum() + row_counts[section]
   if first < 0 or first >= end or end > rows.size { return false }
   start = rows[first].layout.before
-  is_in_place = if width.starts_motif {
+  is_in_place = if asked.panel is some(panel) and width.starts_panel {
+    -start.span.from == start.span.to - columns_of(panel.motifs)
+  } else if asked.panel is none and width.starts_motif {
     start.span.from == -1
   } else {
     first >= 1 and start == rows[first - 1].layout.after
@@ -89,8 +109,9 @@ pub spec fn is_knitted(
     and rows[end - 1].layout.after.span.size() == width.start + 2 * width.outward + 2
     and are_worked(
       rows[first..end],
-      motif,
+      asked,
       first - motif_start_of(section, widths, row_counts),
+      first - panel_start_of(section, widths, row_counts),
       width.outward,
       end - first,
     )

@@ -1,6 +1,6 @@
 // What it means for stitches to be lined up with a row of a chart. Only claims use this module. It
 // reads the chart as the designer wrote it, and knows nothing of how motif.stet stores it.
-import ./motif { Increases }
+import ./motif { Increases, Motif }
 import ./stitch { Stitch, stand_in }
 
 pub spec fn loops_used(stitches: [Stitch]) -> Int {
@@ -102,6 +102,72 @@ pub spec fn charted_up_to(
   increases: Increases,
 ) -> [Stitch] {
   range_list(from, end).flat_map(column => worked_at(chart, column, from, to, increases))
+}
+
+// One row of a panel's chart, and how many columns of the panel it has.
+pub spec data Strip { chart: List<Stitch>, columns: Int }
+
+// The rows of the charts that a row of a piece works. `plus` is the ground's extra stitches.
+pub spec data Written { ground: List<Stitch>, plus: Int, panel: List<Strip> }
+
+// Each chart cycles through its own rows.
+spec fn row_after(rows_done: Int, motif: Motif) -> [Stitch] {
+  motif.rows[rows_done.floor_mod(motif.rows.size)].written
+}
+
+pub spec fn written_rows(
+  ground: Motif,
+  ground_done: Int,
+  panel: [Motif],
+  panel_done: Int,
+) -> Written {
+  Written {
+    ground: row_after(ground_done, ground),
+    plus: ground.plus,
+    panel: panel.map(motif => Strip {
+      chart: row_after(panel_done, motif),
+      columns: motif.rows[0].width() + motif.plus,
+    }),
+  }
+}
+
+pub spec fn columns_in(panel: [Strip]) -> Int { panel.sum(strip => strip.columns) }
+
+// What's worked of a chart that has the columns from `start` up to `end`, with a repeat beginning
+// at `origin`. Its own ends cut a group as an edge does, but only a real edge has an increase.
+pub spec fn charted_within(
+  chart: [Stitch],
+  origin: Int,
+  start: Int,
+  end: Int,
+  from: Int,
+  to: Int,
+  increases: Increases,
+) -> [Stitch] {
+  if max(start, from) >= min(end, to) { return [] }
+  charted(chart, max(start, from) - origin, min(end, to) - origin, Increases {
+    first: increases.first and start <= from,
+    last: increases.last and to <= end,
+  })
+}
+
+// A panel's charts stand side by side from column 0, and each begins at its own first stitch.
+pub spec fn charted_in_panel(panel: [Strip], from: Int, to: Int, increases: Increases) -> [Stitch] {
+  last = panel.last() else return []
+  earlier = panel[..panel.size - 1]
+  start = columns_in(earlier)
+  charted_in_panel(earlier, from, to, increases)
+    + charted_within(last.chart, start, start, start + last.columns, from, to, increases)
+}
+
+// Before a panel, the ground ends with a whole repeat and its extra stitches. After it, the ground
+// starts at its first stitch.
+pub spec fn charted_across(written: Written, from: Int, to: Int, increases: Increases) -> [Stitch] {
+  if written.panel.size == 0 { return charted(written.ground, from, to, increases) }
+  end = columns_in(written.panel)
+  charted_within(written.ground, -written.plus, from, 0, from, to, increases)
+    + charted_in_panel(written.panel, from, to, increases)
+    + charted_within(written.ground, end, end, to, from, to, increases)
 }
 
 pub proof fn a_group_comes_first(chart: [Stitch], size: Int) {

@@ -1,11 +1,14 @@
 // Turns a design and a gauge into every row of every piece.
-import ./as_planned { are_worked, first_row, is_knitted, keeps_to_slope, motif_start_of }
+import ./as_planned {
+  are_worked, first_row, is_knitted, keeps_to_slope, motif_start_of, panel_start_of,
+}
 import ./design { Design, Piece, Section, SewnEdge }
 import ./fabric { Fabric, Live }
 import ./gauge { Gauge }
 import ./lengths { are_fit_lengths, lead_rows, plan_lengths, rows_of }
-import ./motif { Motif, stockinette }
+import ./motif { stockinette }
 import ./neckline { Neckline, plan_neck }
+import ./panel { Charts }
 import ./row { Span }
 import ./shaping { Slope }
 import ./source { Problem }
@@ -19,7 +22,7 @@ spec fn Knitted.is_true_to(self, piece: Piece, gauge: Gauge) -> Bool {
     and join_up(@widths, piece.sections)
     and are_as_asked(@widths, piece.sections, gauge.stitches)
     and every at, section in piece.sections {
-      is_knitted(@fabric.rows, at, section.motif, @widths, @row_counts)
+      is_knitted(@fabric.rows, at, section, @widths, @row_counts)
     }
 }
 
@@ -74,17 +77,16 @@ fn knit_piece(piece: Piece, widths: [Width], row_counts: [Size], neck: Neckline?
   proved require join_up(widths, piece.sections)
   claim if succeeds { result.rows.size == row_counts.sum() }
   claim if succeeds {
-    every at, section in piece.sections {
-      is_knitted(result.rows, at, section.motif, widths, row_counts)
-    }
+    every at, section in piece.sections { is_knitted(result.rows, at, section, widths, row_counts) }
   }
 
-  var fabric = Fabric.new(Span.for_motif(widths[0].start + edge_stitches)), motif_start = 0
+  var fabric = Fabric.new(Span.for_motif(widths[0].start + edge_stitches))
+  var motif_start = 0, panel_start = 0
   for at, section in piece.sections {
     // Each section gets exactly its planned rows, which is what makes the seams even in the fabric.
     invariant fabric.rows.size == row_counts[..at].sum()
     invariant every index in 0..at {
-      is_knitted(fabric.rows, index, piece.sections[index].motif, widths, row_counts)
+      is_knitted(fabric.rows, index, piece.sections[index], widths, row_counts)
     }
 
     invariant if at == 0 {
@@ -94,24 +96,40 @@ fn knit_piece(piece: Piece, widths: [Width], row_counts: [Size], neck: Neckline?
         and fabric.live == fabric.rows[fabric.rows.size - 1].layout.after
         and fabric.live.span.size() == widths[at - 1].start + 2 * widths[at - 1].outward + 2
         and motif_start == motif_start_of(at - 1, widths, row_counts)
+        and panel_start == panel_start_of(at - 1, widths, row_counts)
     }
 
     width = widths[at]
     if width.is_respaced {
       fabric.respace(Span.for_motif(width.start + edge_stitches))
-      fabric.work(fabric.live, stockinette().row(0))
+      fabric.work(fabric.live, Charts { ground: stockinette() })
     }
 
-    if width.starts_motif {
-      fabric.start_motif()
-      motif_start = fabric.rows.size
+    // A ground is placed by its panel, so a new one leaves the columns as they are.
+    if section.panel is some(panel) {
+      if width.starts_panel {
+        fabric.renumber(Span.for_panel(fabric.live.size(), panel.width()))
+      }
+    } else if width.starts_motif {
+      fabric.renumber(Span.for_motif(fabric.live.size()))
     }
+
+    if width.starts_motif { motif_start = fabric.rows.size }
+    if width.starts_panel { panel_start = fabric.rows.size }
 
     rows = row_counts[at] - lead_rows(width)
     prove fabric.rows.size == first_row(at, widths, row_counts)
     prove motif_start == motif_start_of(at, widths, row_counts)
+    prove panel_start == panel_start_of(at, widths, row_counts)
     prove fabric.live.span.size() == width.start + 2
-    knit_section(edit fabric, section.motif, motif_start, slope_of(section, width, rows), neck)
+    knit_section(
+      edit fabric,
+      section,
+      motif_start,
+      panel_start,
+      slope_of(section, width, rows),
+      neck,
+    )
   }
 
   fabric
@@ -127,11 +145,13 @@ fn slope_of(section: Section, width: Width, rows: Size) -> Slope {
   }
 }
 
-// `motif_start` is the row on which the motif began, which may be in an earlier section.
+// The section's motif began on row `motif_start`, and any panel on `panel_start`. Either may be in
+// an earlier section.
 fn knit_section(
   edit fabric: Fabric,
-  motif: Motif,
+  section: Section,
   motif_start: Int,
+  panel_start: Int,
   slope: Slope,
   neck: Neckline?,
 ) {
@@ -146,8 +166,9 @@ fn knit_section(
   claim if succeeds {
     are_worked(
       fabric.rows[old fabric.rows.size..],
-      motif,
+      section,
       old fabric.rows.size - motif_start,
+      old fabric.rows.size - panel_start,
       slope.outward,
       2 * slope.pairs,
     )
@@ -187,6 +208,13 @@ fn knit_section(
 
     prove keeps_to_slope(start.from - next.span.from, done + 1, slope.outward, 2 * slope.pairs)
     prove keeps_to_slope(next.span.to - start.to, done + 1, slope.outward, 2 * slope.pairs)
-    fabric.work(next, motif.row(fabric.rows.size - motif_start))
+    charts = Charts {
+      ground: section.motif,
+      ground_done: fabric.rows.size - motif_start,
+      panel: section.panel_motifs(),
+      panel_done: fabric.rows.size - panel_start,
+    }
+
+    fabric.work(next, charts)
   }
 }

@@ -36,6 +36,34 @@ test "a motif carries on through the next section, in its rows and its columns" 
   expect piece.fabric.rows[4].share.stitches == [:k, :k, :p, :k, :k, :p, :k]
 }
 
+test "a panel keeps its rhythm over a new ground, and all start again with a new count or panel" {
+  piece = pieces_of("""
+    motif three
+      ktbl
+      slb
+      slf
+    motif purls
+      p
+      p
+      k
+    piece a
+      start: 1 cm long, 3 cm wide, panel three
+      new_ground: 1 cm long, in purls
+      new_count: 2 cm long, 5 cm wide
+      new_panel: 1 cm long, panel three three three
+      no_panel: 1 cm long, no panel
+    """)[0]
+  right_sides = piece.fabric.rows.chunks(2).map(pair => pair[0].share.stitches)
+  expect right_sides == [
+    [:k, :k, :ktbl, :k, :k],
+    [:k, :p, :slf, :p, :k],
+    [:k, :k, :m1, :k, :m1, :k, :k],
+    [:k, :p, :p, :ktbl, :p, :p, :k],
+    [:k, :p, :ktbl, :ktbl, :ktbl, :p, :k],
+    [:k, :p, :p, :p, :p, :p, :k],
+  ]
+}
+
 test "whole repeats are counted after the rows that change the count" {
   piece = pieces_of("""
     motif three
@@ -47,6 +75,20 @@ test "whole repeats are counted after the rows that change the count" {
       upper: 5 cm long, 5 cm wide, whole repeats
     """)[0]
   expect piece.row_counts == [12, 8]
+}
+
+test "whole repeats go by the tallest chart, in the panel or the ground" {
+  motifs =
+    "motif four\n{" k\n".repeat(4)}motif five\n{" k\n".repeat(5)}motif six\n{" k\n".repeat(6)}"
+  for (charts, rows) in [
+    ("in four, panel stockinette", 16),
+    ("in six, panel four five", 18),
+    ("in four, panel five six four", 18),
+    ("in four, panel five", 20),
+  ] {
+    piece = pieces_of("{motifs}piece a\n body: 8 cm long, 9 cm wide, {charts}, whole repeats")[0]
+    expect piece.row_counts == [rows]
+  }
 }
 
 test "a length rounds to the nearest pair of rows, and a tie rounds up" {
@@ -78,6 +120,14 @@ test "a neck has to leave shoulders, and lie within the last motif" {
     line: 3,
     ..,
   }
+}
+
+test "a neck has to lie within the last ground and panel" {
+  body = "motif purls\n p\npiece a\n body: 5 cm long, 20 cm wide, panel purls purls"
+  neck = "neck: 8 cm wide, 3 cm deep"
+  expect pieces_of("{body}\n yoke: 2 cm long, panel purls purls\n {neck}")[0].neck?.rows == 6
+  yoke = "yoke: 2 cm long, {each("in purls", "no panel", "panel purls stockinette")}"
+  expect pieces_of("{body}\n {yoke}\n {neck}") fails Problem { line: 6, .. }
 }
 
 test "a neck as deep as the last motif starts after the rows that change the count" {
@@ -138,4 +188,10 @@ test "a section may give way by exactly a quarter of its length, and no more" {
   expect compile(design, Gauge { stitches: 2, rows: 2 }).map(piece => piece.row_counts[0])
     == [20, 20]
   expect compile(design, Gauge { stitches: 2, rows: 1.999 }) fails Problem { line: 16, .. }
+}
+
+test "a seam goes by a panel's chart as it does by a motif" {
+  back = hemmed("back", 20, 24).replace("in of_back", "panel of_back stockinette")
+  front = hemmed("front", 20, 10).replace("in of_front", "panel stockinette of_front")
+  expect sewn_rows(back + front) == [[12, 72], [14, 70]]
 }

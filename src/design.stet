@@ -34,6 +34,10 @@ pub data Section {
 
 pub fn Section.problem(self, message: Str) -> Problem { Problem { line: @line, message } }
 
+pub fn Section.panel_motifs(self) -> [Motif] {
+  if @panel is some(panel) { panel.motifs } else { [] }
+}
+
 pub type Work =
   | knit(Stretch)
   | bind_off(Cm)  // at each edge, over two rows

@@ -1,7 +1,7 @@
 // The rows of one piece. They can only be added here, and only by working what's on the needle.
-import ./motif { MotifRow }
+import ./chart { Written }
+import ./panel { Charts }
 import ./row { Share, Side, Span, can_respace, has_room }
-import ./stitch { Stitch }
 
 // Once a neck has opened, a row goes on across the other shoulder with a second ball of yarn.
 pub data Row {
@@ -12,9 +12,9 @@ pub data Row {
   layout: ProofOnly<Layout>,
 }
 
-// The columns that a row starts and ends on, and the row of the chart that it works. A row that
+// The columns that a row starts and ends on, and the rows of the charts that it works. A row that
 // changes the count evenly has no chart.
-pub spec data Layout { before: Live, after: Live, chart: List<Stitch>? }
+pub spec data Layout { before: Live, after: Live, chart: Written? }
 
 // Whether the row's stitches are those of its layout. The shoulders are worked in the order that
 // the needle meets them, and one chart runs on across the gap between them.
@@ -105,30 +105,31 @@ fn Fabric.add(edit self, take row: Row, next: Live) {
   @live = next
 }
 
-// Works a row of the motif that leaves the stitches of `next`.
-pub fn Fabric.work(edit self, next: Live, motif: MotifRow) {
+// Works a row of the charts that leaves the stitches of `next`.
+pub fn Fabric.work(edit self, next: Live, charts: Charts) {
   require @live.can_become(next)
   claim @rows.size == old @rows.size + 1 and @live == next
   claim (old @rows).is_prefix_of(@rows)
   claim @rows[old @rows.size].layout
-    == Layout { before: old @live, after: next, chart: motif.written }
+    == Layout { before: old @live, after: next, chart: charts.written() }
 
-  @add(row_between(@live, next, @next_side(), motif), next)
+  @add(row_between(@live, next, @next_side(), charts), next)
 }
 
-fn row_between(live: Live, next: Live, side: Side, motif: MotifRow) -> Row {
+fn row_between(live: Live, next: Live, side: Side, charts: Charts) -> Row {
   require live.can_become(next)
   claim result.used() == live.size() and result.made() == next.size()
   claim result.side == side and result.is_lined_up()
-  claim result.layout == Layout { before: live, after: next, chart: motif.written }
+  claim result.layout == Layout { before: live, after: next, chart: charts.written() }
 
-  layout: ProofOnly<Layout> = proof_only(Layout { before: live, after: next, chart: motif.written })
+  layout: ProofOnly<Layout> =
+    proof_only(Layout { before: live, after: next, chart: charts.written() })
   opening = next.opening
-    else return Row { side, layout, share: Share.shaped(live.span, next.span, side, motif) }
+    else return Row { side, layout, share: Share.shaped(live.span, next.span, side, charts) }
   before = live.shoulders(opening)
   after = next.shoulders(opening)
-  first = Share.shaped(before.0, after.0, side, motif)
-  last = Share.shaped(before.1, after.1, side, motif)
+  first = Share.shaped(before.0, after.0, side, charts)
+  last = Share.shaped(before.1, after.1, side, charts)
   opens_neck = live.opening is none
   match side {
     :right => Row { side, share: first, second: last, opens_neck, layout }
@@ -148,11 +149,11 @@ pub fn Fabric.respace(edit self, next: Span) {
   @add(Row { side: :right, share: Share.respaced(@live.size(), next.size()), layout }, after)
 }
 
-// Renumbers the columns, so that a new motif starts just inside the edge stitch.
-pub fn Fabric.start_motif(edit self) {
-  require @live.opening is none
+// Renumbers the columns as those of `span`, for charts that start afresh.
+pub fn Fabric.renumber(edit self, span: Span) {
+  require @live.opening is none, span.size() == @live.size()
   claim identical(@rows, old @rows)
-  claim @live.opening is none and @live.span.from == -1 and @live.size() == old @live.size()
+  claim @live == Live { span }
 
-  @live = Live { span: Span.for_motif(@live.size()) }
+  @live = Live { span }
 }

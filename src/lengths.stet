@@ -10,13 +10,21 @@ pub fn lead_rows(width: Width) -> Size {
   if width.is_respaced { 2 } else { 0 }
 }
 
+// The rows of a section's tallest chart, whether that's its own motif or one in its panel.
+spec fn tallest_chart(section: Section) -> Int {
+  claim result >= 1
+
+  panel = section.panel else return section.motif.rows.size
+  max(section.motif.rows.size, panel.motifs.map(motif => motif.rows.size).max() else 0)
+}
+
 // After any rows that change the count, a section has pairs of rows, and whole repeats if it asks.
 spec fn is_fit_length(rows: Int, section: Section, width: Width) -> Bool {
   :knit(stretch) = section.work else return rows == 2
   in_motif = rows - if width.is_respaced { 2 } else { 0 }
   in_motif >= 2
     and in_motif % 2 == 0
-    and (not stretch.has_whole_repeats or in_motif % section.motif.rows.size == 0)
+    and (not stretch.has_whole_repeats or in_motif % tallest_chart(section) == 0)
 }
 
 // Whether no other fit length is nearer to `asked`, which is in millionths of a row. Of two that
@@ -125,7 +133,12 @@ fn wish_for(section: Section, width: Width, per_cm: PerCm) -> Wish {
 
   :knit(stretch) = section.work
     else return Wish { counts: Counts { least: 2, step: 2 }, target: none }
-  height = if stretch.has_whole_repeats { section.motif.height() } else { 1 }
+  height = if stretch.has_whole_repeats {
+    max(section.motif.height(), section.panel?.height() else 1)
+  } else {
+    1
+  }
+
   step = if height % 2 == 0 { height } else { 2 * height }
   Wish {
     counts: Counts { least: lead_rows(width) + step, step },

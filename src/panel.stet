@@ -1,6 +1,11 @@
 // A panel is one or more motifs that stand side by side in the middle of a piece, in the order of a
-// right-side row. The section's own motif is the ground on both sides of it.
-import ./motif { Motif }
+// right-side row. The section's own motif is the ground on both sides of it. The panel's first
+// column is number 0, so it stays in its place wherever the edges are.
+import ./chart {
+  Written, charted_across, charted_in_panel, charted_within, lifts_a_strand, written_rows,
+}
+import ./motif { Increases, Motif, MotifRow }
+import ./stitch { Stitch, made_by, used_by }
 
 // Its name is the names of its motifs, with spaces between them.
 pub data Panel { name: Text, motifs: List<Motif> } where motifs.size >= 1
@@ -14,4 +19,68 @@ pub fn Panel.width(self) -> Int {
 
 pub spec fn columns_of(motifs: [Motif]) -> Int {
   motifs.sum(motif => motif.rows[0].width() + motif.plus)
+}
+
+// The rows of its tallest chart.
+pub fn Panel.height(self) -> Size {
+  @motifs.map(motif => motif.height()).max() else panic("a panel has a motif")
+}
+
+// The charts that a row works, and how many rows of them are done. `panel` is empty if there's
+// none.
+pub data Charts {
+  ground: read Motif,
+  ground_done: Size = 0,
+  panel: [Motif] = [],
+  panel_done: Size = 0,
+}
+
+pub spec fn Charts.written(self) -> Written {
+  written_rows(@ground, @ground_done, @panel, @panel_done)
+}
+
+// The stitches for the columns from `from` up to `to`, as seen from the right side.
+pub fn Charts.across(self, from: Int, to: Int, increases: Increases) -> List<Stitch> {
+  require from <= to
+  claim used_by(result) == to - from and made_by(result) == to - from
+  claim result == charted_across(@written(), from, to, increases)
+  claim not (increases.first and lifts_a_strand(result.first()))
+  claim not (increases.last and lifts_a_strand(result.last()))
+
+  ground = @ground.row(@ground_done)
+  if @panel.is_empty() { return ground.across(from, to, increases) }
+
+  var in_panel = List<Stitch>(), start = 0
+  for motif in @panel {
+    end = start + motif.width() + motif.plus
+    in_panel += within(motif.row(@panel_done), start, start, end, from, to, increases)
+    start = end
+  }
+
+  // The ground is counted outward, so its extra stitches come just before the panel.
+  within(ground, -@ground.plus, from, 0, from, to, increases)
+    + in_panel
+    + within(ground, start, start, to, from, to, increases)
+}
+
+// One chart's part of the columns from `from` up to `to`. It has those from `start` up to `end`,
+// and a repeat of it begins at `origin`.
+fn within(
+  row: MotifRow,
+  origin: Int,
+  start: Int,
+  end: Int,
+  from: Int,
+  to: Int,
+  increases: Increases,
+) -> List<Stitch> {
+  claim result == charted_within(row.written, origin, start, end, from, to, increases)
+
+  first = max(start, from)
+  last = min(end, to)
+  if first >= last { return [] }
+  row.across(first - origin, last - origin, Increases {
+    first: increases.first and first == from,
+    last: increases.last and last == to,
+  })
 }

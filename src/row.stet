@@ -2,8 +2,9 @@
 // which goes into the seam. Single increases and decreases are worked just inside it.
 part proofs/row
 
-import ./chart { charted, lifts_a_strand, loops_made, loops_used }
-import ./motif { Increases, MotifRow }
+import ./chart { Written, charted_across, lifts_a_strand, loops_made, loops_used }
+import ./motif { Increases }
+import ./panel { Charts }
 import ./shaping { Edge, spread }
 import ./stitch { Stitch, from_behind, made_by, used_by }
 
@@ -22,6 +23,12 @@ pub fn Span.size(self) -> Int { @to - @from }
 
 // The span of `count` stitches whose motif starts just inside the edge stitch.
 pub fn Span.for_motif(count: Int) -> Span { Span { from: -1, to: count - 1 } }
+
+// The span of `count` stitches that has a panel of `width` in its middle.
+pub fn Span.for_panel(count: Int, width: Int) -> Span {
+  side = (count - width) / 2
+  Span { from: -side, to: count - side }
+}
 
 // Whether a row can get from `before` to `after`, which takes a stitch for each of the two edges.
 pub fn has_room(before: Span, after: Span) -> Bool {
@@ -85,7 +92,7 @@ spec fn Share.is_charted_between(
   before: Span,
   after: Span,
   side: Side,
-  chart: [Stitch],
+  chart: Written,
 ) -> Bool {
   seen = seen_from_right_side(@stitches, side)
   if lead < 0 or tail < 0 or lead + tail > seen.size { return false }
@@ -110,19 +117,13 @@ spec fn Share.is_charted_between(
     and last.is_bare(:k2tog, is_narrow)
     and from == after.from + first.made()
     and to == after.to - last.made()
-    and middle == charted(chart, from, to, increases)
+    and middle == charted_across(chart, from, to, increases)
     and not first.shares_strand(middle.first())
     and not last.shares_strand(middle.last())
 }
 
 // Whether the share works a row of the chart from edge to edge, with each stitch in its column.
-pub spec fn Share.is_lined_up(
-  self,
-  before: Span,
-  after: Span,
-  side: Side,
-  chart: [Stitch],
-) -> Bool {
+pub spec fn Share.is_lined_up(self, before: Span, after: Span, side: Side, chart: Written) -> Bool {
   opaque
 
   (side == :right or every stitch in @stitches { from_behind(stitch) is not none })
@@ -167,11 +168,11 @@ fn turned_over(seen: [Stitch]) -> List<Stitch> {
   worked
 }
 
-// Works the stitches of `before` in the motif, and moves their edges to those of `after`.
-pub fn Share.shaped(before: Span, after: Span, side: Side, motif: MotifRow) -> Share {
+// Works the stitches of `before` in the charts, and moves their edges to those of `after`.
+pub fn Share.shaped(before: Span, after: Span, side: Side, charts: Charts) -> Share {
   require has_room(before, after)
   claim result.used() == before.size() and result.made() == after.size()
-  claim result.is_lined_up(before, after, side, motif.written)
+  claim result.is_lined_up(before, after, side, charts.written())
 
   first = before.from - after.from
   last = after.to - before.to
@@ -182,7 +183,7 @@ pub fn Share.shaped(before: Span, after: Span, side: Side, motif: MotifRow) -> S
 
   is_roomy = border_width(first, true) + border_width(last, true) <= before.size()
   seen = border(:first, first, is_roomy)
-    + motif.across(
+    + charts.across(
       before.from + border_width(first, is_roomy),
       before.to - border_width(last, is_roomy),
       Increases { first: first == 1, last: last == 1 },
@@ -197,7 +198,7 @@ pub fn Share.shaped(before: Span, after: Span, side: Side, motif: MotifRow) -> S
     cast_on: if at_end > 1 { at_end } else { 0 },
   }
 
-  proof borders_line_up(share, before, after, side, motif.written, is_roomy)
+  proof borders_line_up(share, before, after, side, charts.written(), is_roomy)
   share
 }
 

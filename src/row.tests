@@ -1,11 +1,15 @@
-fn rib() -> MotifRow { MotifRow.of([:k, :k, :p, :p]) else panic("it's balanced") }
+import ./motif { Motif, MotifRow }
+
+fn motif_of(chart: [Stitch]) -> Motif {
+  Motif { name: "test", rows: [MotifRow.of(chart) else panic("it's balanced")] }
+}
 
 fn ribbed(before: (Int, Int), after: (Int, Int), side: Side) -> Share {
   Share.shaped(
     Span { from: before.0, to: before.1 },
     Span { from: after.0, to: after.1 },
     side,
-    rib(),
+    Charts { ground: motif_of([:k, :k, :p, :p]) },
   )
 }
 
@@ -49,8 +53,10 @@ test "the gaps across a row differ by one stitch at most, and are never empty be
 
 // A row of four columns of `chart`, which increases at both edges.
 fn widened(chart: [Stitch], side: Side) -> List<Stitch> {
-  motif = MotifRow.of(chart) else panic("it's balanced")
-  Share.shaped(Span { from: -1, to: 5 }, Span { from: -2, to: 6 }, side, motif).stitches
+  motif = motif_of(chart)
+  Share.shaped(Span { from: -1, to: 5 }, Span { from: -2, to: 6 }, side, Charts {
+    ground: motif,
+  }).stitches
 }
 
 test "a group is worked plain where its increase would be beside the edge's" {
@@ -67,9 +73,10 @@ test "a yarn over stays beside an edge's increase" {
 }
 
 test "a motif's increase stays beside an edge that doesn't increase" {
-  motif = MotifRow.of([:m1, :k3tog, :m1]) else panic("it's balanced")
+  motif = motif_of([:m1, :k3tog, :m1])
+  charts = Charts { ground: motif }
   before = Span { from: -1, to: 4 }
-  expect Share.shaped(before, before, :right, motif).stitches == [:k, :m1, :k3tog, :m1, :k]
-  expect Share.shaped(before, Span { from: -1, to: 6 }, :right, motif)
+  expect Share.shaped(before, before, :right, charts).stitches == [:k, :m1, :k3tog, :m1, :k]
+  expect Share.shaped(before, Span { from: -1, to: 6 }, :right, charts)
     == Share { stitches: [:k, :m1, :k3tog, :m1, :k], cast_on: 2 }
 }

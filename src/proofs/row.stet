@@ -36,7 +36,7 @@ proof fn borders_line_up(
   before: Span,
   after: Span,
   side: Side,
-  chart: [Stitch],
+  chart: Written,
   is_roomy: Bool,
 ) {
   spec first = before.from - after.from
@@ -45,7 +45,7 @@ proof fn borders_line_up(
   spec at_end = if side == :right { last } else { first }
   spec lead = border(:first, first, is_roomy)
   spec tail = border(:last, last, is_roomy)
-  spec middle = charted(
+  spec middle = charted_across(
     chart,
     before.from + border_width(first, is_roomy),
     before.to - border_width(last, is_roomy),
