@@ -168,6 +168,81 @@ test "a neck is measured and announced, and both shoulders' stitches are in the 
   })
 }
 
+const rope = "motif rope, plus 2\n p2 k4\n p2 k4\n p2 c4f\n p2 k4\n p2 k4\n p2 k4\n"
+const rib = "motif rib, plus 2\n k2 p2\n"
+const moss = "motif moss, plus 1\n k1 p1\n p1 k1\n"
+
+test "a panel is announced wherever it starts at its first row, and before a neck" with scenarios {
+  design = """
+    piece front
+      hem: 1 cm long, 10 cm wide, panel rope
+      body: 2 cm long, in moss
+      yoke: 3 cm long, 12 cm wide
+      neck: 4 cm wide, 1 cm deep
+    """
+  with_tool(() => {
+    printed = run_command("- --stitches 2 --rows 2", input: rope + moss + design).stdout
+    expect printed.count("the panel is") == 2
+    expect printed.contains("""
+      hem: 2 rows in stockinette, with panel rope
+        From row 1, the panel is the middle 8 sts, with 7 on each side.
+      """)
+    expect printed.contains("\nbody: 4 rows in moss, with panel rope\n  Row 3 ")
+    expect printed.contains("""
+      yoke: 6 rows in moss, with panel rope
+        From row 9, the panel is the middle 8 sts, with 9 on each side.
+        The neck opens in row 11.
+      """)
+  })
+}
+
+test "a piece can start as wide as its panel, and grow a ground" with scenarios {
+  design = """
+    motif vee
+      m1 k2 k2tog
+      k4
+    piece gusset
+      grow: 3 cm long, 4 cm wide, to 7 cm wide, in rib, panel vee vee
+    """
+  with_tool(() => {
+    expect run_command("- --stitches 2 --rows 2 --every-row", input: rib + design).stdout
+      .contains("""
+        Cast on 10 sts.
+
+        grow: 6 rows in rib, with panel vee vee
+          From row 1, the panel is the middle 8 sts, with 1 on each side.
+          Row 1 (RS): k1, m1, k4, m1, k2, k2tog, m1, k1. [12]
+          Row 2 (WS): p12. [12]
+          Row 3 (RS): k1, m1, k1, (m1, k2, k2tog) twice, k1, m1, k1. [14]
+          Row 4 (WS): p14. [14]
+          Row 5 (RS): k1, m1, k2, (m1, k2, k2tog) twice, k2, m1, k1. [16]
+          Row 6 (WS): p1, k1, p12, k1, p1. [16]
+
+        Bind off all 16 sts.
+        """)
+  })
+}
+
+test "a panel that's too wide is refused, as is a neck below the last ground" with scenarios {
+  cuff = "piece cuff\n band: 4 cm long, 7 cm wide, panel rope rope"
+  front = """
+    piece front
+      body: 20 cm long, 30 cm wide, panel rope
+      yoke: 4 cm long, in moss
+      neck: 12 cm wide, 6 cm deep
+    """
+  with_tool(() => {
+    expect run_command("- --stitches 2 --rows 3", input: rope + cuff) == refused(
+      1,
+      "-:9: the panel is too wide at this gauge. It has 16 stitches, and this section has room for 14",
+    )
+    expect run_command("- --stitches 2 --rows 3", input: moss + rope + front) == refused(
+      1,
+      "-:14: the neck of front can't reach below yoke, where its last motif or width begins",
+    )
+  })
+}
+
 test "--size picks the measurements" with scenarios {
   design = "sizes S L\npiece scarf\n  all: 9 cm long, 10/20 cm wide"
   with_tool(() => {

@@ -6,7 +6,10 @@ import ./design { Design, Piece, SewnEdge }
 import ./fabric { Row }
 import ./folding { Passage, fold }
 import ./gauge { Gauge, measure, number_text }
+import ./lengths { lead_rows }
+import ./panel { Panel }
 import ./stitch { Stitch }
+import ./widths { Width, edge_stitches }
 import ./wording { Counting, share_text, sts, times }
 
 const page_width = 80
@@ -96,7 +99,12 @@ fn instructions(piece: Piece, knitted: Knitted, style: Style) -> Text {
   var done = 0
   for at, section in piece.sections {
     count = knitted.row_counts[at]
-    text.add("\n{section.name}: {count} rows in {section.motif.name}\n")
+    with_panel = if section.panel is some(panel) { ", with panel {panel.name}" } else { "" }
+    text.add("\n{section.name}: {count} rows in {section.motif.name}{with_panel}\n")
+    if section.panel is some(panel) and knitted.widths[at].starts_panel {
+      text.add(paragraph(panel_note(panel, knitted.widths[at], done), first: 2, later: 2))
+    }
+
     if knitted.neck is some(neck) and done <= neck.rows_below < done + count {
       text.add(
         paragraph("The neck opens in row {neck.rows_below + 1}. {two_balls}", first: 2, later: 2)
@@ -112,6 +120,11 @@ fn instructions(piece: Piece, knitted: Knitted, style: Style) -> Text {
 
   how = if knitted.neck is none { "" } else { ", each shoulder with its own ball" }
   text + "\nBind off all {sts(knitted.fabric.live.size())}{how}.\n"
+}
+
+fn panel_note(panel: Panel, width: Width, rows_below: Int) -> Text {
+  side = (width.start + edge_stitches - panel.width()) / 2
+  "From row {rows_below + lead_rows(width) + 1}, the panel is the middle {sts(panel.width())}, with {side} on each side."
 }
 
 const two_balls = `From there, work each shoulder with its own ball. "End" and "last" then refer to the shoulder that you're on.`
