@@ -160,14 +160,28 @@ pub spec fn charted_in_panel(panel: [Strip], from: Int, to: Int, increases: Incr
     + charted_within(last.chart, start, start, start + last.columns, from, to, increases)
 }
 
-// Before a panel, the ground ends with a whole repeat and its extra stitches. After it, the ground
-// starts at its first stitch.
-pub spec fn charted_across(written: Written, from: Int, to: Int, increases: Increases) -> [Stitch] {
+// The ground ends with a whole repeat and its extra stitches just before the panel. With no panel,
+// it has the whole row.
+pub spec fn charted_before_panel(
+  written: Written,
+  from: Int,
+  to: Int,
+  increases: Increases,
+) -> [Stitch] {
   if written.panel.size == 0 { return charted(written.ground, from, to, increases) }
-  end = columns_in(written.panel)
   charted_within(written.ground, -written.plus, from, 0, from, to, increases)
-    + charted_in_panel(written.panel, from, to, increases)
-    + charted_within(written.ground, end, end, to, from, to, increases)
+}
+
+// The ground starts at its first stitch just after the panel.
+pub spec fn charted_after_panel(
+  written: Written,
+  from: Int,
+  to: Int,
+  increases: Increases,
+) -> [Stitch] {
+  if written.panel.size == 0 { return [] }
+  end = columns_in(written.panel)
+  charted_within(written.ground, end, end, to, from, to, increases)
 }
 
 pub proof fn a_group_comes_first(chart: [Stitch], size: Int) {

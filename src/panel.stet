@@ -2,7 +2,8 @@
 // right-side row. The section's own motif is the ground on both sides of it. The panel's first
 // column is number 0, so it stays in its place wherever the edges are.
 import ./chart {
-  Written, charted_across, charted_in_panel, charted_within, lifts_a_strand, written_rows,
+  Written, charted_after_panel, charted_before_panel, charted_in_panel, charted_within,
+  lifts_a_strand, written_rows,
 }
 import ./motif { Increases, Motif, MotifRow }
 import ./stitch { Stitch, made_by, used_by }
@@ -39,16 +40,23 @@ pub spec fn Charts.written(self) -> Written {
   written_rows(@ground, @ground_done, @panel, @panel_done)
 }
 
-// The stitches for the columns from `from` up to `to`, as seen from the right side.
-pub fn Charts.across(self, from: Int, to: Int, increases: Increases) -> List<Stitch> {
+// Stitches as seen from the right side. With no panel, they're all in `before`.
+pub data Parts { before: List<Stitch>, panel: List<Stitch> = [], after: List<Stitch> = [] }
+
+pub fn Parts.joined(self) -> List<Stitch> { @before + @panel + @after }
+
+// The stitches for the columns from `from` up to `to`.
+pub fn Charts.across(self, from: Int, to: Int, increases: Increases) -> Parts {
   require from <= to
-  claim used_by(result) == to - from and made_by(result) == to - from
-  claim result == charted_across(@written(), from, to, increases)
-  claim not (increases.first and lifts_a_strand(result.first()))
-  claim not (increases.last and lifts_a_strand(result.last()))
+  claim result.before == charted_before_panel(@written(), from, to, increases)
+  claim result.panel == charted_in_panel(@written().panel, from, to, increases)
+  claim result.after == charted_after_panel(@written(), from, to, increases)
+  claim used_by(result.joined()) == to - from and made_by(result.joined()) == to - from
+  claim not (increases.first and lifts_a_strand(result.joined().first()))
+  claim not (increases.last and lifts_a_strand(result.joined().last()))
 
   ground = @ground.row(@ground_done)
-  if @panel.is_empty() { return ground.across(from, to, increases) }
+  if @panel.is_empty() { return Parts { before: ground.across(from, to, increases) } }
 
   var in_panel = List<Stitch>(), start = 0
   for motif in @panel {
@@ -58,9 +66,11 @@ pub fn Charts.across(self, from: Int, to: Int, increases: Increases) -> List<Sti
   }
 
   // The ground is counted outward, so its extra stitches come just before the panel.
-  within(ground, -@ground.plus, from, 0, from, to, increases)
-    + in_panel
-    + within(ground, start, start, to, from, to, increases)
+  Parts {
+    before: within(ground, -@ground.plus, from, 0, from, to, increases),
+    panel: in_panel,
+    after: within(ground, start, start, to, from, to, increases),
+  }
 }
 
 // One chart's part of the columns from `from` up to `to`. It has those from `start` up to `end`,

@@ -9,7 +9,7 @@ fn worked(
   to: Int,
   increases: Increases = Increases {},
 ) -> List<Stitch> {
-  Charts { ground, panel }.across(from, to, increases)
+  Charts { ground, panel }.across(from, to, increases).joined()
 }
 
 test "the ground is counted outward from the panel" {

@@ -2,7 +2,10 @@
 // which goes into the seam. Single increases and decreases are worked just inside it.
 part proofs/row
 
-import ./chart { Written, charted_across, lifts_a_strand, loops_made, loops_used }
+import ./chart {
+  Written, charted_after_panel, charted_before_panel, charted_in_panel, lifts_a_strand, loops_made,
+  loops_used,
+}
 import ./motif { Increases }
 import ./panel { Charts }
 import ./shaping { Edge, spread }
@@ -36,8 +39,17 @@ pub fn has_room(before: Span, after: Span) -> Bool {
 }
 
 // One ball of yarn's share of a row, in the order that it's worked. Binding off leaves one more
-// stitch on the right needle, which is the edge stitch and isn't among `stitches`.
-pub data Share { bound_off: Size = 0, stitches: List<Stitch>, cast_on: Size = 0 }
+// stitch on the right needle, which is the edge stitch and isn't among `stitches`. `panel` says
+// which of those are a panel's, if any are.
+pub data Share {
+  bound_off: Size = 0,
+  stitches: List<Stitch>,
+  cast_on: Size = 0,
+  panel: Extent? = none,
+}
+
+// The stitches from index `from` up to `to`.
+pub data Extent { from: Size, to: Size }
 
 pub fn Share.used(self) -> Int {
   used_by(@stitches) + if @bound_off > 0 { @bound_off + 1 } else { 0 }
@@ -82,6 +94,14 @@ spec fn Margin.shares_strand(self, beside: Stitch?) -> Bool {
   @has_increase() and lifts_a_strand(beside)
 }
 
+// Whether the share's panel is just the `size` stitches that are seen after the first `skipped`.
+spec fn Share.has_panel_at(self, skipped: Int, size: Int, side: Side) -> Bool {
+  extent = @panel else return size == 0
+  size >= 1
+    and extent.to - extent.from == size
+    and skipped == if side == :right { extent.from } else { @stitches.size - extent.to }
+}
+
 // Whether all but the first `lead` and the last `tail` of the stitches that are seen are the
 // chart's. They have to be on the same columns of `before`, which they use, and of `after`, and to
 // leave an edge's increase its strand.
@@ -113,11 +133,14 @@ spec fn Share.is_charted_between(
   to = before.to - last.used()
   middle = seen[lead..seen.size - tail]
   increases = Increases { first: first.has_increase(), last: last.has_increase() }
+  ground = charted_before_panel(chart, from, to, increases)
+  panel = charted_in_panel(chart.panel, from, to, increases)
   first.is_bare(:ssk, is_narrow)
     and last.is_bare(:k2tog, is_narrow)
     and from == after.from + first.made()
     and to == after.to - last.made()
-    and middle == charted_across(chart, from, to, increases)
+    and middle == ground + panel + charted_after_panel(chart, from, to, increases)
+    and @has_panel_at(lead + ground.size, panel.size, side)
     and not first.shares_strand(middle.first())
     and not last.shares_strand(middle.last())
 }
@@ -182,13 +205,20 @@ pub fn Share.shaped(before: Span, after: Span, side: Side, charts: Charts) -> Sh
   }
 
   is_roomy = border_width(first, true) + border_width(last, true) <= before.size()
-  seen = border(:first, first, is_roomy)
-    + charts.across(
-      before.from + border_width(first, is_roomy),
-      before.to - border_width(last, is_roomy),
-      Increases { first: first == 1, last: last == 1 },
-    )
-    + border(:last, last, is_roomy)
+  parts = charts.across(
+    before.from + border_width(first, is_roomy),
+    before.to - border_width(last, is_roomy),
+    Increases { first: first == 1, last: last == 1 },
+  )
+
+  lead = border(:first, first, is_roomy)
+  tail = border(:last, last, is_roomy)
+  seen = lead + parts.joined() + tail
+  to_panel = if side == :right {
+    lead.size + parts.before.size
+  } else {
+    tail.size + parts.after.size
+  }
 
   prove used_by(seen) == before.size() - unworked(first) - unworked(last)
   prove made_by(seen) == used_by(seen) + single(first) + single(last)
@@ -196,6 +226,11 @@ pub fn Share.shaped(before: Span, after: Span, side: Side, charts: Charts) -> Sh
     bound_off: if at_start < -1 { -at_start } else { 0 },
     stitches: if side == :right { seen } else { turned_over(seen) },
     cast_on: if at_end > 1 { at_end } else { 0 },
+    panel: if parts.panel.is_empty() {
+      none
+    } else {
+      Extent { from: to_panel, to: to_panel + parts.panel.size }
+    },
   }
 
   proof borders_line_up(share, before, after, side, charts.written(), is_roomy)

@@ -7,6 +7,9 @@ pub type Counting =
   | open   // "rep from * to last 3 sts", which stays true as the piece widens or narrows
   | exact  // "(k2, p2) 8 times"
 
+// What an open repeat counts back from.
+type Landmark = end | panel
+
 pub fn sts(count: Int) -> Text {
   if count == 1 { "1 st" } else { "{count} sts" }
 }
@@ -22,17 +25,28 @@ pub fn times(count: Int) -> Text {
 pub fn share_text(share: Share, counting: Counting) -> Text {
   var steps = List<Text>()
   if share.bound_off > 0 { steps.push("bind off {share.bound_off} (1 st on needle)") }
-  if counting == :open and open_repeat(share.stitches) is some(split) {
-    steps += exact_steps(split.head) + [open_step(split)] + exact_steps(split.tail)
-  } else {
+  if counting == :exact {
     steps += exact_steps(share.stitches)
+  } else if share.panel is some(panel) {
+    // The three parts are worded apart, so that the words stay the same as the sides grow.
+    steps += open_steps(share.stitches[..panel.from], :panel)
+      + exact_steps(share.stitches[panel.from..panel.to])
+      + open_steps(share.stitches[panel.to..], :end)
+  } else {
+    steps += open_steps(share.stitches, :end)
   }
 
   if share.cast_on > 0 { steps.push("cast on {share.cast_on}") }
   steps.join(", ")
 }
 
-// The repeat that makes up most of a row, if there is one.
+// The steps for stitches that reach just to the landmark.
+fn open_steps(stitches: [Stitch], landmark: Landmark) -> List<Text> {
+  split = open_repeat(stitches) else return exact_steps(stitches)
+  exact_steps(split.head) + [open_step(split, landmark)] + exact_steps(split.tail)
+}
+
+// The repeat that makes up most of a row, or of one side of a panel, if there is one.
 fn open_repeat(stitches: [Stitch]) -> Split<Stitch>? {
   // A knitter who repeats the unit until only the tail's loops are left works exactly this row.
   claim if result is some(split) {
@@ -57,11 +71,14 @@ proof fn loops_of_repeat(unit: [Stitch], count: Int) {
   if count > 0 { loops_of_repeat(unit, count - 1) }
 }
 
-fn open_step(split: Split<Stitch>) -> Text {
-  until = match used_by(split.tail) {
-    0 => "to end"
-    1 => "to last st"
-    else => "to last {used_by(split.tail)} sts"
+fn open_step(split: Split<Stitch>, landmark: Landmark) -> Text {
+  left = used_by(split.tail)
+  until = match (landmark, left) {
+    (:end, 0) => "to end"
+    (:end, 1) => "to last st"
+    (:end, _) => "to last {left} sts"
+    (:panel, 0) => "to panel"
+    (:panel, _) => "to {sts(left)} before panel"
   }
 
   if split.unit is [stitch] and stitch is :k | :p { return "{stitch.meaning} {until}" }

@@ -1,3 +1,5 @@
+import ./row { Extent }
+
 fn worded(stitches: [Stitch], counting: Counting) -> Text {
   share_text(Share { stitches: copy stitches }, counting)
 }
@@ -28,4 +30,17 @@ test "a repeat within a repeat is bracketed" {
 
 test "a repeat that uses no loops is counted, since it would never reach the end" {
   expect worded([:k, :yo, :yo, :yo, :yo, :k], :open) == "k1, yo 4 times, k1"
+}
+
+test "a row with a panel is worded in three parts, unless it's counted exactly" {
+  first = [Stitch.k].list() + ribbing(2) + [:k, :k, :p]
+  panel = ribbing(3).reversed()
+  share = Share {
+    stitches: first + panel + [:k, :k, :k],
+    panel: Extent { from: first.size, to: first.size + panel.size },
+  }
+
+  expect share_text(share, :open)
+    == "k1, *k2, p2; rep from * to 3 sts before panel, k2, p1, (p2, k2) 3 times, knit to end"
+  expect share_text(share, :exact) == worded(share.stitches, :exact)
 }

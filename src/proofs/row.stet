@@ -45,18 +45,19 @@ proof fn borders_line_up(
   spec at_end = if side == :right { last } else { first }
   spec lead = border(:first, first, is_roomy)
   spec tail = border(:last, last, is_roomy)
-  spec middle = charted_across(
-    chart,
-    before.from + border_width(first, is_roomy),
-    before.to - border_width(last, is_roomy),
-    Increases { first: first == 1, last: last == 1 },
-  )
+  spec from = before.from + border_width(first, is_roomy)
+  spec to = before.to - border_width(last, is_roomy)
+  spec increases = Increases { first: first == 1, last: last == 1 }
+  spec ground = charted_before_panel(chart, from, to, increases)
+  spec panel = charted_in_panel(chart.panel, from, to, increases)
+  spec middle = ground + panel + charted_after_panel(chart, from, to, increases)
 
   require at_start <= 1, share.bound_off == if at_start < -1 { -at_start } else { 0 }
   require at_end >= -1, share.cast_on == if at_end > 1 { at_end } else { 0 }
   require is_roomy or (first != -1 and last != -1) or loops_used(share.stitches) < 6
   require side == :right or every stitch in share.stitches { from_behind(stitch) is not none }
   require seen_from_right_side(share.stitches, side) == lead + middle + tail
+  require share.has_panel_at(lead.size + ground.size, panel.size, side)
   require first != 1 or not lifts_a_strand(middle.first())
   require last != 1 or not lifts_a_strand(middle.last())
 
