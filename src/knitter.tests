@@ -87,43 +87,79 @@ fn one_step(step: Str) -> List<Text> {
   repeated(name, how_often(count else ""))
 }
 
-// Works one ball's words. `available` is none if the knitter can't see where those stitches end.
-fn follow(words: Str, available: Int?) -> List<Text> {
+// Works one ball's words. `available` is none if the knitter can't see where those stitches end,
+// and `to_panel` is none if there's no panel ahead.
+fn follow(words: Str, available: Int?, to_panel: Int? = none) -> List<Text> {
   text = words
     .replace(" (1 st on needle)", "")
     .replace("knit to", "*k1; rep from * to")
     .replace("purl to", "*p1; rep from * to")
-  (head, some(starred)) = text.cut('*') else return exact(text)
-  (unit, some(ending)) = starred.cut_text("; rep from * to ") else panic("a repeat has no end")
-  (until, tail) = ending.cut(',')
-  leave = match until {
-    "end" => 0
-    "last st" => 1
-    else => number(until.trim_prefix("last ").trim_suffix(" sts"))
+  var stitches = List<Text>(), rest: Str = text
+  while rest.cut('*') is (head, some(starred)) {
+    (unit, some(ending)) = starred.cut_text("; rep from * to ") else panic("a repeat has no end")
+    (until, tail) = ending.cut(',')
+    (landmark, leave) = match until.words().list() {
+      ["end"] => (available, 0)
+      ["last", "st"] => (available, 1)
+      ["last", count, "sts"] => (available, number(count))
+      ["panel"] => (to_panel, 0)
+      [count, "st" | "sts", "before", "panel"] => (to_panel, number(count))
+      else => panic("a repeat doesn't say where it stops")
+    }
+
+    stop = (landmark else panic("an open repeat needs an end to count from")) - leave
+    stitches += exact(head)
+    var taken = used(stitches)
+    repeat = exact(unit)
+    while taken < stop {
+      stitches += repeat
+      taken += used(repeat)
+    }
+
+    if taken != stop { panic("a repeat overshot") }
+    rest = tail else ""
   }
 
-  stop = (available else panic("an open repeat needs an end to count from")) - leave
-  var stitches = exact(head), taken = used(stitches)
-  repeat = exact(unit)
-  while taken < stop {
-    stitches += repeat
-    taken += used(repeat)
-  }
-
-  if taken != stop { panic("a repeat overshot") }
-  stitches + exact(tail else "")
+  stitches + exact(rest)
 }
 
 // A row as it was worked, with a list of stitches for each ball.
 pub type Worked = List<List<Text>>
 
 // `needle` has the loops of each ball, in the order that the next row meets them.
-pub data Work { cast_on: Int, needle: List<Int>, rows: List<Worked> = [], words: List<Text> = [] }
+pub data Work {
+  cast_on: Int,
+  needle: List<Int>,
+  rows: List<Worked> = [],
+  words: List<Text> = [],
+  notes: List<Note> = [],
+  sides: (Int, Int)? = none,  // the loops before and after the panel, as the next row meets them
+  template: List<Worked> = [],
+}
+
+// From `row`, the panel is the middle `width` stitches, with `side` on each side.
+pub data Note { row: Int, width: Int, side: Int }
+
+// How many loops a row without a neck gains at its start and at its end. Unless both edges move by
+// one, loops go at the start and come at the end.
+fn edge_moves(stitches: [Text]) -> (Int, Int) {
+  gain = made(stitches) - used(stitches)
+  if gain.abs() == 2 and not stitches.has("bound") and not stitches.has("cast") {
+    return (gain / 2, gain / 2)
+  }
+
+  (min(gain, 0), max(gain, 0))
+}
 
 fn Work.knit_row(edit self, words: Str) {
   (side, some(text)) = words.cut_text(": ") else panic("a row names its side")
   if side != if @rows.size % 2 == 0 { "(RS)" } else { "(WS)" } {
     panic("the row is on the other side")
+  }
+
+  if @notes.last() is some(note) and note.row == @rows.size + 1 {
+    if @needle != [note.width + 2 * note.side] { panic("the panel isn't in the middle") }
+    @sides = (note.side, note.side)
   }
 
   var row: Worked = []
@@ -133,12 +169,17 @@ fn Work.knit_row(edit self, words: Str) {
     row.push(follow(second, @needle[1]))
   } else {
     for ball, part in text.split_text(". Other ball: ").list() {
-      row.push(follow(part, @needle[ball]))
+      row.push(follow(part, @needle[ball], if ball == 0 { @sides?.0 } else { none }))
     }
   }
 
   if row.map(ball => used(ball)) != @needle { panic("a row didn't use what was on the needle") }
   @needle = row.map(ball => made(ball)).reversed()
+  if @sides is some((before, after)) {
+    (at_start, at_end) = edge_moves(if row.size == 1 { row[0] } else { @template[@rows.size][0] })
+    @sides = (after + at_end, before + at_start)
+  }
+
   @rows.push(row)
   @words.push(words)
 }
@@ -167,13 +208,20 @@ fn Work.follow_line(edit self, line: Str) {
   }
 }
 
-// Knits every piece of a printed pattern.
+// Knits every piece of a printed pattern. A shoulder's count doesn't show which of its edges has
+// moved, so a piece with a panel and a neck is laid on the first piece, which needs the same
+// outline.
 pub fn knit(pattern: Str) -> List<Work> {
   var pieces = List<Work>()
   for line in pattern.replace("\n      ", " ").lines() {
     words = line.words().list()
     if words is ["Cast", "on", count, ..] {
-      pieces.push(Work { cast_on: number(count), needle: [number(count)] })
+      template = pieces.first()?.rows else []
+      pieces.push(Work { cast_on: number(count), needle: [number(count)], template })
+    } else if words
+        is ["From", "row", row, _, "panel", _, _, "middle", width, _, "with", side, ..] {
+      note = Note { row: number(row.trim_suffix(",")), width: number(width), side: number(side) }
+      pieces[pieces.size - 1].notes.push(note)
     } else if words is ["Row" | "Rows", ..] {
       pieces[pieces.size - 1].follow_line(line.trim())
     } else if words is ["Bind", "off", "all", count, ..] {
@@ -192,4 +240,14 @@ test "the knitter follows repeats, and counts what they leave" {
       Rows 3-4: repeat rows 1-2 once. [8]
     """)[0]
   expect piece.rows[2] == [exact("k1, m1, k6")]
+}
+
+test "the knitter keeps track of the panel as the edges move" {
+  piece = knit("""
+    Cast on 8 sts.
+      From row 1, the panel is the middle 2 sts, with 3 on each side.
+      Row 1 (RS): knit to panel, p2, knit to end, cast on 2. [10]
+      Row 2 (WS): purl to 1 st before panel, k1, k2, purl to end, cast on 2. [12]
+    """)[0]
+  expect piece.rows[1] == [exact("p4, k3, p3, cast on 2")]
 }

@@ -1,7 +1,7 @@
 // Prints the patterns of generated garments, has the knitter knit them, and looks at the fabric.
 import ./compile { compile }
 import ./gauge { Number, PerCm }
-import ./knitter { Work, exact, knit, known, loops, made, number, used }
+import ./knitter { Note, Work, exact, knit, known, loops, made, number, used }
 import ./read_design { read_design }
 import ./source { Problem }
 
@@ -89,7 +89,9 @@ fn Garment.printed(self, style: Style) -> Text {
   pattern_text(design, gauge, compile(design, gauge), style)
 }
 
-fn Garment.chart_rows(self) -> List<List<Text>> { @chart.rows.split('/').map(row => exact(row)) }
+fn rows_of(chart: Chart) -> List<List<Text>> { chart.rows.split('/').map(row => exact(row)) }
+
+fn Garment.chart_rows(self) -> List<List<Text>> { rows_of(@chart) }
 
 // The stitches between the edges where a motif starts, by trying every number of repeats.
 fn Garment.stitches_for(self, cm: Int, repeat: Int, plus: Int) -> Int {
@@ -106,7 +108,7 @@ fn count_after(piece: Work, rows: Int) -> Int {
 
 // The row counts of all the sections, from headings such as "hem: 12 rows in rib".
 fn section_rows(pattern: Str) -> List<Int> {
-  pattern.lines().filter_map(line => if line.words().list() is [_, count, "rows", "in", _] {
+  pattern.lines().filter_map(line => if line.words().list() is [_, count, "rows", "in", _, ..] {
     number(count)
   } else {
     none
@@ -200,9 +202,12 @@ fn edge_sizes(stitches: [Text], decrease: Str) -> List<Int> {
   }
 }
 
-// Whether all that's between the two edges is exactly the chart, in its columns. `from` is the
+// A row of a chart that has the columns from `from` up to `to`, with a repeat starting at `origin`.
+data Laid { chart: List<Text>, origin: Int = 0, from: Int = -9999, to: Int = 9999 }
+
+// Whether all that's between the two edges is exactly the charts, in their columns. `from` is the
 // first column, and `size` says how many columns a stitch covers.
-fn is_aligned(stitches: [Text], from: Int, chart: [Text], size: fn(Str) -> Int) -> Bool {
+fn is_aligned(stitches: [Text], from: Int, charts: [Laid], size: fn(Str) -> Int) -> Bool {
   edge_sizes(stitches, "ssk").any(first => edge_sizes(stitches.reversed(), "k2tog").any(last => {
     if first + last > stitches.size { return false }
     inner = stitches[first..stitches.size - last]
@@ -210,12 +215,19 @@ fn is_aligned(stitches: [Text], from: Int, chart: [Text], size: fn(Str) -> Int) 
     var lifted = List<Int>()
     if stitches[..first].has("m1") { lifted.push(column) }
     if stitches[stitches.size - last..].has("m1") { lifted.push(column + used(inner)) }
-    inner == cut_from(chart, column, column + used(inner), lifted)
+    inner == charts.flat_map(
+      laid => cut_from(
+        laid.chart,
+        max(column, laid.from) - laid.origin,
+        min(column + used(inner), laid.to) - laid.origin,
+        lifted.map(strand => strand - laid.origin),
+      )
+    )
   }))
 }
 
 test "a plain stitch may only stand in for a group that an edge cuts through" {
-  chart = exact("p1, c4f")
+  chart = [Laid { chart: exact("p1, c4f") }]
   expect is_aligned(exact("k1, k2, p1, c4f, p1, k3, k1"), 2, chart, stitch => loops(stitch).0)
   for wrong in ["k3, p1, k4, p1, k4", "k3, p1, c4f, k5", "k2, p1, c4f, p1, k5", "p1, k2, p1, k1"] {
     expect not is_aligned(exact(wrong), 2, chart, stitch => loops(stitch).0)
@@ -223,11 +235,42 @@ test "a plain stitch may only stand in for a group that an edge cuts through" {
 }
 
 test "a plain stitch has to stand in for a group whose strand an edge has lifted" {
-  chart = exact("m1, k2tog")
+  chart = [Laid { chart: exact("m1, k2tog") }]
   expect is_aligned(exact("k1, m1, k2, m1, k2tog, k1"), -1, chart, stitch => loops(stitch).0)
   for wrong in ["k1, m1, m1, k2tog, m1, k2tog, k1", "k1, m1, k4, k1", "k1, k2, m1, k2tog, k1"] {
     expect not is_aligned(exact(wrong), -1, chart, stitch => loops(stitch).0)
   }
+}
+
+// Whether a row of `piece` works the charts. `back` has the same outline and no neck, and the
+// columns from 0 up to `middle` lie in its middle.
+fn is_row_aligned(piece: Work, back: Work, row: Int, middle: Int, charts: [Laid]) -> Bool {
+  // A piece is symmetric between pairs of rows, so that's when its count gives its columns. A
+  // right-side row is placed by the loops that it uses, and the next by those that it makes.
+  is_right_side = row % 2 == 0
+  count = count_after(back, row + row % 2)
+  seen = if is_right_side {
+    piece.rows[row]
+  } else {
+    piece.rows[row].reversed()
+      .map(ball => ball.reversed().map(stitch => seen_from_right_side(stitch)))
+  }
+
+  for at, ball in seen {
+    from = if at == 0 {
+      (middle - count) / 2
+    } else {
+      (middle + count) / 2 - if is_right_side { used(ball) } else { made(ball) }
+    }
+
+    is_right = is_aligned(ball, from, charts, stitch => {
+      if is_right_side { loops(stitch).0 } else { loops(stitch).1 }
+    })
+
+    if not is_right { return false }
+  }
+
+  (count - middle) % 2 == 0
 }
 
 test "the motif stays in its columns, however the edges and the neck move" (garment: Garment) {
@@ -240,28 +283,8 @@ test "the motif stays in its columns, however the edges and the neck move" (garm
   charts = garment.chart_rows()
   for piece in [back, front] {
     for row in first_row..piece.rows.size {
-      // A piece is symmetric between pairs of rows, so that's when its count gives its columns. A
-      // right-side row is placed by the loops that it uses, and the next by those that it makes.
-      is_right_side = row % 2 == 0
-      count = count_after(back, row + row % 2)
-      seen = if is_right_side {
-        piece.rows[row]
-      } else {
-        piece.rows[row].reversed()
-          .map(ball => ball.reversed().map(stitch => seen_from_right_side(stitch)))
-      }
-
-      for at, ball in seen {
-        from = if at == 0 {
-          (start - count) / 2
-        } else {
-          (start + count) / 2 - if is_right_side { used(ball) } else { made(ball) }
-        }
-
-        expect is_aligned(ball, from, charts[(row - first_row) % charts.size], stitch => {
-          if is_right_side { loops(stitch).0 } else { loops(stitch).1 }
-        })
-      }
+      laid = Laid { chart: charts[(row - first_row) % charts.size] }
+      expect is_row_aligned(piece, back, row, start, [laid])
     }
   }
 }
@@ -275,13 +298,14 @@ data Band { length: Few, extra_width: Small?, end_width: Reach?, chart: Chart?, 
 // within two rows.
 data Oddity { stitches: Tenths, rows: Tenths, width: Few, bands: [Band; 3], neck: (Few, Few)? }
 
-fn Oddity.source(self) -> Text {
-  var text = "", width: Int = @width
-  for chart in Chart.all {
-    text.add("motif {chart.name}, plus {chart.plus}\n  {chart.rows.replace("/", "\n  ")}\n")
-  }
+fn all_motifs() -> Text {
+  Chart.all
+    .map(chart => "motif {chart.name}, plus {chart.plus}\n  {chart.rows.replace("/", "\n  ")}\n")
+    .join("")
+}
 
-  text.add("piece odd\n")
+fn Oddity.source(self) -> Text {
+  var text = all_motifs() + "piece odd\n", width: Int = @width
   for at, band in @bands {
     text.add("  band{at}: {band.length} cm long")
     if at == 0 or band.extra_width is not none {
@@ -343,4 +367,201 @@ test "an odd piece is refused for a reason, or can be knitted as it's measured" 
   }
 
   expect done == piece.rows.size
+}
+
+type Coarse = Int where 10 <= it <= 20
+type Short = Int where 0 <= it <= 6
+type Change = end_panel | one(Chart) | three(Chart, Chart, Chart)
+
+// A section, or with a length of 0 an underarm. An `extra_width` of 0 gives the same width again.
+data Tier { length: Short, extra_width: Small?, end_width: Reach?, ground: Chart?, change: Change? }
+
+// A back and a front that start with a panel, and may change it, its ground or their width.
+data Aran {
+  stitches: Coarse,
+  width: Wide,
+  ground: Chart,
+  panel: (Chart, Chart),
+  taper: Taper,
+  tiers: [Tier; 3],
+  neck: (Few, Few, Small),
+}
+
+// A section's line in the design, and what it asks for at its bottom.
+data Asked { line: Text, ground: Chart, panel: List<Chart>, cm: Int, is_given: Bool, is_new: Bool }
+
+fn names(panel: [Chart]) -> Text { panel.map(chart => chart.name).join(" ") }
+
+fn Aran.sections(self) -> List<Asked> {
+  var ground = @ground, panel: List<Chart> = [@panel.0, @panel.1], cm = @width + @taper
+  first = "4 cm long, {@width} cm wide, to {cm} cm wide, in {ground.name}, panel {names(panel)}"
+  var sections =
+    [Asked { line: first, ground, panel, cm: @width, is_given: true, is_new: true }].list()
+  for tier in @tiers {
+    if tier.length == 0 {
+      sections.push(Asked {
+        line: "bind off 1 cm",
+        ground,
+        panel,
+        cm,
+        is_given: false,
+        is_new: false,
+      })
+
+      cm -= 2
+      continue
+    }
+
+    ground = tier.ground else ground
+    panel = match tier.change {
+      none => panel
+      some(:end_panel) => []
+      some(:one(chart)) => [chart]
+      some(:three(first_chart, second, third)) => [first_chart, second, third]
+    }
+
+    var line = "{tier.length} cm long, in {ground.name}"
+    if tier.change is not none {
+      line.add(if panel.is_empty() { ", no panel" } else { ", panel {names(panel)}" })
+    }
+
+    bottom = cm + (tier.extra_width else 0)
+    is_given = tier.extra_width is not none and bottom > 0
+    if is_given { line.add(", {bottom} cm wide") }
+    if tier.end_width is some(end) { line.add(", to {end} cm wide") }
+    sections.push(Asked { line, ground, panel, cm: bottom, is_given, is_new: bottom != cm })
+    cm = tier.end_width else bottom
+  }
+
+  sections
+}
+
+fn width_of(chart: Chart) -> Int { used(rows_of(chart)[0]) }
+
+fn Asked.panel_width(self) -> Int { @panel.sum(chart => width_of(chart) + chart.plus) }
+
+fn Asked.is_suited_by(self, count: Int) -> Bool {
+  if not @panel.is_empty() {
+    return count >= @panel_width() and (count - @panel_width()) % 2 == 0
+  }
+
+  count > @ground.plus and (count - @ground.plus) % width_of(@ground) == 0
+}
+
+// The stitches between the edges at the section's bottom, where `live` were left by the one below.
+fn Asked.count(self, below: Asked, live: Int, tenths: Int) -> Int {
+  is_unchanged = @panel == below.panel and (not @panel.is_empty() or @ground == below.ground)
+  allowed = if @panel.is_empty() { max(5 * width_of(@ground), 10) } else { 10 }
+  is_near = not @is_given or (live * 10 - @cm * tenths).abs() <= allowed
+  if not @is_new and is_near and (is_unchanged or @is_suited_by(live)) { return live }
+  counts = List.filled_by(200, count => count).filter(count => @is_suited_by(count))
+  counts.min_by(count => ((count * 10 - @cm * tenths).abs(), -count)) else panic("some count suits")
+}
+
+fn Asked.laid(self, ground_done: Int, panel_done: Int) -> List<Laid> {
+  ground = rows_of(@ground)[ground_done % rows_of(@ground).size]
+  if @panel.is_empty() { return [Laid { chart: ground }] }
+
+  var charts = [Laid { chart: ground, origin: -@ground.plus - width_of(@ground), to: 0 }].list()
+  for chart in @panel {
+    from = charts[charts.size - 1].to
+    row = rows_of(chart)[panel_done % rows_of(chart).size]
+    charts.push(Laid { chart: row, origin: from, from, to: from + used(row) + chart.plus })
+  }
+
+  charts + [Laid { chart: ground, origin: @panel_width(), from: @panel_width() }]
+}
+
+// Prints as many of the sections as are accepted, and the front too if its neck is.
+fn Aran.printed(self, style: Style) -> Text? {
+  gauge = Gauge { stitches: PerCm(Number.units(@stitches * 100)), rows: 2 }
+  (across, down, flat) = @neck
+  front =
+    "piece front, like back\n neck: {across} cm wide, {down} cm deep, {min(flat, across)} cm flat"
+  for count in reverse 1..5 {
+    var back = all_motifs() + "piece back\n"
+    for at, section in @sections()[..count] { back.add(" tier{at}: {section.line}\n") }
+    for source in [back + front, back] {
+      design = read_design(source)
+      pieces = compile(design, gauge) catch problem {
+        expect refusals.any(reason => problem.message.contains(reason))
+          or problem.message.contains("the panel is too wide")
+        continue
+      }
+
+      return pattern_text(design, gauge, pieces, style)
+    }
+  }
+
+  none
+}
+
+test "working to the panel knits the same as the rows written out" (aran: Aran) {
+  expect aran.printed(:compact).map(pattern => knit(pattern).map(piece => piece.rows))
+    == aran.printed(:every_row).map(pattern => knit(pattern).map(piece => piece.rows))
+}
+
+// Checks the counts, the notes and every stitch against the rules in NOTES.md.
+fn check_fabric(aran: Aran) {
+  sections = aran.sections()
+  pattern = aran.printed(:compact) else {
+    expect aran.width * aran.stitches < (sections[0].panel_width() - 1) * 10
+    return
+  }
+
+  pieces = knit(pattern)
+  back = pieces[0]
+  row_counts = section_rows(pattern)
+  var done = 0, ground_start = 0, panel_start = 0, middle = 0, notes = List<Note>()
+  for at, rows in row_counts[..row_counts.size / pieces.size] {
+    section = sections[at]
+    below = sections[max(at - 1, 0)]
+    live = count_after(back, done) - 2
+    count = section.count(below, live, aran.stitches)
+    first_row = done + if count == live { 0 } else { 2 }
+    expect count_after(back, first_row) == count + 2
+    if section.is_given and not section.panel.is_empty() {
+      expect (count * 10 - section.cm * aran.stitches).abs() <= 10
+    }
+
+    all_start = at == 0 or count != live or section.panel != below.panel
+    if all_start or section.ground != below.ground {
+      ground_start = first_row
+      middle = if section.panel.is_empty() { count } else { section.panel_width() }
+    }
+
+    if all_start and not section.panel.is_empty() {
+      panel_start = first_row
+      notes.push(Note { row: first_row + 1, width: middle, side: (count + 2 - middle) / 2 })
+    }
+
+    done += rows
+    for row in first_row..done {
+      charts = section.laid(row - ground_start, row - panel_start)
+      for piece in pieces { expect is_row_aligned(piece, back, row, middle, charts) }
+    }
+  }
+
+  expect pieces.all(piece => piece.notes == notes)
+}
+
+test "a panel stays in the middle, each chart keeps its rhythm, and widths are met" (aran: Aran) {
+  check_fabric(aran)
+}
+
+test "a panel that's narrowed to nothing comes back in its columns, over any new ground" {
+  plain = Tier { length: 3, extra_width: none, end_width: none, ground: none, change: none }
+  check_fabric(Aran {
+    stitches: 15,
+    width: 30,
+    ground: :moss,
+    panel: (each(Chart.all), :cable),
+    taper: 2,
+    tiers: [
+      Tier { ..plain, length: 5, end_width: 0 },
+      Tier { ..plain, length: each(1, 6), end_width: 22, ground: each(Chart.all) },
+      plain,
+    ],
+    neck: (4, 3, 0),
+  })
 }
