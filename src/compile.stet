@@ -12,7 +12,7 @@ import ./panel { Charts }
 import ./row { Span }
 import ./shaping { Slope }
 import ./source { Problem }
-import ./widths { Width, are_as_asked, edge_stitches, join_up, plan_widths }
+import ./widths { Width, are_as_asked, edge_stitches, join_up, leaves_equal_sides, plan_widths }
 
 // `widths` and `row_counts` have an item for each of the piece's sections.
 pub data Knitted { widths: List<Width>, row_counts: List<Size>, neck: Neckline?, fabric: Fabric }
@@ -75,6 +75,12 @@ pub fn rows_along(edge: SewnEdge, pieces: [Knitted]) -> Int {
 fn knit_piece(piece: Piece, widths: [Width], row_counts: [Size], neck: Neckline?) -> Fabric {
   require widths.size == piece.sections.size, row_counts.size == piece.sections.size
   proved require join_up(widths, piece.sections)
+  proved require every at, width in widths {
+    if width.starts_panel and piece.sections[at].panel is some(panel) {
+      leaves_equal_sides(width.start, panel)
+    }
+  }
+
   claim if succeeds { result.rows.size == row_counts.sum() }
   claim if succeeds {
     every at, section in piece.sections { is_knitted(result.rows, at, section, widths, row_counts) }

@@ -2,8 +2,8 @@
 // right-side row. The section's own motif is the ground on both sides of it. The panel's first
 // column is number 0, so it stays in its place wherever the edges are.
 import ./chart {
-  Written, charted_after_panel, charted_before_panel, charted_in_panel, charted_within,
-  lifts_a_strand, written_rows,
+  Written, charted_after_panel, charted_before_panel, charted_in_panel, charted_within, columns_in,
+  lifts_a_strand, loops_made, loops_used, written_rows,
 }
 import ./motif { Increases, Motif, MotifRow }
 import ./stitch { Stitch, made_by, used_by }
@@ -59,7 +59,11 @@ pub fn Charts.across(self, from: Int, to: Int, increases: Increases) -> Parts {
   if @panel.is_empty() { return Parts { before: ground.across(from, to, increases) } }
 
   var in_panel = List<Stitch>(), start = 0
-  for motif in @panel {
+  for at, motif in @panel {
+    invariant start == columns_in(@written().panel[..at]) and start >= 0
+    invariant in_panel == charted_in_panel(@written().panel[..at], from, to, increases)
+    invariant fills(in_panel, 0, start, from, to, increases)
+
     end = start + motif.width() + motif.plus
     in_panel += within(motif.row(@panel_done), start, start, end, from, to, increases)
     start = end
@@ -71,6 +75,24 @@ pub fn Charts.across(self, from: Int, to: Int, increases: Increases) -> Parts {
     panel: in_panel,
     after: within(ground, start, start, to, from, to, increases),
   }
+}
+
+// Whether the stitches use and make just the columns from `start` up to `end` that lie between the
+// edges, and leave an edge's increase its strand.
+spec fn fills(
+  stitches: [Stitch],
+  start: Int,
+  end: Int,
+  from: Int,
+  to: Int,
+  increases: Increases,
+) -> Bool {
+  columns = min(end, to) - max(start, from)
+  if columns <= 0 { return stitches.size == 0 }
+  loops_used(stitches) == columns
+    and loops_made(stitches) == columns
+    and not (increases.first and start <= from and lifts_a_strand(stitches.first()))
+    and not (increases.last and to <= end and lifts_a_strand(stitches.last()))
 }
 
 // One chart's part of the columns from `from` up to `to`. It has those from `start` up to `end`,
@@ -85,6 +107,7 @@ fn within(
   increases: Increases,
 ) -> List<Stitch> {
   claim result == charted_within(row.written, origin, start, end, from, to, increases)
+  claim fills(result, start, end, from, to, increases)
 
   first = max(start, from)
   last = min(end, to)

@@ -58,7 +58,7 @@ spec fn is_near_width(count: Int, asked: Cm, section: Section, per_cm: PerCm) ->
   miss <= millionths or (section.panel is none and 2 * miss <= section.motif.width() * millionths)
 }
 
-spec fn leaves_equal_sides(count: Int, panel: Panel) -> Bool {
+pub spec fn leaves_equal_sides(count: Int, panel: Panel) -> Bool {
   count >= columns_of(panel.motifs) and (count - columns_of(panel.motifs)) % 2 == 0
 }
 
