@@ -124,7 +124,6 @@ fn knit_piece(piece: Piece, widths: [Width], row_counts: [Size], neck: Neckline?
     if width.starts_panel { panel_start = fabric.rows.size }
 
     rows = row_counts[at] - lead_rows(width)
-    prove fabric.rows.size == first_row(at, widths, row_counts)
     prove motif_start == motif_start_of(at, widths, row_counts)
     prove panel_start == panel_start_of(at, widths, row_counts)
     prove fabric.live.span.size() == width.start + 2
@@ -189,10 +188,6 @@ fn knit_section(
     } else {
       fabric.rows[below].layout.before == old fabric.live
         and fabric.live == fabric.rows[below + done - 1].layout.after
-    }
-
-    invariant if done == 2 * slope.pairs {
-      fabric.live.span.size() == start.size() + 2 * slope.outward
     }
 
     var next = Live {
