@@ -50,6 +50,8 @@ Names are single words. A measurement is one number, or one for each size with `
 
 **A motif** is a chart of one repeat, with its first row at the top. Write every row, even a wrong-side one, as it's seen from the right side, in the order that a right-side row is knitted. So `stockinette`, which is built in, is `k`, and garter stitch is `k` and then `p`. The stitches are k, p, ktbl, ptbl, slb, slf, yo, m1, m1p, k2tog, p2tog, ssk, ssp, k3tog, p3tog, sk2p, s2kp, and the cables c2f, c2b, c4f, c4b, c6f, c6b, t3f and t3b. Repeat them as in `k3`, `k2tog x3` or `(yo k1) x6`.
 
+Two lifted increases side by side share one strand. So a group is worked plain where its m1 or m1p would stand right beside an edge's increase, but a yarn over keeps two increases apart, as in `k1, m1, yo, m1`. `m1 twice` is printed where charts ask for it, also where two meet, and where a piece widens from nothing.
+
 **A piece** lists its sections from the bottom up. `like back` starts it as a copy of an earlier piece. A section has a name and these parts:
 
 | Part | Meaning |
@@ -58,8 +60,32 @@ Names are single words. A measurement is one number, or one for each size with `
 | `30 cm wide` | Its width at the bottom, between the seams. Only the first section needs one. Later, a new width is made by increasing or decreasing across one row. Give the same width again to get back to it after a wide motif has rounded it off. |
 | `to 20 cm wide` | Its width at the top, reached by shaping both edges. |
 | `in rib` | Its motif, which carries on upward until another is named. |
-| `whole repeats` | Rounds its length to whole repeats of the motif's rows. |
+| `panel rope diamond rope` | Motifs that stand side by side in the middle. They carry on upward until others are named, or `no panel`. |
+| `whole repeats` | Rounds its length to whole repeats of the motif's rows, or of the tallest chart's if there's a panel. |
 | `bind off 2 cm` | In place of all the others: two rows that bind off that much at each edge, as at an underarm. |
+
+**A panel** puts its motifs in the middle, in right-side order, each as one repeat and then its extra stitches. The section's own motif is the ground on both sides, and is counted outward from the panel. The ground needn't be whole repeats, so a width is met to within one stitch in any yarn, or refused if the panel is too wide for it. This is a sleeve with a cable up the middle, and examples/aran.knit is a whole sweater:
+
+```
+motif rope, plus 2
+  p2 k4
+  p2 k4
+  p2 c4f
+  p2 k4
+  p2 k4
+  p2 k4
+
+piece sleeve, make 2
+  arm: 24 cm long, 16 cm wide, to 28 cm wide, in stockinette, panel rope
+```
+
+With 2 stitches and 3 rows per cm, it begins like this. The 13 on each side include the edge stitch.
+
+    arm: 72 rows in stockinette, with panel rope
+      From row 1, the panel is the middle 8 sts, with 13 on each side.
+      Row 1 (RS): knit to panel, p2, k4, p2, knit to end. [34]
+      Row 2 (WS): purl to panel, k2, p4, k2, purl to end. [34]
+      Row 3 (RS): k1, m1, knit to panel, p2, c4f, p2, knit to last st, m1, k1.
 
 **A neck** is a line of a piece, such as `neck: 14 cm wide, 5 cm deep, 7 cm flat`. It's cut into the top, and the flat part is its bottom. That's half the width unless you say otherwise, and `0 cm flat` makes a V.
 
@@ -70,19 +96,20 @@ The proofs start from a design that has been read, and end at the rows that are 
 
 These are proved:
 - **Counts.** Each row uses exactly the stitches that the cast-on or the row before left, on both shoulders together. Any part of a motif's row, wherever it's cut off, makes as many stitches as it uses.
-- **The motif stays aligned.** Between the edge stitches and their shaping, each row is the chart's next row, with every stitch in its own column, on either side of the work and on both shoulders. Plain stitches only stand in for a cable or a lace group that an edge or its shaping cuts through, or whose m1 or m1p would stand right beside an edge's increase. The motif only starts afresh where it's new, or the count is changed across a row.
+- **The motif stays aligned.** Between the edge stitches and their shaping, each row is the chart's next row, with every stitch in its own column, on either side of the work and on both shoulders. Plain stitches only stand in for a cable or a lace group that's cut through by an edge, by its shaping or where two charts meet, or whose m1 or m1p would stand right beside an edge's increase. The motif only starts afresh where it's new, a panel starts or ends, or the count is changed across a row.
+- **Panels.** A panel starts with as many stitches on each side. It stays in those columns, and both edges have moved alike after each pair of rows, so it stays in the middle. The ground is counted outward from it. Each of its charts is worked in its own columns, row after row, and only starts afresh where the panel is new or the count is changed across a row.
 - **Increases.** An edge's increase is never right beside the motif's own m1 or m1p, at either edge and on either side of the work.
-- **Seams.** Edges that are sewn together have equal numbers of rows. Every section has an even number, and whole repeats if you asked for them. Its count is within two rows of the nearest such count, or within a quarter of the length that you asked for.
-- **Widths.** Where a motif starts, the count is whole repeats plus its extra stitches. Every width that you give for a section's bottom is met to within half a repeat or one stitch, and a new one to within half a repeat, unless one repeat is already too wide. A section that gives no width, or the same again when the stitches are already that near, keeps the stitches below it, unless they don't suit its new motif, and then it's fitted to the width that's left. The top of a shaped section is planned to within a stitch, unless rounding has put its start beyond that. Each section is knitted from and to exactly its planned counts, taking a neck's opening as part of the width.
+- **Seams.** Edges that are sewn together have equal numbers of rows. Every section has an even number, and whole repeats of its tallest chart if you asked for them. Its count is within two rows of the nearest such count, or within a quarter of the length that you asked for.
+- **Widths.** With a panel, every width that you give for a section's bottom is met to within one stitch, and a new one gets the nearest count that leaves equal sides. Without one, the count where a motif starts is whole repeats plus its extra stitches, and every width that you give for a section's bottom is met to within half a repeat or one stitch, and a new one to within half a repeat, unless one repeat is already too wide. A section that gives no width, or the same again when the stitches are already that near, keeps the stitches below it, unless they don't suit its new motif or panel, and then it's fitted to the width that's left. The top of a shaped section is planned to within a stitch, unless rounding has put its start beyond that. Each section is knitted from and to exactly its planned counts, taking a neck's opening as part of the width.
 - **Even shaping.** A piece's outer edges are within half a stitch of the straight line after each pair of rows, and in between they're at most a row ahead of it or behind it. A slope never turns back, and only binds off at a row's start or casts on at its end. In a row that changes the count evenly, each increase or decrease is within half a stitch of the middle of its share.
 - **Rounding** picks the nearest of the counts that it's offered, and a count is turned into the nearest millimeter.
-- **Repeats.** Folded rows unfold to the same rows, and repeating "to last 3 sts" gives the same stitches as the full row.
+- **Repeats.** Folded rows unfold to the same rows, and repeating "to last 3 sts" gives the same stitches as the full row. A row with a panel is parted just where the panel's stitches begin and end, and repeating until just a side's last few are left gives the same stitches as that side written out.
 
 These are only tested:
 - The tables of stitches, which the proofs trust: the loops that each uses and makes, what it becomes on the wrong side, its plain stand-in and its words in the key. The tests check every entry.
-- Reading a design, and printing the pattern and its measurements.
+- Reading a design, and printing the pattern and its measurements. That includes the words "to panel", and the note that says where a panel lies.
 - Which section gives way in a seam, that it moves no further than the tallest repeat, and that a section in no seam gets exactly its nearest count.
 - A neck's size, place and slope, and where the two plain rows go that change a count.
 - That a sound design is accepted. The search for even seams can miss an answer where two sewn edges share some of their sections, but not all. It isn't proved that the program never stops with an internal error.
 
-A simulated knitter follows the printed patterns of generated garments, and checks each count, each seam, the measurements and every stitch of the motif. It checks the counts and measurements of tiny, pointed and steep pieces too.
+A simulated knitter follows the printed patterns of generated garments, and checks each count, each seam, the measurements and every stitch of the motif. It checks the counts and measurements of tiny, pointed and steep pieces too. In pieces with panels, it finds the panel from the printed note, and checks the counts and every stitch as grounds, panels, widths and necks change.

@@ -13,6 +13,9 @@ for gauge in '1.2 1.6' '1.8 2.4' '2.2 3' '2,8 3,6' '3.4 4.6'; do
 
   "$PROGRAM" "$examples/cabled-vest.knit" --stitches "$1" --rows "$2" > out
   [ "$(grep -c 'each shoulder with its own ball\.$' out)" -ge 2 ]
+
+  "$PROGRAM" "$examples/aran.knit" --stitches "$1" --rows "$2" > out
+  [ "$(grep -c '^  From row .*, the panel is the middle' out)" = 3 ]
 done
 
 # These lines are quoted in README.md.

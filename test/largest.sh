@@ -17,3 +17,17 @@ grep -qxF 'Bind off all 3172 sts, each shoulder with its own ball.' out
 
 "$PROGRAM" huge.knit --stitches 10 --rows 10 --every-row > out
 [ "$(grep -c '^  Row ' out)" = 10010 ]
+
+# A panel of 1,250 motifs fills that width, and the edges and the neck cut into it.
+cat > panel.knit <<END
+motif rope, plus 2
+  p2 c4f
+  p2 k4
+piece sail
+  body: 1000 cm long, 1000 cm wide, to 617 cm wide, panel $(printf 'rope %.0s' $(seq 1250))
+  neck: 300 cm wide, 400 cm deep
+END
+
+"$PROGRAM" panel.knit --stitches 10 --rows 10 > out
+grep -qxF '  From row 1, the panel is the middle 10000 sts, with 1 on each side.' out
+grep -qxF 'Bind off all 3172 sts, each shoulder with its own ball.' out
