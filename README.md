@@ -50,7 +50,7 @@ Names are single words. A measurement is one number, or one for each size with `
 
 **A motif** is a chart of one repeat, with its first row at the top. Write every row, even a wrong-side one, as it's seen from the right side, in the order that a right-side row is knitted. So `stockinette`, which is built in, is `k`, and garter stitch is `k` and then `p`. The stitches are k, p, ktbl, ptbl, slb, slf, yo, m1, m1p, k2tog, p2tog, ssk, ssp, k3tog, p3tog, sk2p, s2kp, and the cables c2f, c2b, c4f, c4b, c6f, c6b, t3f and t3b. Repeat them as in `k3`, `k2tog x3` or `(yo k1) x6`.
 
-Two lifted increases side by side share one strand. So a group is worked plain where its m1 or m1p would stand right beside an edge's increase, but a yarn over keeps two increases apart, as in `k1, m1, yo, m1`. `m1 twice` is printed where charts ask for it, also where two meet, and where a piece widens from nothing.
+Two lifted increases side by side share one strand. So a group is worked plain where its m1 or m1p would stand right beside an edge's increase, but a yarn over keeps two increases apart, as in `k1, m1, yo, m1`. `m1 twice` is printed where charts ask for it, also where two meet, and where a piece widens from nothing. At either end of a panel, the compact wording has it as `m1, m1`.
 
 **A piece** lists its sections from the bottom up. `like back` starts it as a copy of an earlier piece. A section has a name and these parts:
 
