@@ -1,7 +1,7 @@
 # Notes
 
 ## Open questions
-None.
+- May a repeat take in changes of color? The ticket wants `Change to white.` just above every row that changes color, and has no words for repeating one. So for now a repeat stops at each change, and stripes of under four rows are written out row by row. A line such as "repeat rows 7-12 9 times, with their colors" would be much shorter.
 
 ## Rules that must always hold
 1. Each row uses exactly the stitches that the row before left on my needle.
@@ -9,13 +9,15 @@ None.
 3. Part of a motif never gains or loses me a stitch.
 4. Edges that I sew together row for row have the same number of rows. Evening them never moves a section beyond the limit that README.md gives.
 5. The shaping is spread evenly, and ends on exactly the count that it should.
-6. Following the repeats gives me the same stitches as if every row were written out.
+6. Following the repeats gives me the same stitches, in the same colors, as if every row were written out.
 7. The counts suit my motif, and the finished measurements are those of what I'll really knit.
 8. Every width that I give for a section's bottom is met to within half a repeat or one stitch, unless one repeat is already too wide.
 9. An edge's increase never shares its strand with the motif's: it never stands right beside the motif's m1 or m1p.
 10. A panel stays in the middle, column above column, and each of its charts keeps its rhythm however the edges, neck or ground change.
 11. With a panel, every width that I give for a section's bottom is met to within one stitch.
 12. Working "to panel" gives the same stitches as the row written out.
+13. Stripes keep their rhythm through sections, shaping, panels and a neck.
+14. Colors never change a stitch, a count or a measurement.
 
 ## Other rules
 - Sizes are separated by spaces or commas, so a size's name has no comma in it.
@@ -43,6 +45,13 @@ None.
 - Wherever a panel starts at its first row, a note under the heading says where it lies before that row is worked. It comes before any note about the neck.
 - A row, or a shoulder's share of it, is worded in three parts, and no run or repeat reaches from one into the next. So `p3, p1` or `m1, m1` can stand where they meet. The panel has exact counts, and each side, with its edge stitch and shaping, is worded like a whole row. It's worded as one for `--every-row`, for the first shoulder of the row that opens a neck, and wherever edge stitches and shaping leave none of the panel to work.
 
+### Colors
+- Two colors are the same only if they're spelled the same, so `Navy` isn't `navy`. Only 0 to 9 count as digits, and `#` starts a comment here as anywhere.
+- A stripe's rows are written in digits alone. `10,000` is refused, since a comma between digits is a decimal comma, and so are `4.0`, `+4` and `4/6`.
+- A piece that's `like` another has its colors, and they carry on into any sections that it adds.
+- The first colored row above rows with no color gets a "Change to" line. It comes after the heading and any notes.
+- A repeat is all in one color, and any "Change to" line stands above it. It may refer to rows that were worked in another color, but never to rows with a "Change to" line between them, or with one for another color just above them.
+
 ### Decided by the owner
 - A yarn over keeps two increases apart, so a sleeve that widens in `yo m1 k3tog` is told `k1, m1, yo, m1`.
 - `m1 twice` is printed where charts ask for it, also where two meet, and where a piece widens from nothing.
@@ -53,7 +62,7 @@ None.
 - Every piece is knitted flat, from the bottom up, and shaped alike at both edges. So there's no knitting in the round, and a cardigan's front can't be described.
 - A motif keeps its count from row to row. Lace that changes it on purpose is refused, because it can't be told from a typing mistake.
 - One gauge covers the garment, whatever its motifs.
-- Each section's length is rounded by itself, so equal stripes stay equal. Twenty 1 cm stripes at 3 rows per cm come to 26.7 cm.
+- Each section's length is rounded by itself, so equal sections stay equal. Twenty 1 cm sections at 3 rows per cm come to 26.7 cm.
 - A shoulder keeps two stitches, so it can't slope all the way to the neck. The top has to be at least a stitch wider than the neck on each side.
 - Where fewer than six stitches are worked, a decrease may take an edge stitch's place.
 - A measurement is at most 1,000 cm, a gauge at most 10 per cm, and a motif's row at most 10,000 stitches. These catch a slip that would fill the memory, and a gauge that was counted over 10 cm, except in the very thickest yarn: `--stitches 8 --rows 10` is taken as per cm.
