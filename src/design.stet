@@ -30,6 +30,7 @@ pub data Section {
   panel: Panel? = none,
   width: Cm? = none,
   work: Work,
+  stripes: List<Stripe> = [],  // those that start here. With none, any from below carry on
 }
 
 pub fn Section.problem(self, message: Str) -> Problem { Problem { line: @line, message } }
@@ -43,6 +44,11 @@ pub type Work =
   | bind_off(Cm)  // at each edge, over two rows
 
 pub data Stretch { length: Cm, end_width: Cm? = none, has_whole_repeats: Bool = false }
+
+pub const max_stripe_rows = 10_000
+
+pub type StripeRows = Int where 1 <= it <= max_stripe_rows
+pub data Stripe { color: Text, rows: StripeRows }
 
 // Two edges that are sewn together row for row.
 pub data Seam { line: Int, one: SewnEdge, other: SewnEdge }

@@ -1,8 +1,9 @@
 // Reads a design file. README.md describes the format.
-import ./design { Design, Neck, Piece, Section, Stretch }
+import ./design { Design, Neck, Piece, Section, Stretch, Stripe }
 import ./gauge { Cm, max_cm, read_number }
 import ./motif { Motif, stockinette }
 import ./panel { Panel }
+import ./read_colors { read_color, read_stripes }
 import ./read_motif { read_motif }
 import ./read_seam { read_seam }
 import ./source { Block, Line, Problem, blocks, clauses, words }
@@ -172,7 +173,7 @@ fn Scope.read_section(
   }
 
   var length: Cm? = none, width: Cm? = none, end_width: Cm? = none, motif: Motif? = none
-  var panel_motifs: List<Motif>? = none, has_whole_repeats = false
+  var panel_motifs: List<Motif>? = none, stripes: List<Stripe>? = none, has_whole_repeats = false
   for clause in details {
     match clause {
       ["panel"] => fail line.problem(`a panel needs its motifs, as in "panel rope diamond rope"`)
@@ -183,6 +184,8 @@ fn Scope.read_section(
         "panel",
       )
       ["no", "panel"] => set_once(edit panel_motifs, [], line, "panel")
+      ["color", ..] => set_once(edit stripes, read_color(line, clause[1..]), line, "color")
+      ["stripes", ..] => set_once(edit stripes, read_stripes(line, clause[1..]), line, "color")
       [amount, "cm", "long"] =>
         set_once(edit length, @read_positive_cm(line, amount), line, "length")
       [amount, "cm", "wide"] => set_once(edit width, @read_positive_cm(line, amount), line, "width")
@@ -213,6 +216,7 @@ fn Scope.read_section(
     panel,
     width,
     work: :knit(stretch),
+    stripes: stripes else [],
   }
 }
 
@@ -240,7 +244,7 @@ fn Scope.read_neck(self, line: Line, details: [List<Text>]) -> Neck {
   Neck { line: line.number, width: across, depth: down, flat }
 }
 
-const section_clauses = `"4 cm long", "30 cm wide", "to 20 cm wide", "in MOTIF", "panel MOTIF MOTIF", "no panel", "whole repeats" or, alone, "bind off 2 cm"`
+const section_clauses = `"4 cm long", "30 cm wide", "to 20 cm wide", "in MOTIF", "panel MOTIF MOTIF", "no panel", "color navy", "stripes navy 4 white 2", "whole repeats" or, alone, "bind off 2 cm"`
 
 fn unexpected(line: Line, clause: [Text], examples: Str) -> Problem {
   line.problem("can't read \"{clause.join(" ")}\". Expected something like {examples}")

@@ -82,6 +82,39 @@ test "mistakes in a panel are named" {
   expect complaint("{section}, {each(parts)}, {each(parts)}") == "2: the panel is given twice"
 }
 
+test "a section has the color or the stripes that it gives" {
+  sections = read_design("""
+    piece back
+      hem: color blå, 4 cm long
+      body: 9 cm long, stripes cm 1 no.5 10000 cm 3
+      yoke: 2 cm long
+    """).pieces[0].sections
+  expect sections.map(section => section.stripes.map(stripe => "{stripe.color} {stripe.rows}"))
+    == [["blå 1"], ["cm 1", "no.5 10000", "cm 3"], []]
+}
+
+test "mistakes in a color are named" {
+  section = "piece a\n b: 4 cm long"
+  expect complaint("{section}, {each("color", "color light blue", "color cm wide", "color #fff")}")
+    == `2: expected one word for the color, as in "color navy"`
+  expect complaint("{section}, {each("color 4ply", "stripes 4ply 2 a 2", "stripes a 2 4ply 2")}")
+    == `2: expected a color, which can't begin with a digit, but found "4ply"`
+  parts = ["color navy", "stripes navy 4 white 2"]
+  expect complaint("{section}, {each(parts)}, {each(parts)}") == "2: the color is given twice"
+  expect complaint("{section}\n c: bind off 1 cm, {each(parts)}")
+    .starts_with(`3: can't read "bind off 1 cm"`)
+}
+
+test "mistakes in stripes are named" {
+  stripes = "sizes S L\npiece a\n b: 4 cm long, stripes"
+  expect complaint("{stripes} {each("", "navy 4")}", "S").starts_with("3: stripes need two or more")
+  expect complaint("{stripes} navy 4 white 2 red", "S")
+    == "3: the stripe of red needs its number of rows"
+  rows = each("0", "10001", "-1", "+4", "1.5", "10,000", "4/6", "red", "99999999999999999999")
+  expect complaint("{stripes} navy 4 white {rows}", "S")
+    == "3: expected a whole number of rows from 1 to 10000, but found \"{rows}\""
+}
+
 const two_pieces = """
   piece back
     hem: 4 cm long
