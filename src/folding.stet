@@ -1,5 +1,6 @@
 // Folds repeated rows back up. Two rows are the same if they have the same words, so rows of
 // different widths fold together when their repeats are open.
+import ./colors { RowColor }
 import ./repeats { copies_of }
 
 // One line of a pattern.
@@ -29,13 +30,16 @@ spec fn unfolded(passages: [Passage]) -> [Text] {
 // Looking back for fewer rows than this is more trouble than reading them again.
 const fewest_folded = 4
 
-pub fn fold(rows: [Text]) -> List<Passage> {
+// A change of color is told between two passages, so a repeat stops where its stripe ends.
+pub fn fold(rows: [Text], colors: [RowColor]) -> List<Passage> {
+  require colors.size == rows.size
   claim unfolded(result) == rows
 
-  var passages = List<Passage>(), breaks: List<Size> = [0], done = 0
+  var passages = List<Passage>(), breaks: List<Size> = [0], done = 0, stripe_end = 0
   while done < rows.size {
+    if done == stripe_end { stripe_end = end_of_stripe(colors, done) }
     passage: Passage = if breaks.last() == done
-        and longest_again(rows, breaks, done) is some(again) {
+        and longest_again(rows[..stripe_end], colors, breaks, done) is some(again) {
       :again(again)
     } else {
       :written(rows[done])
@@ -51,9 +55,21 @@ pub fn fold(rows: [Text]) -> List<Passage> {
   passages
 }
 
+// The index of the first change of color after the row at `from`, or else the number of rows.
+fn end_of_stripe(colors: [RowColor], from: Size) -> Size {
+  later = colors[from + 1..]
+  from + 1 + (later.find_where(color => color.is_change) else later.size)
+}
+
+// Whether a knitter who goes back to these rows with `color` in hand meets no word of another.
+fn can_be_reworked(earlier: [RowColor], color: RowColor) -> Bool {
+  end_of_stripe(earlier, 0) == earlier.size
+    and (not earlier[0].is_change or earlier[0].name == color.name)
+}
+
 // The repeat of earlier rows that covers the most rows after the first `done`. It starts and ends
 // at `breaks`, between passages, so that a knitter never has to begin in the middle of a line.
-fn longest_again(rows: [Text], breaks: [Size], done: Size) -> Again? {
+fn longest_again(rows: [Text], colors: [RowColor], breaks: [Size], done: Size) -> Again? {
   require done <= rows.size
   claim if result is some(again) { is_true_of(again, rows, done) }
 
@@ -62,7 +78,7 @@ fn longest_again(rows: [Text], breaks: [Size], done: Size) -> Again? {
     for to in breaks[at + 1..] {
       unit = rows[..done][from..to]
       times = copies_of(unit, rows[done..])
-      if times == 0 { break }
+      if times == 0 or not can_be_reworked(colors[from..to], colors[done]) { break }
 
       covered = times * unit.size
       if covered > most or (covered == most and best is some(longer) and unit.size < longer.size) {

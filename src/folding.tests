@@ -1,7 +1,15 @@
 // Each letter is a row. The result shows a repeat as its first row, its last row and how many
-// times.
-fn folded(letters: Str) -> Text {
-  passages = fold(letters.char_list().map(letter => "{letter}"))
+// times. Any `yarns` have a letter for each row's color, which is a capital where it changes.
+fn folded(letters: Str, yarns: Str = "") -> Text {
+  colors = List.filled_by(letters.size, at => {
+    yarn = yarns.slice(at, at + 1)
+    RowColor {
+      name: yarn.map(name => name.lower_ascii()),
+      is_change: yarns.get(at) is some('A'..='Z'),
+    }
+  })
+
+  passages = fold(letters.char_list().map(letter => "{letter}"), colors)
   passages
     .map(passage => match passage {
       :written(row) => row
@@ -24,4 +32,19 @@ test "a repeat starts on the right side" { expect folded("xbabababab") == "x b a
 test "a row or two are written out again" {
   expect folded("abcdab") == "a b c d a b"
   expect folded("") == ""
+}
+
+test "rows of one color fold as they do with none" {
+  expect folded("ababababab", each("nnnnnnnnnn", "Nnnnnnnnnn")) == "a b 1-2x4"
+}
+
+test "a repeat stops at a change of color, and may work earlier rows in the new one" {
+  expect folded("abababababab", "nnnnnnWwwwww") == "a b 1-2x2 1-2x3"
+  expect folded("abababababab", "nnnnnWwwwwNn") == "a b a b a b 1-2x2 a b"
+  expect folded("abababab", "nnWwNnWw") == "a b a b a b a b"
+}
+
+test "a repeat never sends the knitter back to a change to another color" {
+  expect folded("abcdabcd", "nnWwNnnn") == "a b c d a b c d"
+  expect folded("abcdabcdabcd", "NnnnWwwwNnnn") == "a b c d a b c d 1-4x1"
 }

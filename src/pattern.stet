@@ -1,6 +1,7 @@
 // Lays out the printed pattern: the finished measurements, the rows of each piece, and a key.
 import unicode
 import unicode/wrapping
+import ./colors { RowColor, row_colors }
 import ./compile { Knitted, rows_along }
 import ./design { Design, Piece, SewnEdge }
 import ./fabric { Row }
@@ -95,7 +96,9 @@ fn measurements_of(piece: Piece, knitted: Knitted, gauge: Gauge) -> List<List<Te
 fn instructions(piece: Piece, knitted: Knitted, style: Style) -> Text {
   var text =
     heading(if piece.copies == 1 { piece.name } else { "{piece.name} (make {piece.copies})" })
-  text.add("Cast on {sts(knitted.fabric.cast_on)}.\n")
+  colors = row_colors(piece.sections, knitted.row_counts)
+  in_color = if colors[0].name is some(name) { " in {name}" } else { "" }
+  text.add("Cast on {sts(knitted.fabric.cast_on)}{in_color}.\n")
   var done = 0
   for at, section in piece.sections {
     count = knitted.row_counts[at]
@@ -111,7 +114,8 @@ fn instructions(piece: Piece, knitted: Knitted, style: Style) -> Text {
       )
     }
 
-    for line in row_lines(knitted.fabric.rows[done..done + count], done + 1, style) {
+    rows = knitted.fabric.rows[done..done + count]
+    for line in row_lines(rows, colors[done..done + count], done + 1, style) {
       text.add(paragraph(line, first: 2, later: 6))
     }
 
@@ -129,14 +133,18 @@ fn panel_note(panel: Panel, width: Width, rows_below: Int) -> Text {
 
 const two_balls = `From there, work each shoulder with its own ball. "End" and "last" then refer to the shoulder that you're on.`
 
-fn row_lines(rows: [Row], first_number: Int, style: Style) -> List<Text> {
+fn row_lines(rows: [Row], colors: [RowColor], first_number: Int, style: Style) -> List<Text> {
   passages = match style {
-    :compact => fold(rows.map(row => row_text(row, :open)))
+    :compact => fold(rows.map(row => row_text(row, :open)), colors)
     :every_row => rows.map(row => Passage.written(row_text(row, :exact)))
   }
 
   var lines = List<Text>(), done = 0
   for passage in passages {
+    if colors[done].is_change {
+      lines.push("Change to {colors[done].name else panic("a piece never loses its color")}.")
+    }
+
     number = first_number + done
     count = passage.row_count()
     done += count
