@@ -135,6 +135,9 @@ pub data Work {
   notes: List<Note> = [],
   sides: (Int, Int)? = none,  // the loops before and after the panel, as the next row meets them
   template: List<Worked> = [],
+  color: Text? = none,              // the one in hand
+  colors: List<Text?> = [],         // of each row
+  changes: Map<Int, Text> = Map(),  // by the number of the row that they stand above
 }
 
 // From `row`, the panel is the middle `width` stitches, with `side` on each side.
@@ -182,6 +185,17 @@ fn Work.knit_row(edit self, words: Str) {
 
   @rows.push(row)
   @words.push(words)
+  @colors.push(@color)
+}
+
+fn Work.change_to(edit self, color: Str) {
+  if @rows.is_empty() or @changes.has(@rows.size + 1) {
+    panic("no row was worked in the last color")
+  }
+
+  if @color is some(held) and held == color { panic("that color is already in hand") }
+  @color = color
+  @changes[@rows.size + 1] = color
 }
 
 fn row_range(text: Str) -> (Int, Int) {
@@ -197,6 +211,12 @@ fn Work.follow_line(edit self, line: Str) {
   first_row = @rows.size + 1
   if words.strip_prefix("repeat rows ") is some(rest) and rest.cut(' ') is (range, some(times)) {
     (from, to) = row_range(range)
+    for row in from..=to {
+      if @changes.get(row) is some(color) and (row > from or @color != color) {
+        panic("it's unclear whether to change color again")
+      }
+    }
+
     for earlier in @words[from - 1..to].repeat(how_often(times)) { @knit_row(earlier) }
   } else {
     @knit_row(words)
@@ -217,7 +237,10 @@ pub fn knit(pattern: Str) -> List<Work> {
     words = line.words().list()
     if words is ["Cast", "on", count, ..] {
       template = pieces.first()?.rows else []
-      pieces.push(Work { cast_on: number(count), needle: [number(count)], template })
+      color: Text? = if words is [_, _, _, _, "in", name] { name.trim_suffix(".") } else { none }
+      pieces.push(Work { cast_on: number(count), needle: [number(count)], template, color })
+    } else if words is ["Change", "to", color] {
+      pieces[pieces.size - 1].change_to(color.trim_suffix("."))
     } else if words
         is ["From", "row", row, _, "panel", _, _, "middle", width, _, "with", side, ..] {
       note = Note { row: number(row.trim_suffix(",")), width: number(width), side: number(side) }
@@ -250,4 +273,15 @@ test "the knitter keeps track of the panel as the edges move" {
       Row 2 (WS): purl to 1 st before panel, k1, k2, purl to end, cast on 2. [12]
     """)[0]
   expect piece.rows[1] == [exact("p4, k3, p3, cast on 2")]
+}
+
+test "the knitter works each row, repeated or not, in the color that's in hand" {
+  piece = knit("""
+    Cast on 6 sts in red.
+      Row 1 (RS): knit to end. [6]
+      Row 2 (WS): purl to end. [6]
+      Change to grey.
+      Rows 3-4: repeat rows 1-2 once. [6]
+    """)[0]
+  expect piece.colors == ["red", "red", "grey", "grey"]
 }

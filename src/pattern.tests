@@ -74,8 +74,8 @@ fn Garment.is_too_short_to_sew(self) -> Bool {
 }
 
 // One that's too short to sew has to be refused, and is then printed without whole repeats.
-fn Garment.printed(self, style: Style) -> Text {
-  design = read_design(@source())
+fn Garment.printed(self, style: Style, dyes: [Dye] = []) -> Text {
+  design = read_design(dyed(@source(), dyes))
   gauge = Gauge {
     stitches: PerCm(Number.units(@stitches * 100)),
     rows: PerCm(Number.units(@rows * 100)),
@@ -83,7 +83,7 @@ fn Garment.printed(self, style: Style) -> Text {
 
   if @is_too_short_to_sew() {
     expect compile(design, gauge) fails Problem { line: 17, .. }
-    return Garment { ..self, has_whole_repeats: false }.printed(style)
+    return Garment { ..self, has_whole_repeats: false }.printed(style, dyes)
   }
 
   pattern_text(design, gauge, compile(design, gauge), style)
@@ -473,7 +473,7 @@ fn Asked.laid(self, ground_done: Int, panel_done: Int) -> List<Laid> {
 }
 
 // Prints as many of the sections as are accepted, and the front too if its neck is.
-fn Aran.printed(self, style: Style) -> Text? {
+fn Aran.printed(self, style: Style, dyes: [Dye] = []) -> Text? {
   gauge = Gauge { stitches: PerCm(Number.units(@stitches * 100)), rows: 2 }
   (across, down, flat) = @neck
   front =
@@ -482,7 +482,7 @@ fn Aran.printed(self, style: Style) -> Text? {
     var back = all_motifs() + "piece back\n"
     for at, section in @sections()[..count] { back.add(" tier{at}: {section.line}\n") }
     for source in [back + front, back] {
-      design = read_design(source)
+      design = read_design(dyed(source, dyes))
       pieces = compile(design, gauge) catch problem {
         expect refusals.any(reason => problem.message.contains(reason))
           or problem.message.contains("the panel is too wide")
@@ -564,4 +564,119 @@ test "a panel that's narrowed to nothing comes back in its columns, over any new
     ],
     neck: (4, 3, 0),
   })
+}
+
+type Yarn = navy | white | red
+type Pair = (Yarn, Few)
+
+// What a section says about color.
+type Dye = nothing | color(Yarn) | two(Pair, Pair) | three(Pair, Pair, Pair)
+
+fn Dye.pairs(self) -> List<Pair> {
+  match self {
+    :nothing => []
+    :color(yarn) => [(yarn, 1)]
+    :two(first, second) => [first, second]
+    :three(first, second, third) => [first, second, third]
+  }
+}
+
+fn Dye.part(self) -> Text {
+  match self {
+    :nothing => ""
+    :color(yarn) => ", color {yarn.name}"
+    else => ", stripes {@pairs().map(((yarn, rows)) => "{yarn.name} {rows}").join(" ")}"
+  }
+}
+
+// Gives a dye to each section that has a length, in the order of the file.
+fn dyed(source: Str, dyes: [Dye]) -> Text {
+  var text = "", given = 0
+  for line in source.lines() {
+    text.add(line)
+    if line.contains(" cm long") and dyes.get(given) is some(dye) {
+      text.add(dye.part())
+      given += 1
+    }
+
+    text.add("\n")
+  }
+
+  text
+}
+
+// A slow model of a piece's colors. Each row takes the first of a queue, which then goes last.
+fn modeled_colors(dyes: [Dye], row_counts: [Int]) -> List<Text?> {
+  var colors = List<Text?>(), queue: List<Yarn?> = [none]
+  for at, rows in row_counts {
+    if dyes[at] != :nothing {
+      queue.clear()
+      for (yarn, count) in dyes[at].pairs() { queue.grow_by(count, yarn) }
+    }
+
+    for _ in 0..rows {
+      yarn = queue.remove(0)
+      colors.push(yarn.map(each => Text(each.name)))
+      queue.push(yarn)
+    }
+  }
+
+  colors
+}
+
+fn without_colors(pattern: Str) -> Text {
+  var text = Text(pattern)
+  for yarn in Yarn.all {
+    text = text.replace("  Change to {yarn.name}.\n", "").replace(" sts in {yarn.name}.", " sts.")
+  }
+
+  text
+}
+
+// Checks a pattern against the `plain` one that has no colors. `dyes` has a list for each piece,
+// with an item for each of its sections.
+fn check_colors(pattern: Str, plain: Str, style: Style, dyes: [List<Dye>]) {
+  pieces = knit(pattern)
+  expect pieces.map(piece => piece.rows) == knit(plain).map(piece => piece.rows)
+  row_counts = section_rows(pattern)
+  var done = 0
+  for at, piece in pieces {
+    expect piece.colors == modeled_colors(dyes[at], row_counts[done..][..dyes[at].size])
+    done += dyes[at].size
+  }
+
+  // Only stripes may change how the rows are folded.
+  if style == :every_row or dyes.all(piece => piece.all(dye => dye.pairs().size < 2)) {
+    expect without_colors(pattern) == plain
+  } else {
+    expect pattern.cut_text("Cast on").0 == plain.cut_text("Cast on").0
+  }
+}
+
+test "stripes keep their rhythm in a sewn garment, and change nothing else" (
+  garment: Garment,
+  dyes: [Dye; 4],
+  style: Style,
+) {
+  back: List<Dye> = [dyes[0], dyes[1], :nothing, dyes[2]]
+  check_colors(garment.printed(style, dyes), garment.printed(style), style, [back, back, [dyes[3]]])
+}
+
+test "stripes keep their rhythm through panels, and change nothing else" (
+  aran: Aran,
+  dyes: [Dye; 4],
+  style: Style,
+) {
+  plain = aran.printed(style) else {
+    expect aran.printed(style, dyes) is none
+    return
+  }
+
+  var back = List<Dye>(), unused = dyes.list()
+  for section in aran.sections()[..section_rows(plain).size / knit(plain).size] {
+    back.push(if section.line.starts_with("bind off") { :nothing } else { unused.remove(0) })
+  }
+
+  pattern = aran.printed(style, dyes) else panic("colors are no reason to refuse a design")
+  check_colors(pattern, plain, style, [back, back])
 }
