@@ -27,6 +27,30 @@ spec fn unfolded(passages: [Passage]) -> [Text] {
   }
 }
 
+// Whether a repeat that comes after `done` rows leaves no doubt about its color. It hides no
+// change, the rows that it refers to have none between them, and one just above those is to its own
+// color.
+spec fn is_in_one_color(again: Again, colors: [RowColor], done: Int) -> Bool {
+  first = colors.get(again.from) else return false
+  own = colors.get(done) else return false
+  (not first.is_change or first.name == own.name) and every row, color in colors {
+    if done < row < done + again.size * again.times or again.from < row < again.from + again.size {
+      not color.is_change
+    }
+  }
+}
+
+spec fn keep_to_colors(passages: [Passage], colors: [RowColor]) -> Bool {
+  last = passages.last() else return true
+  before = passages[..passages.size - 1]
+  keep_to_colors(before, colors)
+    and if last is :again(again) {
+      is_in_one_color(again, colors, unfolded(before).size)
+    } else {
+      true
+    }
+}
+
 // Looking back for fewer rows than this is more trouble than reading them again.
 const fewest_folded = 4
 
@@ -34,9 +58,14 @@ const fewest_folded = 4
 pub fn fold(rows: [Text], colors: [RowColor]) -> List<Passage> {
   require colors.size == rows.size
   claim unfolded(result) == rows
+  claim keep_to_colors(result, colors)
 
   var passages = List<Passage>(), breaks: List<Size> = [0], done = 0, stripe_end = 0
   while done < rows.size {
+    invariant done <= stripe_end <= rows.size and unfolded(passages) == rows[..done]
+    invariant every row in done + 1..stripe_end { not colors[row].is_change }
+    invariant keep_to_colors(passages, colors)
+
     if done == stripe_end { stripe_end = end_of_stripe(colors, done) }
     passage: Passage = if breaks.last() == done
         and longest_again(rows[..stripe_end], colors, breaks, done) is some(again) {
@@ -45,6 +74,7 @@ pub fn fold(rows: [Text], colors: [RowColor]) -> List<Passage> {
       :written(rows[done])
     }
 
+    prove if passage is :again(again) { is_in_one_color(again, colors, done) }
     done += passage.row_count()
 
     // Knitters think in pairs of rows, so a repeat always starts on the right side.
@@ -57,6 +87,8 @@ pub fn fold(rows: [Text], colors: [RowColor]) -> List<Passage> {
 
 // The index of the first change of color after the row at `from`, or else the number of rows.
 fn end_of_stripe(colors: [RowColor], from: Size) -> Size {
+  claim from < result <= colors.size and every row in from + 1..result { not colors[row].is_change }
+
   later = colors[from + 1..]
   from + 1 + (later.find_where(color => color.is_change) else later.size)
 }
@@ -72,6 +104,9 @@ fn can_be_reworked(earlier: [RowColor], color: RowColor) -> Bool {
 fn longest_again(rows: [Text], colors: [RowColor], breaks: [Size], done: Size) -> Again? {
   require done <= rows.size
   claim if result is some(again) { is_true_of(again, rows, done) }
+  claim if result is some(again) {
+    can_be_reworked(colors[again.from..again.from + again.size], colors[done])
+  }
 
   var best: Again? = none, most = fewest_folded - 1
   for at, from in breaks {
