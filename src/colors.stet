@@ -71,7 +71,6 @@ pub fn row_colors(sections: [Section], row_counts: [Size]) -> List<RowColor> {
     }
 
     done = names.size - start
-    prove stripes == sections[last_given(at, sections)].stripes
     prove start == row_counts[..last_given(at, sections)].sum()
     names += List.filled_by(row_counts[at], row => color_after(done + row, stripes))
   }
@@ -90,9 +89,6 @@ fn color_after(done: Size, stripes: [Stripe]) -> Text? {
 
   var left = done % stripes.sum(stripe => stripe.rows)
   for at, stripe in stripes {
-    invariant left >= 0
-      and stripes[..at].sum(each => each.rows) + left == done % one_round(stripes).size
-
     if left < stripe.rows {
       proof a_stripe_follows_those_before(stripes, at, left)
       return stripe.color

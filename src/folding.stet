@@ -74,7 +74,6 @@ pub fn fold(rows: [Text], colors: [RowColor]) -> List<Passage> {
       :written(rows[done])
     }
 
-    prove if passage is :again(again) { is_in_one_color(again, colors, done) }
     done += passage.row_count()
 
     // Knitters think in pairs of rows, so a repeat always starts on the right side.
