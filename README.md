@@ -61,6 +61,8 @@ Two lifted increases side by side share one strand. So a group is worked plain w
 | `to 20 cm wide` | Its width at the top, reached by shaping both edges. |
 | `in rib` | Its motif, which carries on upward until another is named. |
 | `panel rope diamond rope` | Motifs that stand side by side in the middle. They carry on upward until others are named, or `no panel`. |
+| `color navy` | Its color. That's any one word that doesn't begin with a digit, and needn't be declared. |
+| `stripes navy 4 white 2` | In place of `color`: two or more colors, each with its number of rows, worked in that order over and over. A number is whole, from 1 to 10000, odd or even, and the same in every size. |
 | `whole repeats` | Rounds its length to whole repeats of the motif's rows, or of the tallest chart's if there's a panel. |
 | `bind off 2 cm` | In place of all the others: two rows that bind off that much at each edge, as at an underarm. |
 
@@ -87,6 +89,32 @@ With 2 stitches and 3 rows per cm, it begins like this. The 13 on each side incl
       Row 2 (WS): purl to panel, k2, p4, k2, purl to end. [34]
       Row 3 (RS): k1, m1, knit to panel, p2, c4f, p2, knit to last st, m1, k1.
 
+**A color, or stripes,** start at their section's first row, even if the same were given below, and carry on up the piece until others are given. Every row counts, including those that bind off or change the count, and both shoulders of a row have the same color. Rows below a piece's first color have none.
+
+```
+piece scarf
+  end:    2 cm long, 10 cm wide, color navy
+  middle: 90 cm long, stripes navy 6 white 4
+```
+
+With 2 stitches and 3 rows per cm, it begins like this. A repeat stops at each change, so work all its rows in the color that you have in hand.
+
+    Cast on 22 sts in navy.
+
+    end: 6 rows in stockinette
+      Row 1 (RS): knit to end. [22]
+      Row 2 (WS): purl to end. [22]
+      Rows 3-6: repeat rows 1-2 twice. [22]
+
+    middle: 270 rows in stockinette
+      Row 7 (RS): knit to end. [22]
+      Row 8 (WS): purl to end. [22]
+      Rows 9-12: repeat rows 7-8 twice. [22]
+      Change to white.
+      Rows 13-16: repeat rows 7-8 twice. [22]
+      Change to navy.
+      Rows 17-22: repeat rows 7-8 3 times. [22]
+
 **A neck** is a line of a piece, such as `neck: 14 cm wide, 5 cm deep, 7 cm flat`. It's cut into the top, and the flat part is its bottom. That's half the width unless you say otherwise, and `0 cm flat` makes a V.
 
 **A seam** names two edges that are sewn row for row, each as one section or a run such as `hem..body`. You give them equal lengths, and they get equal numbers of rows. To get there, a section may be given a count that's within two rows of its nearest count, or within a quarter of the length that you asked for, in rows and unrounded. Exactly a quarter is allowed, and the limit covers whole repeats too. A section also moves no further than about the tallest repeat in the seams that it's linked to. If no such counts are found, the design is refused.
@@ -102,14 +130,16 @@ These are proved:
 - **Seams.** Edges that are sewn together have equal numbers of rows. Every section has an even number, and whole repeats of its tallest chart if you asked for them. Its count is within two rows of the nearest such count, or within a quarter of the length that you asked for.
 - **Widths.** With a panel, every width that you give for a section's bottom is met to within one stitch, and a new one gets the nearest count that leaves equal sides. Without one, the count where a motif starts is whole repeats plus its extra stitches, and every width that you give for a section's bottom is met to within half a repeat or one stitch, and a new one to within half a repeat, unless one repeat is already too wide. A section that gives no width, or the same again when the stitches are already that near, keeps the stitches below it, unless they don't suit its new motif or panel, and then it's fitted to the width that's left. The top of a shaped section is planned to within a stitch, unless rounding has put its start beyond that. Each section is knitted from and to exactly its planned counts, taking a neck's opening as part of the width.
 - **Even shaping.** A piece's outer edges are within half a stitch of the straight line after each pair of rows, and in between they're at most a row ahead of it or behind it. A slope never turns back, and only binds off at a row's start or casts on at its end. In a row that changes the count evenly, each increase or decrease is within half a stitch of the middle of its share.
+- **Stripes keep their rhythm.** A row's color goes by how many rows have been worked since a color or stripes were last given, whatever sections, shaping, panels or neck lie between. A row is marked as a change just where its color differs from the row before. No change falls inside a repeat, or between the rows that it refers to.
 - **Rounding** picks the nearest of the counts that it's offered, and a count is turned into the nearest millimeter.
 - **Repeats.** Folded rows unfold to the same rows, and repeating "to last 3 sts" gives the same stitches as the full row. A row with a panel is parted just where the panel's stitches begin and end, and repeating until just a side's last few are left gives the same stitches as that side written out.
 
 These are only tested:
 - The tables of stitches, which the proofs trust: the loops that each uses and makes, what it becomes on the wrong side, its plain stand-in and its words in the key. The tests check every entry.
-- Reading a design, and printing the pattern and its measurements. That includes the words "to panel", and the note that says where a panel lies.
+- Reading a design, and printing the pattern and its measurements. That includes the words "to panel", the note that says where a panel lies, and the words that name a color.
+- That colors never change a stitch, a count or a measurement. They're worked out last, and the proofs above hold with any colors.
 - Which section gives way in a seam, that it moves no further than the tallest repeat, and that a section in no seam gets exactly its nearest count.
 - A neck's size, place and slope, and where the two plain rows go that change a count.
 - That a sound design is accepted. The search for even seams can miss an answer where two sewn edges share some of their sections, but not all. It isn't proved that the program never stops with an internal error.
 
-A simulated knitter follows the printed patterns of generated garments, and checks each count, each seam, the measurements and every stitch of the motif. It checks the counts and measurements of tiny, pointed and steep pieces too. In pieces with panels, it finds the panel from the printed note, and checks the counts and every stitch as grounds, panels, widths and necks change.
+A simulated knitter follows the printed patterns of generated garments, and checks each count, each seam, the measurements and every stitch of the motif. It checks the counts and measurements of tiny, pointed and steep pieces too. In pieces with panels, it finds the panel from the printed note, and checks the counts and every stitch as grounds, panels, widths and necks change. It knits the garments and the pieces with panels in stripes too, checks each row's color, and compares the stitches and measurements with those of the same design without colors.

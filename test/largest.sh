@@ -31,3 +31,12 @@ END
 "$PROGRAM" panel.knit --stitches 10 --rows 10 > out
 grep -qxF '  From row 1, the panel is the middle 10000 sts, with 1 on each side.' out
 grep -qxF 'Bind off all 3172 sts, each shoulder with its own ball.' out
+
+# The thinnest stripes, the thinnest that fold, and the widest.
+for case in '1 10000' '4 2500' '10000 1'; do
+  set -- $case
+  sed "s/in lace/in lace, stripes navy $1 white $1/" huge.knit > striped.knit
+  "$PROGRAM" striped.knit --stitches 10 --rows 10 > out
+  [ "$(grep -c '^  Change to' out)" = "$2" ]
+  grep -qxF 'Bind off all 3172 sts, each shoulder with its own ball.' out
+done
