@@ -120,26 +120,36 @@ With 2 stitches and 3 rows per cm, it begins like this. A repeat stops at each c
 **A seam** names two edges that are sewn row for row, each as one section or a run such as `hem..body`. You give them equal lengths, and they get equal numbers of rows. To get there, a section may be given a count that's within two rows of its nearest count, or within a quarter of the length that you asked for, in rows and unrounded. Exactly a quarter is allowed, and the limit covers whole repeats too. A section also moves no further than about the tallest repeat in the seams that it's linked to. If no such counts are found, the design is refused.
 
 ## What's proved, and what's tested
-The proofs start from a design that has been read, and end at the rows that are worked out, before they're put into words. They hold whenever a pattern comes out.
+The proofs cover the rows that are worked out, whenever a pattern comes out. Reading your design before that, and printing the pattern afterward, are only tested.
 
 These are proved:
 - **Counts.** Each row uses exactly the stitches that the cast-on or the row before left, on both shoulders together. Any part of a motif's row, wherever it's cut off, makes as many stitches as it uses.
-- **The motif stays aligned.** Between the edge stitches and their shaping, each row is the chart's next row, with every stitch in its own column, on either side of the work and on both shoulders. Plain stitches only stand in for a cable or a lace group that's cut through by an edge, by its shaping or where two charts meet, or whose m1 or m1p would stand right beside an edge's increase. The motif only starts afresh where it's new, a panel starts or ends, or the count is changed across a row.
-- **Panels.** A panel starts with as many stitches on each side. It stays in those columns, and both edges have moved alike after each pair of rows, so it stays in the middle. The ground is counted outward from it. Each of its charts is worked in its own columns, row after row, and only starts afresh where the panel is new or the count is changed across a row.
-- **Increases.** An edge's increase is never right beside the motif's own m1 or m1p, at either edge and on either side of the work.
-- **Seams.** Edges that are sewn together have equal numbers of rows. Every section has an even number, and whole repeats of its tallest chart if you asked for them. Its count is within two rows of the nearest such count, or within a quarter of the length that you asked for.
-- **Widths.** With a panel, every width that you give for a section's bottom is met to within one stitch, and a new one gets the nearest count that leaves equal sides. Without one, the count where a motif starts is whole repeats plus its extra stitches, and every width that you give for a section's bottom is met to within half a repeat or one stitch, and a new one to within half a repeat, unless one repeat is already too wide. A section that gives no width, or the same again when the stitches are already that near, keeps the stitches below it, unless they don't suit its new motif or panel, and then it's fitted to the width that's left. The top of a shaped section is planned to within a stitch, unless rounding has put its start beyond that. Each section is knitted from and to exactly its planned counts, taking a neck's opening as part of the width.
-- **Even shaping.** A piece's outer edges are within half a stitch of the straight line after each pair of rows, and in between they're at most a row ahead of it or behind it. A slope never turns back, and only binds off at a row's start or casts on at its end. In a row that changes the count evenly, each increase or decrease is within half a stitch of the middle of its share.
-- **Stripes keep their rhythm.** A row's color goes by how many rows have been worked since a color or stripes were last given, whatever sections, shaping, panels or neck lie between. A row is marked as a change just where its color differs from the row before. No change falls inside a repeat, or between the rows that it refers to.
-- **Rounding** picks the nearest of the counts that it's offered, and a count is turned into the nearest millimeter.
-- **Repeats.** Folded rows unfold to the same rows, and repeating "to last 3 sts" gives the same stitches as the full row. A row with a panel is parted just where the panel's stitches begin and end, and repeating until just a side's last few are left gives the same stitches as that side written out.
+- **The motif stays aligned.** Between the edge stitches and their shaping, each row is the chart's next row, with every stitch in its own column. That holds on either side of the work, and on both shoulders. The motif only starts afresh where it's new, a panel starts or ends, or the count is changed across a row.
+- **Cables and lace groups** are only worked plain where an edge or its shaping cuts through them, where two charts meet, or to keep two increases apart.
+- **Increases.** An edge's increase is never right beside the motif's own m1 or m1p.
+- **Panels.** A panel starts with as many stitches on each side. Both edges have moved alike after each pair of rows, so it stays in the middle. The ground is counted outward from it. Each of its charts is worked in its own columns, row after row, and only starts afresh where the panel is new or the count is changed across a row.
+- **Seams.** Edges that are sewn together have equal numbers of rows.
+- **Lengths.** Every section has an even number of rows. If you asked for whole repeats, it has whole repeats of its tallest chart, plus the two rows of any change of count. It's within two rows of the nearest such number, or within a quarter of the length that you asked for.
+- **Widths.** Each section is knitted from and to exactly its planned counts, taking a neck's opening as part of the width. They're planned like this:
+  - With a panel, every width that you give for a section's bottom is met to within one stitch. A new width gets the nearest count that leaves equal sides.
+  - Without one, a motif starts on whole repeats plus its extra stitches. A new width is met to within half a repeat, and one that's given again to within half a repeat or one stitch. The exception is where one repeat is already too wide.
+  - A section keeps the stitches below it if it gives no width, or gives the same again and they're already that near. But if they don't suit its new motif or panel, it's fitted to the width that the section below was asked to end on.
+  - The top of a shaped section is within a stitch of its width. If rounding has already put the bottom beyond that, the section may stay straight.
+- **Even shaping.** After each pair of rows, a section's outer edges are within half a stitch of the straight line from its bottom to its top. In between, they're at most a row ahead or behind. A slope never turns back, and only binds off at a row's start or casts on at its end. A row that changes the count is divided into equal shares, and each increase or decrease is within half a stitch of the middle of its share.
+- **Stripes keep their rhythm.** A row's color goes by how many rows have been worked since a color or stripes were last given, whatever sections, shaping, panels or neck lie between. A change of color is noted at just those rows whose color differs from the row before.
+- **Rounding.** Of the counts that are tried for a measurement, the nearest is picked, and a tie rounds up. A count is turned back into centimeters to the nearest millimeter.
+- **Repeats of rows** stand for rows with just the same words. No change of color falls inside a repeat, or between the rows that it names.
+- **Repeats within a row.** Repeating until just the last few stitches are left gives the same stitches as the row written out. So it does on each side of a panel, and the row is parted just where the panel begins and ends.
 
 These are only tested:
+- Reading a design.
+- Everything that's printed. That includes the words and numbers in each row and repeat, the measurements, the note that says where a panel lies, and that each "Change to" line names the right color and stands above the right row.
 - The tables of stitches, which the proofs trust: the loops that each uses and makes, what it becomes on the wrong side, its plain stand-in and its words in the key. The tests check every entry.
-- Reading a design, and printing the pattern and its measurements. That includes the words "to panel", the note that says where a panel lies, and the words that name a color.
 - That colors never change a stitch, a count or a measurement. They're worked out last, and the proofs above hold with any colors.
-- Which section gives way in a seam, that it moves no further than the tallest repeat, and that a section in no seam gets exactly its nearest count.
-- A neck's size, place and slope, and where the two plain rows go that change a count.
-- That a sound design is accepted. The search for even seams can miss an answer where two sewn edges share some of their sections, but not all. It isn't proved that the program never stops with an internal error.
+- Which section gives way in a seam, that it moves no further than the tallest repeat, and that a section in no seam gets exactly its nearest number of rows.
+- A neck's size, place and slope.
+- That a change of count is made by a knit row and a purl row, at the start of its section.
+- That a sound design is accepted. The search for even seams can miss an answer where two sewn edges share some of their sections, but not all.
+- That the program never stops with an internal error.
 
 A simulated knitter follows the printed patterns of generated garments, and checks each count, each seam, the measurements and every stitch of the motif. It checks the counts and measurements of tiny, pointed and steep pieces too. In pieces with panels, it finds the panel from the printed note, and checks the counts and every stitch as grounds, panels, widths and necks change. It knits the garments and the pieces with panels in stripes too, checks each row's color, and compares the stitches and measurements with those of the same design without colors.
