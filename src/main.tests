@@ -730,6 +730,38 @@ test "one stripe, a stripe of no rows, and a color beside stripes are refused" w
   })
 }
 
+test "a # in a color's name is part of it, and the rest of the line still counts" with scenarios {
+  design = """
+    #shades from the ball band
+    piece a # a swatch
+      hem: 2 cm long, 10 cm wide, color drops#12 #
+      #the main part
+      body: 2 cm long, color drops#7, to 12 cm wide  # was #8
+    """
+  expected = """
+    Cast on 22 sts in drops#12.
+
+    hem: 6 rows in stockinette
+      Row 1 (RS): knit to end. [22]
+      Row 2 (WS): purl to end. [22]
+      Rows 3-6: repeat rows 1-2 twice. [22]
+
+    body: 6 rows in stockinette
+      Change to drops#7.
+      Row 7 (RS): k1, m1, knit to last st, m1, k1. [24]
+      Row 8 (WS): purl to end. [24]
+      Row 9 (RS): knit to end. [24]
+      Row 10 (WS): purl to end. [24]
+      Row 11 (RS): k1, m1, knit to last st, m1, k1. [26]
+      Row 12 (WS): purl to end. [26]
+
+    Bind off all 26 sts.
+    """
+  with_tool(() => {
+    expect run_command("- --stitches 2 --rows 3", input: design).stdout.contains(expected)
+  })
+}
+
 test "--size picks the measurements" with scenarios {
   design = "sizes S L\npiece scarf\n  all: 9 cm long, 10/20 cm wide"
   with_tool(() => {

@@ -105,6 +105,12 @@ test "mistakes in a color are named" {
     .starts_with(`3: can't read "bind off 1 cm"`)
 }
 
+test "a # that begins a word in the middle of a line is no comment" {
+  expect complaint("piece a\n b: 4 cm long, color drops #7, to 20 cm wide")
+    == `2: expected one word for the color, as in "color navy"`
+  expect complaint("motif rib\n k2 p2 #rib").starts_with(`2: "#rib" isn't a stitch`)
+}
+
 test "mistakes in stripes are named" {
   stripes = "sizes S L\npiece a\n b: 4 cm long, stripes"
   expect complaint("{stripes} {each("", "navy 4")}", "S").starts_with("3: stripes need two or more")
