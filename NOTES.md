@@ -46,7 +46,7 @@
 - A row, or a shoulder's share of it, is worded in three parts, and no run or repeat reaches from one into the next. So `p3, p1` or `m1, m1` can stand where they meet. The panel has exact counts, and each side, with its edge stitch and shaping, is worded like a whole row. It's worded as one for `--every-row`, for the first shoulder of the row that opens a neck, and wherever edge stitches and shaping leave none of the panel to work.
 
 ### Colors
-- Two colors are the same only if they're spelled the same, so `Navy` isn't `navy`. Only 0 to 9 count as digits, and `#` starts a comment here as anywhere.
+- Two colors are the same only if they're spelled the same, so `Navy` isn't `navy`. Only 0 to 9 count as digits.
 - A stripe's rows are written in digits alone. `10,000` is refused, since a comma between digits is a decimal comma, and so are `4.0`, `+4` and `4/6`.
 - A piece that's `like` another has its colors, and they carry on into any sections that it adds.
 - The first colored row above rows with no color gets a "Change to" line. It comes after the heading and any notes.

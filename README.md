@@ -48,6 +48,8 @@ sew sleeve cuff..arm to sleeve cuff..arm
 
 Names are single words. A measurement is one number, or one for each size with `/` between. Both `1.5` and `1,5` work.
 
+**A comment** starts at a `#` that's the first thing on its line, indented or not, or that has white space before it, and white space or the line's end after it. Any other `#` is part of a word. So `color drops#7` names a color, while `color drops #7` and `k2 p2 #rib` are refused.
+
 **A motif** is a chart of one repeat, with its first row at the top. Write every row, even a wrong-side one, as it's seen from the right side, in the order that a right-side row is knitted. So `stockinette`, which is built in, is `k`, and garter stitch is `k` and then `p`. The stitches are k, p, ktbl, ptbl, slb, slf, yo, m1, m1p, k2tog, p2tog, ssk, ssp, k3tog, p3tog, sk2p, s2kp, and the cables c2f, c2b, c4f, c4b, c6f, c6b, t3f and t3b. Repeat them as in `k3`, `k2tog x3` or `(yo k1) x6`.
 
 Two lifted increases side by side share one strand. So a group is worked plain where its m1 or m1p would stand right beside an edge's increase, but a yarn over keeps two increases apart, as in `k1, m1, yo, m1`. `m1 twice` is printed where charts ask for it, also where two meet, and where a piece widens from nothing. At either end of a panel, the compact wording has it as `m1, m1`.

@@ -88,14 +88,15 @@ test "a section has the color or the stripes that it gives" {
       hem: color blå, 4 cm long
       body: 9 cm long, stripes cm 1 no.5 10000 cm 3
       yoke: 2 cm long
+      band: 2 cm long, color #fff
     """).pieces[0].sections
   expect sections.map(section => section.stripes.map(stripe => "{stripe.color} {stripe.rows}"))
-    == [["blå 1"], ["cm 1", "no.5 10000", "cm 3"], []]
+    == [["blå 1"], ["cm 1", "no.5 10000", "cm 3"], [], ["#fff 1"]]
 }
 
 test "mistakes in a color are named" {
   section = "piece a\n b: 4 cm long"
-  expect complaint("{section}, {each("color", "color light blue", "color cm wide", "color #fff")}")
+  expect complaint("{section}, {each("color", "color light blue", "color cm wide", "color # fff")}")
     == `2: expected one word for the color, as in "color navy"`
   expect complaint("{section}, {each("color 4ply", "stripes 4ply 2 a 2", "stripes a 2 4ply 2")}")
     == `2: expected a color, which can't begin with a digit, but found "4ply"`

@@ -30,10 +30,28 @@ pub fn clauses(text: Str) -> List<List<Text>> {
   parts
 }
 
+// A comment starts at a `#` that's first on its line, or that's a word by itself.
+fn without_comment(line: Str) -> Str {
+  if unicode.trim(line).starts_with("#") { return "" }
+
+  var is_after_space = false
+  for (at, char) in unicode.char_indices(line) {
+    if char == '#' and is_after_space and is_word_end(line[at + 1..]) { return line[..at] }
+    is_after_space = char.is_space()
+  }
+
+  line
+}
+
+fn is_word_end(rest: Str) -> Bool {
+  next = rest.chars.first() else return true
+  next.is_space()
+}
+
 pub fn blocks(source: Str) -> List<Block> {
   var found = List<Block>()
   for index, whole in source.trim_prefix("\u{feff}").lines() {
-    (uncommented, _) = whole.cut('#')
+    uncommented = without_comment(whole)
     line = Line { number: index + 1, text: unicode.trim(uncommented) }
     if line.text.is_empty() { continue }
 
