@@ -487,6 +487,35 @@ test "a panel that's too wide is refused, as is a neck below the last ground" wi
   })
 }
 
+test "a neck that whole repeats would cut short is refused, with the depth that fits"
+    with scenarios {
+  front = "motif tall\n{" k\n".repeat(23)} p\n" + """
+    piece front
+      body: 20 cm long, 34 cm wide
+      yoke: 11.5 cm long, in tall, whole repeats
+      neck: 14 cm wide, 11 cm deep
+    """
+  with_tool(() => {
+    expect run_command("- --stitches 2 --rows 3", input: front) == refused(
+      1,
+      "-:29: the neck of front needs 34 rows at this gauge, but it can't reach below yoke, where its last motif or width begins. That leaves 24 rows, so 8 cm deep would fit",
+    )
+  })
+}
+
+test "a neck that's stopped by a panel is told so" with scenarios {
+  front = """
+    piece front
+      body: 20 cm long, 20 cm wide
+      yoke: 2 cm long, panel rope
+      neck: 6 cm wide, 5 cm deep
+    """
+  with_tool(() => {
+    expect run_command("- --stitches 2 --rows 3", input: rope + front)
+      == refused(1, "-:11: the neck of front can't reach below yoke, where its last panel begins")
+  })
+}
+
 test "a piece is cast on in its color, and only a different one is a change" with scenarios {
   design = """
     piece back
