@@ -1,8 +1,9 @@
 // What it means for the rows of a piece to be those that were planned. Only claims use this module.
 // A Fabric's own claims say that each row's stitches are those of its layout.
 import ./chart { written_rows }
-import ./design { Section }
+import ./design { Neck, Section }
 import ./fabric { Row }
+import ./gauge { PerCm, millionths }
 import ./motif { Motif }
 import ./panel { columns_of }
 import ./widths { Width }
@@ -115,4 +116,23 @@ pub spec fn is_knitted(
       width.outward,
       end - first,
     )
+}
+
+// Whether the piece is worked as two shoulders from the row at index `from` to its top.
+pub spec fn is_open_from(from: Int, rows: [Row]) -> Bool {
+  every at, row in rows {
+    if at >= from { row.layout.after.opening is not none }
+  }
+}
+
+// The even number of rows that's nearest to the neck's depth, or the larger of two that are as
+// near.
+pub spec fn nearest_depth(neck: Neck, per_cm: PerCm) -> Int {
+  (neck.depth.units * per_cm.units + millionths) / (2 * millionths) * 2
+}
+
+// Rounding and seams together take at most two rows from a neck.
+pub spec fn is_deep_enough(rows: [Row], neck: Neck, per_cm: PerCm) -> Bool {
+  from = rows.size - (nearest_depth(neck, per_cm) - 2)
+  from >= 0 and is_open_from(from, rows)
 }

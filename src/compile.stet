@@ -1,6 +1,7 @@
 // Turns a design and a gauge into every row of every piece.
 import ./as_planned {
-  are_worked, first_row, is_knitted, keeps_to_slope, motif_start_of, panel_start_of,
+  are_worked, first_row, is_deep_enough, is_knitted, is_open_from, keeps_to_slope, motif_start_of,
+  panel_start_of,
 }
 import ./design { Design, Piece, Section, SewnEdge }
 import ./fabric { Fabric, Live }
@@ -21,6 +22,7 @@ spec fn Knitted.is_true_to(self, piece: Piece, gauge: Gauge) -> Bool {
   are_fit_lengths(@row_counts, piece.sections, @widths, gauge.rows)
     and join_up(@widths, piece.sections)
     and are_as_asked(@widths, piece.sections, gauge.stitches)
+    and (piece.neck is not some(neck) or is_deep_enough(@fabric.rows, neck, gauge.rows))
     and every at, section in piece.sections {
       is_knitted(@fabric.rows, at, section, @widths, @row_counts)
     }
@@ -40,7 +42,8 @@ pub fn compile(design: Design, gauge: Gauge) -> List<Knitted> {
     every piece in result { piece.fabric.rows.size == piece.row_counts.sum() }
   }
 
-  // Every section has the counts that suit it, and its rows keep to its motif and its slope.
+  // Every section has the counts that suit it, and its rows keep to its motif and its slope. Any
+  // neck is deep enough.
   claim if succeeds {
     result.size == design.pieces.size
       and every at, piece in result { piece.is_true_to(design.pieces[at], gauge) }
@@ -81,7 +84,10 @@ fn knit_piece(piece: Piece, widths: [Width], row_counts: [Size], neck: Neckline?
     }
   }
 
+  proved require if neck is some(neckline) { neckline.is_above_respacing(widths, row_counts) }
+
   claim if succeeds { result.rows.size == row_counts.sum() }
+  claim if succeeds and neck is some(neckline) { is_open_from(neckline.rows_below, result.rows) }
   claim if succeeds {
     every at, section in piece.sections { is_knitted(result.rows, at, section, widths, row_counts) }
   }
@@ -91,6 +97,7 @@ fn knit_piece(piece: Piece, widths: [Width], row_counts: [Size], neck: Neckline?
   for at, section in piece.sections {
     // Each section gets exactly its planned rows, which is what makes the seams even in the fabric.
     invariant fabric.rows.size == row_counts[..at].sum()
+    invariant if neck is some(neckline) { is_open_from(neckline.rows_below, fabric.rows) }
     invariant every index in 0..at {
       is_knitted(fabric.rows, index, piece.sections[index], widths, row_counts)
     }
@@ -177,6 +184,12 @@ fn knit_section(
       slope.outward,
       2 * slope.pairs,
     )
+  }
+
+  claim if succeeds
+      and neck is some(neckline)
+      and is_open_from(neckline.rows_below, old fabric.rows) {
+    is_open_from(neckline.rows_below, fabric.rows)
   }
 
   start = fabric.live.span

@@ -1,14 +1,22 @@
 // Plans the opening for a neck, which is centered and reaches the top of its piece.
+import ./as_planned { first_row, nearest_depth }
 import ./design { Neck, Piece }
 import ./gauge { Counts, Gauge, Number, ideal }
-import ./lengths { lead_rows }
+import ./lengths { are_fit_lengths, lead_rows }
 import ./row { Span }
 import ./shaping { Slope }
 import ./source { Problem }
-import ./widths { Width }
+import ./widths { Width, join_up }
 
 // The opening starts after `rows_below` rows, and widens from `bottom` stitches to `top`.
 pub data Neckline { asked: Neck, rows_below: Size, rows: Size, bottom: Size, top: Size }
+
+// Whether the opening starts above all the rows that change the count.
+pub spec fn Neckline.is_above_respacing(self, widths: [Width], row_counts: [Size]) -> Bool {
+  every at, width in widths {
+    if width.is_respaced { first_row(at, widths, row_counts) <= @rows_below }
+  }
+}
 
 pub fn plan_neck(
   asked: Neck,
@@ -17,10 +25,29 @@ pub fn plan_neck(
   row_counts: [Size],
   gauge: Gauge,
 ) -> Neckline {
+  proved require join_up(widths, piece.sections)
+  proved require are_fit_lengths(row_counts, piece.sections, widths, gauge.rows)
+  claim if succeeds { result.is_above_respacing(widths, row_counts) }
+  claim if succeeds {
+    result.rows_below + nearest_depth(asked, gauge.rows) - 2 <= row_counts.sum()
+  }
+
   // A count can't be changed evenly across two shoulders, so the neck lies within the last motif.
   first =
     widths.find_last_where(width => width.starts_motif) else panic("casting on starts a motif")
   room = row_counts[first..].sum() - lead_rows(widths[first])
+  prove row_counts.sum() - room == first_row(first, widths, row_counts)
+  prove every at, width in widths {
+    if width.is_respaced { at <= first }
+  }
+
+  prove every at in 0..first {
+    first_row(at, widths, row_counts) <= row_counts[..first].sum()
+  } by {
+    prove row_counts[at] >= lead_rows(widths[at])
+    prove row_counts[..at + 1].sum() <= row_counts[..first].sum()
+  }
+
   asked_room = piece.sections[first..].sum(section => if section.work is :knit(stretch) {
     Number(stretch.length)
   } else {
