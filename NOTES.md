@@ -18,6 +18,7 @@
 12. Working "to panel" gives the same stitches as the row written out.
 13. Stripes keep their rhythm through sections, shaping, panels and a neck.
 14. Colors never change a stitch, a count or a measurement.
+15. A neck is never more than two rows shallower than its nearest number of rows.
 
 ## Other rules
 - Sizes are separated by spaces or commas, so a size's name has no comma in it.
@@ -31,7 +32,7 @@
 - A cable, or a yarn over with its decrease and what lies between, is worked whole or not at all. At an edge its columns are knitted, or purled where the chart has purls. It's worked plain like that too in a row where its m1 or m1p would stand right beside an edge's increase, though not for a yarn over.
 - Cables, sk2p and s2kp are refused in a motif's row that would come up on the wrong side.
 - To even out a seam, plain sections give way before those with whole repeats, and taller repeats keep their count before shorter ones. Among like repeats the longest section gives way first, and of two like sections the later in the file. Besides README.md's limit, none moves from its nearest count by more than the tallest repeat in the seams that it's linked to, plus the two rows of a change of count. A repeat with an odd number of rows counts double.
-- A neck has to lie within the piece's last motif, panel and width, and leave each shoulder two stitches. If it was asked to fit there and only rounding prevents that, it's made shallower.
+- A neck has to lie within the piece's last motif, panel and width, and leave each shoulder two stitches. If it was asked to fit there, and only rounding or a seam prevents that, it's made shallower, up to README.md's limit. A seam is evened without regard to any neck.
 - Rows are numbered through a whole piece, but a repeat only refers to rows of its own section. It starts on the right side, and stands for at least four rows.
 
 ### Panels

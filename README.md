@@ -117,7 +117,7 @@ With 2 stitches and 3 rows per cm, it begins like this. A repeat stops at each c
       Change to navy.
       Rows 17-22: repeat rows 7-8 3 times. [22]
 
-**A neck** is a line of a piece, such as `neck: 14 cm wide, 5 cm deep, 7 cm flat`. It's cut into the top, and the flat part is its bottom. That's half the width unless you say otherwise, and `0 cm flat` makes a V.
+**A neck** is a line of a piece, such as `neck: 14 cm wide, 5 cm deep, 7 cm flat`. It's cut into the top, and the flat part is its bottom. That's half the width unless you say otherwise, and `0 cm flat` makes a V. It has to lie within the piece's last motif, panel and width. Rounding and seams together may take at most two rows from its nearest number of rows. Beyond that it's refused, and you're told the depth that would fit.
 
 **A seam** names two edges that are sewn row for row, each as one section or a run such as `hem..body`. You give them equal lengths, and they get equal numbers of rows. To get there, a section may be given a count that's within two rows of its nearest count, or within a quarter of the length that you asked for, in rows and unrounded. Exactly a quarter is allowed, and the limit covers whole repeats too. A section also moves no further than about the tallest repeat in the seams that it's linked to. If no such counts are found, the design is refused.
 
@@ -138,6 +138,7 @@ These are proved:
   - A section keeps the stitches below it if it gives no width, or gives the same again and they're already that near. But if they don't suit its new motif or panel, it's fitted to the width that the section below was asked to end on.
   - The top of a shaped section is within a stitch of its width. If rounding has already put the bottom beyond that, the section may stay straight.
 - **Even shaping.** After each pair of rows, a section's outer edges are within half a stitch of the straight line from its bottom to its top. In between, they're at most a row ahead or behind. A slope never turns back, and only binds off at a row's start or casts on at its end. A row that changes the count is divided into equal shares, and each increase or decrease is within half a stitch of the middle of its share.
+- **Necks.** A neck is never more than two rows shallower than its nearest number of rows.
 - **Stripes keep their rhythm.** A row's color goes by how many rows have been worked since a color or stripes were last given, whatever sections, shaping, panels or neck lie between. A change of color is noted at just those rows whose color differs from the row before.
 - **Rounding.** Of the counts that are tried for a measurement, the nearest is picked, and a tie rounds up. A count is turned back into centimeters to the nearest millimeter.
 - **Repeats of rows** stand for rows with just the same words. No change of color falls inside a repeat, or between the rows that it names.
@@ -149,7 +150,7 @@ These are only tested:
 - The tables of stitches, which the proofs trust: the loops that each uses and makes, what it becomes on the wrong side, its plain stand-in and its words in the key. The tests check every entry.
 - That colors never change a stitch, a count or a measurement. They're worked out last, and the proofs above hold with any colors.
 - Which section gives way in a seam, that it moves no further than the tallest repeat, and that a section in no seam gets exactly its nearest number of rows.
-- A neck's size, place and slope.
+- A neck's width, place and slope, and that it gets exactly its nearest number of rows where there's room.
 - That a change of count is made by a knit row and a purl row, at the start of its section.
 - That a sound design is accepted. The search for even seams can miss an answer where two sewn edges share some of their sections, but not all.
 - That the program never stops with an internal error.

@@ -1,3 +1,4 @@
+import ./gauge { Number, PerCm }
 import ./read_design { read_design }
 
 // Compiles at 1 stitch and 2 rows per cm.
@@ -132,6 +133,69 @@ test "a neck has to lie within the last ground and panel" {
 
 test "a neck as deep as the last motif starts after the rows that change the count" {
   expect shoulders("8 cm wide, 3 cm deep\n yoke: 3 cm long, 22 cm wide").size == 4
+}
+
+fn refusal(source: Str) -> Text {
+  _ = pieces_of(source) catch problem { return problem.message }
+  "accepted"
+}
+
+test "a neck that's too deep is told what begins or ends below it" {
+  body = "motif purls\n p\npiece a\n body: 5 cm long, 20 cm wide, panel purls purls"
+  for (parts, reason) in [
+    ("panel purls", "panel begins"),
+    ("no panel", "panel ends"),
+    ("no panel, 20 cm wide", "panel ends"),
+    ("in purls", "motif or width begins"),
+    ("22 cm wide", "motif or width begins"),
+    ("no panel, in purls", "motif or width begins and its last panel ends"),
+    ("panel purls, 22 cm wide", "motif or width begins and its last panel begins"),
+  ] {
+    expect refusal("{body}\n yoke: 2 cm long, {parts}\n neck: 8 cm wide, 3 cm deep")
+      == "the neck of a can't reach below yoke, where its last {reason}"
+  }
+
+  expect refusal("{body}\n neck: 8 cm wide, 6 cm deep")
+    == "the neck of a can't reach below body, where its last motif or width begins"
+}
+
+// The back is 20 rows of whole repeats. It's sewn to the front, which would have 24.
+fn sewn_neck(depth: Str) -> Text {
+  "motif ten\n{" k\n".repeat(10)}piece back\n body: 12 cm long, 20 cm wide, in ten, whole repeats\n"
+    + "piece front\n body: 12 cm long, 20 cm wide\n neck: 8 cm wide, {depth} cm deep\n"
+    + "sew back body to front body"
+}
+
+test "a seam may take two rows from a neck, and no more" {
+  expect pieces_of(sewn_neck(each("10", "10.5", "11.499")))[1].neck?.rows == 20
+  expect pieces_of(sewn_neck(each("11.5", "12"))) fails Problem { line: 16, .. }
+}
+
+type Height = Int where 1 <= it <= 30
+type Depth = Int where 1 <= it <= 20
+type Tenths = Int where 5 <= it <= 100
+
+test "a neck that was asked to fit is refused only for losing over two rows, and told what fits" (
+  height: Height,
+  depth: Depth,
+  tenths: Tenths,
+  is_respaced: Bool,
+) {
+  gauge = Gauge { stitches: 1, rows: PerCm(Number.units(tenths * 100)) }
+  front = "motif tall\n{" k\n".repeat(height)}piece a\n body: 5 cm long, 20 cm wide\n"
+    + " yoke: {depth} cm long, {if is_respaced { 22 } else { 20 }} cm wide, in tall, whole repeats\n"
+  room = compile(read_design(front), gauge)[0].row_counts[1] - if is_respaced { 2 } else { 0 }
+  nearest = max((depth * tenths + 10) / 20 * 2, 2)
+  pieces = compile(read_design("{front} neck: 8 cm wide, {depth} cm deep"), gauge) catch problem {
+    expect nearest > room + 2
+    (_, some(advice)) = problem.message.cut_text(", so ") else panic("a depth is named")
+    mended = "{front} neck: 8 cm wide, {advice.trim_suffix(" would fit")}"
+    expect compile(read_design(mended), gauge)[0].neck?.rows == room
+    return
+  }
+
+  expect pieces[0].fabric.rows.count(row => row.second is not none) == min(nearest, room)
+  expect nearest <= room + 2
 }
 
 // A strip of 20 cm squares, each in whole repeats of its motif.

@@ -1,7 +1,7 @@
 // Plans the opening for a neck, which is centered and reaches the top of its piece.
 import ./as_planned { first_row, nearest_depth }
-import ./design { Neck, Piece }
-import ./gauge { Counts, Gauge, Number, ideal }
+import ./design { Neck, Piece, Section }
+import ./gauge { Counts, Gauge, Number, ideal, measure }
 import ./lengths { are_fit_lengths, lead_rows }
 import ./row { Span }
 import ./shaping { Slope }
@@ -17,6 +17,9 @@ pub spec fn Neckline.is_above_respacing(self, widths: [Width], row_counts: [Size
     if width.is_respaced { first_row(at, widths, row_counts) <= @rows_below }
   }
 }
+
+// A neck that's any shallower may not go over a head.
+const max_rows_lost = 2
 
 pub fn plan_neck(
   asked: Neck,
@@ -58,11 +61,20 @@ pub fn plan_neck(
   if wanted > room and asked.depth > asked_room {
     fail Problem {
       line: asked.line,
-      message: "the neck of {piece.name} can't reach below {piece.sections[first].name}, where its last motif or width begins",
+      message: "the neck of {piece.name} {cant_reach_below(first, piece.sections, widths)}",
     }
   }
 
-  rows = min(wanted, room)  // It was asked to fit, so any excess is only from rounding.
+  // It was asked to fit, so any excess is from rounding or a seam.
+  rows = min(wanted, room)
+  if wanted - rows > max_rows_lost {
+    depth = measure(room, gauge.rows).text().without_trailing_zeros()
+    fail Problem {
+      line: asked.line,
+      message: "the neck of {piece.name} needs {wanted} rows at this gauge, but it {cant_reach_below(first, piece.sections, widths)}. That leaves {room} rows, so {depth} cm deep would fit",
+    }
+  }
+
   centered = Counts { least: widths[first].start % 2, step: 2 }
   top = centered.nearest(ideal(asked.width, gauge.stitches))
   flat = if asked.flat is some(width) {
@@ -74,6 +86,24 @@ pub fn plan_neck(
   // The first two rows bind off the bottom, and the sides slope in those that are left.
   bottom = if rows == 2 { top } else { centered.nearest(flat) }
   Neckline { asked, rows_below: row_counts.sum() - rows, rows, bottom, top }
+}
+
+// Says what stops a neck at the bottom of the section at index `at`.
+fn cant_reach_below(at: Size, sections: [Section], widths: [Width]) -> Text {
+  section = sections[at]
+  start = "can't reach below {section.name}, where its last"
+  if at == 0 or section.panel?.name == sections[at - 1].panel?.name {
+    return "{start} motif or width begins"
+  }
+
+  panel = if section.panel is none { "panel ends" } else { "panel begins" }
+  is_only_panel = section.motif.name == sections[at - 1].motif.name
+    and widths[at].asked_start == widths[at - 1].asked_end
+  if is_only_panel {
+    "{start} {panel}"
+  } else {
+    "{start} motif or width begins and its last {panel}"
+  }
 }
 
 // The opening after `rows_done` rows of the piece, in the middle of `span`. It's none below the
