@@ -799,6 +799,37 @@ test "--size picks the measurements" with scenarios {
   })
 }
 
+test "two sizes with a comma between them aren't read as one decimal" with scenarios {
+  design = "sizes 4y 6y\npiece back\n  hem: 4 cm long, 31,33 cm wide"
+  with_tool(() => {
+    expect run_command("- --stitches 2 --rows 3 --size 6y", input: design)
+      == refused(1, "-:3: 31,33 is unclear. Write 31/33 for one per size, or 31.33 for a decimal")
+  })
+}
+
+test "decimal commas still work with sizes, and a neck may lose two rows" with scenarios {
+  design = """
+    sizes 4y 6y
+    motif four
+      k
+      k
+      p
+      p
+    piece front
+      body: 2,25/2,75 cm long, 15,5 cm wide
+      yoke: 2,9 cm long, in four, whole repeats
+      neck: 6 cm wide, 2,5 cm deep
+    """
+  with_tool(() => {
+    expect run_command("- --stitches 2 --rows 2 --size 6y", input: design).stdout.contains("""
+      front  body       3.0  (2.75)    15.5  (15.5)
+             yoke       2.0  (2.9)     15.5  (15.5)
+             in all     5.0
+             neck       2.0  (2.5)      6.5  (6)
+      """)
+  })
+}
+
 test "a mistake in the design is reported with its line, and nothing is printed" with scenarios {
   with_tool(() => {
     write_file("bad", "motif lace\n  k2 yo\n")
