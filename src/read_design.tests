@@ -1,4 +1,4 @@
-import ./design { Seam, SewnEdge }
+import ./design { Seam, SewnEdge, Work }
 
 fn complaint(text: Str, size: Str? = none) -> Text {
   _ = read_design(text, size) catch problem { return "{problem.line}: {problem.message}" }
@@ -183,6 +183,52 @@ test "each size gets its own measurement, however the list is spaced" {
     design = read_design("sizes {list}\npiece a\n b: 4 cm long, 30/33/36 cm wide", name)
     expect design.pieces[0].sections[0].width == widths[at]
   }
+}
+
+// Every part that takes a measurement, with a ? in its place.
+const measured_parts: List<Text> = [
+  "b: ? cm long",
+  "b: 4 cm long, ? cm wide",
+  "b: 4 cm long, to ? cm wide",
+  "b: bind off ? cm",
+  "neck: ? cm wide, 4 cm deep",
+  "neck: 4 cm wide, ? cm deep",
+  "neck: 1000 cm wide, 4 cm deep, ? cm flat",
+]
+
+fn measured(sizes: Str, part: Str, amount: Str) -> Text {
+  "{sizes}\npiece a\n first: 4 cm long\n {part.replace("?", amount)}"
+}
+
+fn measurements(source: Str, size: Str?) -> (List<(Cm?, Work)>, Neck?) {
+  piece = read_design(source, size).pieces[0]
+  (piece.sections.map(section => (section.width, section.work)), piece.neck)
+}
+
+type Whole = Int where 1 <= it <= 999
+
+test "a comma is a decimal point, unless it could stand between two sizes" (
+  whole: Whole,
+  after: Whole,
+) {
+  part = each(measured_parts)
+  (sizes, size) =
+    each<(Str, Str?)>(("", none), ("sizes S", "S"), ("sizes S,L", "L"), ("sizes S M L", "S"))
+  source = measured(sizes, part, "{whole},{after}")
+  if sizes.contains("L") and after >= 10 {
+    message = complaint(source, size)
+    expect message.starts_with("4: ")
+    expect message.contains(" {whole}/{after} ") and message.contains(" {whole}.{after} ")
+  } else {
+    expect measurements(source, size)
+      == measurements(measured(sizes, part, "{whole}.{after}"), size)
+  }
+}
+
+test "a comma is always a decimal point where there's a / too" (whole: Whole, after: Whole) {
+  part = each(measured_parts)
+  expect measurements(measured("sizes S L", part, "1,25/{whole},{after}"), "L")
+    == measurements(measured("sizes L", part, "{whole}.{after}"), "L")
 }
 
 test "a size has to be chosen from the design's list" {
