@@ -46,7 +46,7 @@ sew back hem..body to front hem..body
 sew sleeve cuff..arm to sleeve cuff..arm
 ```
 
-Names are single words. A measurement is one number, or one for each size with `/` between. Both `1.5` and `1,5` work.
+Names are single words. A measurement is one number, or one for each size with `/` between. Both `1.5` and `1,5` work, so `4,5` always means four and a half, and never two sizes. In a design with two or more sizes, a measurement with no `/` is refused if it has a comma followed by two or more digits: for `31,33`, write `31/33` or `31.33`.
 
 **A comment** starts at a `#` that's the first thing on its line, indented or not, or that has white space before it, and white space or the line's end after it. Any other `#` is part of a word. So `color drops#7` names a color, while `color drops #7` and `k2 p2 #rib` are refused.
 

@@ -257,6 +257,8 @@ fn set_once<T>(edit slot: T?, take value: T, line: Line, what: Str) {
 
 // Reads one measurement for all sizes, or one for each, as in `30/33/36`.
 fn Scope.read_cm(self, line: Line, text: Str) -> Cm {
+  if @sizes.names.size >= 2 and could_list_sizes(text) { fail unclear_comma(line, text) }
+
   values = text.split('/').map(value => read_one_cm(line, value))
   if values is [only] { return only }
   if values.size != @sizes.names.size {
@@ -266,6 +268,21 @@ fn Scope.read_cm(self, line: Line, text: Str) -> Cm {
   }
 
   values[@sizes.chosen]
+}
+
+// Whether it has no `/`, and a comma with two or more digits after it, as in `31,33`.
+fn could_list_sizes(text: Str) -> Bool {
+  not text.has('/')
+    and text.split(',')
+      .list()[1..]
+      .any(after => after.size >= 2 and after[0].is_digit() and after[1].is_digit())
+}
+
+fn unclear_comma(line: Line, text: Str) -> Problem {
+  // Something like `31,33,35` can't be a decimal.
+  decimal = text.replace(",", ".")
+  or_else = if decimal.count(".") == 1 { ", or {decimal} for a decimal" } else { "" }
+  line.problem("{text} is unclear. Write {text.replace(",", "/")} for one per size{or_else}")
 }
 
 fn read_one_cm(line: Line, text: Str) -> Cm {

@@ -231,6 +231,11 @@ test "a comma is always a decimal point where there's a / too" (whole: Whole, af
     == measurements(measured("sizes L", part, "{whole}.{after}"), "L")
 }
 
+test "three sizes with commas between them aren't offered as a decimal" {
+  expect complaint(measured("sizes S M L", "b: ? cm long", "8,9,10"), "S")
+    == "4: 8,9,10 is unclear. Write 8/9/10 for one per size"
+}
+
 test "a size has to be chosen from the design's list" {
   expect complaint(sized) == "1: choose one of these with --size: 2y, 4y, 6y"
   expect complaint(sized, "8y") == "1: choose one of these with --size: 2y, 4y, 6y"
