@@ -740,6 +740,37 @@ test "rows still fold within a stripe" with scenarios {
   })
 }
 
+test "a repeat doesn't lead to another color's change by way of a second repeat" with scenarios {
+  design = """
+    piece a
+      hem: 2 cm long, 10 cm wide, color red
+      body: 8 cm long, stripes navy 6 white 4
+    """
+  expected = """
+    body: 24 rows in stockinette
+      Change to navy.
+      Row 7 (RS): knit to end. [22]
+      Row 8 (WS): purl to end. [22]
+      Rows 9-12: repeat rows 7-8 twice. [22]
+      Change to white.
+      Row 13 (RS): knit to end. [22]
+      Row 14 (WS): purl to end. [22]
+      Row 15 (RS): knit to end. [22]
+      Row 16 (WS): purl to end. [22]
+      Change to navy.
+      Rows 17-22: repeat rows 7-8 3 times. [22]
+      Change to white.
+      Rows 23-26: repeat rows 13-14 twice. [22]
+      Change to navy.
+      Rows 27-30: repeat rows 7-8 twice. [22]
+
+    Bind off all 22 sts.
+    """
+  with_tool(() => {
+    expect run_command("- --stitches 2 --rows 3", input: design).stdout.contains(expected)
+  })
+}
+
 test "one stripe, a stripe of no rows, and a color beside stripes are refused" with scenarios {
   hem = "piece back\n hem: 4 cm long, 30 cm wide"
   with_tool(() => {
