@@ -138,6 +138,7 @@ pub data Work {
   color: Text? = none,              // the one in hand
   colors: List<Text?> = [],         // of each row
   changes: Map<Int, Text> = Map(),  // by the number of the row that they stand above
+  sent_to: Map<Int, Int> = Map(),   // for each row of a repeat, the earlier row that it names
 }
 
 // From `row`, the panel is the middle `width` stitches, with `side` on each side.
@@ -198,6 +199,14 @@ fn Work.change_to(edit self, color: Str) {
   @changes[@rows.size + 1] = color
 }
 
+// The colors of the "Change to" lines above a row, and above each row that it's sent back to.
+fn Work.changes_met(self, row: Int) -> List<Text> {
+  var met = List<Text>()
+  if @changes.get(row) is some(color) { met.push(color) }
+  if @sent_to.get(row) is some(earlier) { met += @changes_met(earlier) }
+  met
+}
+
 fn row_range(text: Str) -> (Int, Int) {
   (first, last) = text.cut('-')
   (number(first), number(last else first))
@@ -212,12 +221,17 @@ fn Work.follow_line(edit self, line: Str) {
   if words.strip_prefix("repeat rows ") is some(rest) and rest.cut(' ') is (range, some(times)) {
     (from, to) = row_range(range)
     for row in from..=to {
-      if @changes.get(row) is some(color) and (row > from or @color != color) {
+      if (row > from and @changes.has(row)) or @changes_met(row).any(color => @color != color) {
         panic("it's unclear whether to change color again")
       }
     }
 
-    for earlier in @words[from - 1..to].repeat(how_often(times)) { @knit_row(earlier) }
+    for _ in 0..how_often(times) {
+      for row in from..=to {
+        @knit_row(@words[row - 1])
+        @sent_to[@rows.size] = row
+      }
+    }
   } else {
     @knit_row(words)
   }

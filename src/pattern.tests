@@ -680,3 +680,23 @@ test "stripes keep their rhythm through panels, and change nothing else" (
   pattern = aran.printed(style, dyes) else panic("colors are no reason to refuse a design")
   check_colors(pattern, plain, style, [back, back])
 }
+
+type Thick = Int where 2 <= it <= 12
+
+// Plain rows fold the most, so here repeats often name other repeats.
+test "no repeat in a plain scarf leads to another color" (
+  hem: Yarn,
+  stripes: [(Yarn, Thick); 3],
+  taper: Small,
+) {
+  listed = stripes.map(((yarn, rows)) => "{yarn.name} {2 * rows}").join(" ")
+  design = read_design("""
+    piece scarf
+      hem: 1 cm long, 10 cm wide, color {hem.name}
+      body: 60 cm long, to {10 + 5 * taper} cm wide, stripes {listed}
+    """)
+  gauge = Gauge { stitches: 1, rows: 2 }
+  pieces = compile(design, gauge)
+  expect knit(pattern_text(design, gauge, pieces, :compact))[0].colors
+    == knit(pattern_text(design, gauge, pieces, :every_row))[0].colors
+}
