@@ -1,7 +1,7 @@
 # Notes
 
 ## Open questions
-- May a repeat take in changes of color? The ticket wants `Change to white.` just above every row that changes color, and has no words for repeating one. So for now a repeat stops at each change, and stripes of under four rows are written out row by row. A line such as "repeat rows 7-12 9 times, with their colors" would be much shorter.
+None.
 
 ## Rules that must always hold
 1. Each row uses exactly the stitches that the row before left on my needle.
@@ -19,6 +19,7 @@
 13. Stripes keep their rhythm through sections, shaping, panels and a neck.
 14. Colors never change a stitch, a count or a measurement.
 15. A neck is never more than two rows shallower than its nearest number of rows.
+16. If I obey every "Change to" line that the repeats lead me to, every row gets its right color.
 
 ## Other rules
 - Sizes are separated by spaces or commas, so a size's name has no comma in it.
@@ -51,7 +52,7 @@
 - A stripe's rows are written in digits alone. `10,000` is refused, since a comma between digits is a decimal comma, and so are `4.0`, `+4` and `4/6`.
 - A piece that's `like` another has its colors, and they carry on into any sections that it adds.
 - The first colored row above rows with no color gets a "Change to" line. It comes after the heading and any notes.
-- A repeat is all in one color, and any "Change to" line stands above it. It may refer to rows that were worked in another color, but never to rows with a "Change to" line between them, or with one for another color just above them.
+- A repeat is all in one color, and any "Change to" line stands above it. It may refer to rows that were worked in another color, but never to rows with a "Change to" line between them. Nor does it lead to a row with another color's line just above it, however many repeats lie between. Where no other repeat will do, the rows are written out.
 
 ### Decided by the owner
 - A yarn over keeps two increases apart, so a sleeve that widens in `yo m1 k3tog` is told `k1, m1, yo, m1`.

@@ -99,7 +99,7 @@ piece scarf
   middle: 90 cm long, stripes navy 6 white 4
 ```
 
-With 2 stitches and 3 rows per cm, it begins like this. A repeat stops at each change, so work all its rows in the color that you have in hand.
+With 2 stitches and 3 rows per cm, it begins like this. Work all of a repeat's rows in the color that you have in hand: it never leads you to another color's "Change to" line. A repeat stops at each change of color, so thin stripes, of under four rows, are written out row by row.
 
     Cast on 22 sts in navy.
 
@@ -141,7 +141,7 @@ These are proved:
 - **Necks.** A neck is never more than two rows shallower than its nearest number of rows.
 - **Stripes keep their rhythm.** A row's color goes by how many rows have been worked since a color or stripes were last given, whatever sections, shaping, panels or neck lie between. A change of color is noted at just those rows whose color differs from the row before.
 - **Rounding.** Of the counts that are tried for a measurement, the nearest is picked, and a tie rounds up. A count is turned back into centimeters to the nearest millimeter.
-- **Repeats of rows** stand for rows with just the same words. No change of color falls inside a repeat, or between the rows that it names.
+- **Repeats of rows** stand for rows with just the same words. No change of color falls inside a repeat, or between the rows that it names. Nor does it lead to a row that starts another color, however many repeats lie between.
 - **Repeats within a row.** Repeating until just the last few stitches are left gives the same stitches as the row written out. So it does on each side of a panel, and the row is parted just where the panel begins and ends.
 
 These are only tested:

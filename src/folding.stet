@@ -61,6 +61,17 @@ spec fn keep_to_colors(passages: [Passage], colors: [RowColor]) -> Bool {
     and if last is :again(again) { is_in_one_color(again, before, colors) } else { true }
 }
 
+// Whether no row leads to a change of color that `changes_met` leaves out.
+spec fn are_all_met(changes_met: [RowColor?], passages: [Passage], colors: [RowColor]) -> Bool {
+  every row, met in changes_met {
+    every name: Text? {
+      if met is not some(change) or change.name == name {
+        leads_only_to(name, row, passages, colors)
+      }
+    }
+  }
+}
+
 // Looking back for fewer rows than this is more trouble than reading them again.
 const fewest_folded = 4
 
@@ -71,19 +82,23 @@ pub fn fold(rows: [Text], colors: [RowColor]) -> List<Passage> {
   claim keep_to_colors(result, colors)
 
   var passages = List<Passage>(), breaks: List<Size> = [0], done = 0, stripe_end = 0
+  var changes_met = List<RowColor?>()  // for each row, any change of color that it leads to
   while done < rows.size {
     invariant done <= stripe_end <= rows.size and unfolded(passages) == rows[..done]
     invariant every row in done + 1..stripe_end { not colors[row].is_change }
     invariant keep_to_colors(passages, colors)
+    invariant changes_met.size == done and are_all_met(changes_met, passages, colors)
 
     if done == stripe_end { stripe_end = end_of_stripe(colors, done) }
     passage: Passage = if breaks.last() == done
-        and longest_again(rows[..stripe_end], colors, breaks, done) is some(again) {
+        and longest_again(rows[..stripe_end], colors, changes_met, breaks, done) is some(again) {
       :again(again)
     } else {
       :written(rows[done])
     }
 
+    change = change_met(passage, colors[done], changes_met)
+    changes_met.grow_by(passage.row_count(), change)
     done += passage.row_count()
 
     // Knitters think in pairs of rows, so a repeat always starts on the right side.
@@ -102,19 +117,37 @@ fn end_of_stripe(colors: [RowColor], from: Size) -> Size {
   from + 1 + (later.find_where(color => color.is_change) else later.size)
 }
 
+// The change of color that stands just above a passage, or that any row it repeats leads to.
+// They're all to the passage's own `color`.
+fn change_met(passage: Passage, color: RowColor, changes_met: [RowColor?]) -> RowColor? {
+  repeats_a_change = passage is :again(again)
+    and changes_met[again.from..again.from + again.size].any(change => change is not none)
+  if color.is_change or repeats_a_change { color } else { none }
+}
+
 // Whether a knitter who goes back to these rows with `color` in hand meets no word of another.
-fn can_be_reworked(earlier: [RowColor], color: RowColor) -> Bool {
+fn can_be_reworked(earlier: [RowColor], changes_met: [RowColor?], color: RowColor) -> Bool {
   end_of_stripe(earlier, 0) == earlier.size
-    and (not earlier[0].is_change or earlier[0].name == color.name)
+    and changes_met.all(met => met is not some(change) or change.name == color.name)
 }
 
 // The repeat of earlier rows that covers the most rows after the first `done`. It starts and ends
 // at `breaks`, between passages, so that a knitter never has to begin in the middle of a line.
-fn longest_again(rows: [Text], colors: [RowColor], breaks: [Size], done: Size) -> Again? {
+fn longest_again(
+  rows: [Text],
+  colors: [RowColor],
+  changes_met: [RowColor?],
+  breaks: [Size],
+  done: Size,
+) -> Again? {
   require done <= rows.size
   claim if result is some(again) { is_true_of(again, rows, done) }
   claim if result is some(again) {
-    can_be_reworked(colors[again.from..again.from + again.size], colors[done])
+    can_be_reworked(
+      colors[again.from..again.from + again.size],
+      changes_met[again.from..again.from + again.size],
+      colors[done],
+    )
   }
 
   var best: Again? = none, most = fewest_folded - 1
@@ -122,7 +155,9 @@ fn longest_again(rows: [Text], colors: [RowColor], breaks: [Size], done: Size) -
     for to in breaks[at + 1..] {
       unit = rows[..done][from..to]
       times = copies_of(unit, rows[done..])
-      if times == 0 or not can_be_reworked(colors[from..to], colors[done]) { break }
+      if times == 0 or not can_be_reworked(colors[from..to], changes_met[from..to], colors[done]) {
+        break
+      }
 
       covered = times * unit.size
       if covered > most or (covered == most and best is some(longer) and unit.size < longer.size) {

@@ -48,3 +48,10 @@ test "a repeat never sends the knitter back to a change to another color" {
   expect folded("abcdabcd", "nnWwNnnn") == "a b c d a b c d"
   expect folded("abcdabcdabcd", "NnnnWwwwNnnn") == "a b c d a b c d 1-4x1"
 }
+
+test "nor does it by way of other repeats, though it may to a change to its own" {
+  letters = "ababab" + "cd" + "ababcd" + "ababcd"
+  start = "a b 1-2x2 c d 3-8x1"
+  expect folded(letters, "Nnnnnn" + "nn" + "nnnnnn" + "Wwwwww") == "{start} a b a b c d"
+  expect folded(letters, "nnnnnn" + "nn" + "nnnnnn" + "Wwwwww") == "{start} 3-8x1"
+}
