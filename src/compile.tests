@@ -259,3 +259,22 @@ test "a seam goes by a panel's chart as it does by a motif" {
   front = hemmed("front", 20, 10).replace("in of_front", "panel stockinette of_front")
   expect sewn_rows(back + front) == [[12, 72], [14, 70]]
 }
+
+test "the longest section gives way, though another seam lies inside its own" {
+  design = read_design(
+    "motif four\n k\n k\n p\n p\nmotif three\n k\n k\n p\n" + """
+      piece back
+        hem: 10 cm long, 20 cm wide, in four, whole repeats
+        band: 3 cm long
+        body: 19 cm long, whole repeats
+      piece front
+        hem: 10 cm long, 20 cm wide, in four, whole repeats
+        band: 3 cm long
+        body: 19 cm long, in three, whole repeats
+      sew back hem..body to front hem..body
+      sew back band to front band
+      """
+  )
+  expect compile(design, Gauge { stitches: 2, rows: 4 }).map(piece => piece.row_counts)
+    == [[40, 12, 72], [40, 12, 72]]
+}
