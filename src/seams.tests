@@ -180,3 +180,71 @@ test "strips that are sewn side by side are refused only if no length suits them
     expect settle(wishes, joins) fails Problem { .. }
   }
 }
+
+type Tall = Int where 3 <= it <= 6
+type Length = Int where 8 <= it <= 80
+type Third = Int where 0 <= it <= 2
+
+// Two pieces that are sewn together along all of their three sections, and again along some. The
+// sections with a height are in whole repeats.
+data Overlap { lengths: [Length; 3], heights: [Tall?; 6], from: [Third; 2], to: [Third; 2] }
+
+fn Overlap.repeat(self, section: Int) -> Size {
+  height = @heights[section] else 2
+  if height % 2 == 1 { 2 * height } else { height }
+}
+
+fn Overlap.wishes(self) -> List<Wish> {
+  List.filled_by(6, section => wish(10 * @lengths[section % 3], @repeat(section)))
+}
+
+fn Overlap.joins(self) -> List<Join> {
+  inner = join(run_between(@from[0], @to[0]), run_between(@from[1], @to[1]))
+  across = Run { from: inner.other.from + 3, to: inner.other.to + 3 }
+  [join((0, 3), (3, 6)), Join { ..inner, other: across }]
+}
+
+// Whether NOTES.md has `one` give way before `other`.
+fn Overlap.gives_way_first(self, one: Int, other: Int) -> Bool {
+  if @repeat(one) != @repeat(other) { return @repeat(one) < @repeat(other) }
+  if @lengths[one % 3] != @lengths[other % 3] { return @lengths[one % 3] > @lengths[other % 3] }
+  one > other
+}
+
+// A slow model, which tries every count of every section. Those that give way first change fastest.
+fn Overlap.by_trying(self) -> List<Size>? {
+  wishes = @wishes()
+  reach = wishes.map(section => section.counts.step).max() else panic("there are six")
+  options = wishes.map(
+    section => List
+      .filled_by(100, rows => Size(rows))
+      .filter(rows => section.counts.has(rows) and is_allowed(section, rows))
+      .filter(rows => (rows - section.nearest()).abs() <= reach)
+      .sorted_by(rows => ((rows * millionths - (section.target else 0)).abs(), -rows))
+  )
+
+  var order = List.filled_by(6, section => section), rows: List<Size> = List.filled(6, 0)
+  order.sort_with((one, other) => @gives_way_first(one, other))
+  joins = @joins()
+  var code = 0
+  loop {
+    var rest = code
+    for section in order {
+      rows[section] = options[section][rest % options[section].size]
+      rest /= options[section].size
+    }
+
+    if rest > 0 { return none }
+    if joins.all(each => is_even(each, rows)) { return rows }
+    code += 1
+  }
+}
+
+test "sections give way in the order of the notes, however the seams overlap" (drawn: Overlap) {
+  // Seams that lie inside others are the likeliest to go wrong, so each place for one is tried too.
+  inner = each(0..3)
+  for overlap in [drawn, Overlap { ..drawn, from: [inner; 2], to: [inner; 2] }] {
+    rows: List<Size>? = settle(overlap.wishes(), overlap.joins()) catch _ { none }
+    expect rows == overlap.by_trying()
+  }
+}
