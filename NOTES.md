@@ -32,7 +32,7 @@ None.
 - Shaping is on right-side rows if there are enough, and otherwise on any rows. If it's steeper than a stitch per row, it's bound off at the start of rows, or cast on at their end. A step of a single stitch is worked as a decrease.
 - A cable, or a yarn over with its decrease and what lies between, is worked whole or not at all. At an edge its columns are knitted, or purled where the chart has purls. It's worked plain like that too in a row where its m1 or m1p would stand right beside an edge's increase, though not for a yarn over.
 - Cables, sk2p and s2kp are refused in a motif's row that would come up on the wrong side.
-- To even out a seam, plain sections give way before those with whole repeats, and taller repeats keep their count before shorter ones. Among like repeats the longest section gives way first, and of two like sections the later in the file. Besides README.md's limit, none moves from its nearest count by more than the tallest repeat in the seams that it's linked to, plus the two rows of a change of count. A repeat with an odd number of rows counts double.
+- To even out a seam, plain sections give way before those with whole repeats, and taller repeats keep their count before shorter ones. Among like repeats the longest section gives way first, and of two like sections the later in the file. That holds however the seams overlap. Besides README.md's limit, none moves from its nearest count by more than the tallest repeat in the seams that it's linked to, plus the two rows of a change of count. A repeat with an odd number of rows counts double.
 - A neck has to lie within the piece's last motif, panel and width, and leave each shoulder two stitches. If it was asked to fit there, and only rounding or a seam prevents that, it's made shallower, up to README.md's limit. A seam is evened without regard to any neck.
 - Rows are numbered through a whole piece, but a repeat only refers to rows of its own section. It starts on the right side, and stands for at least four rows.
 
@@ -59,7 +59,7 @@ None.
 - `m1 twice` is printed where charts ask for it, also where two meet, and where a piece widens from nothing.
 - Two edges that are sewn together but given different lengths are refused, since either length could be the mistake. "Equal lengths" means equal numbers of rows, even if one edge slopes more than the other. Bound-off edges, such as shoulders, aren't matched.
 - Whole repeats that a change of count keeps from matching are refused too, as when both edges are in one four-row motif and only one starts with the two rows that change the count.
-- Where two sewn edges share some of their sections, but not all, the search may refuse a design that has an answer. It gives up after 20,000 dead ends.
+- Where two sewn edges share some of their sections, but not all, the search may refuse a design that has an answer. It gives up after 20,000 dead ends, even if it has an answer by then, unless it knows that the right sections gave way.
 - A seam that names the same edge twice means that piece's own two edges, as on a sleeve, even with `make 2`. A front and a back have to be two pieces.
 - Every piece is knitted flat, from the bottom up, and shaped alike at both edges. So there's no knitting in the round, and a cardigan's front can't be described.
 - A motif keeps its count from row to row. Lace that changes it on purpose is refused, because it can't be told from a typing mistake.

@@ -34,8 +34,9 @@ pub spec fn Wish.is_near(self, rows: Int) -> Bool {
 }
 
 // Returns a row count for each section. Those that repeat least often or are shortest get their
-// nearest counts first, so it's a long, plain section that gives way.
-pub fn settle(wishes: [Wish], joins: [Join]) -> List<Size> {
+// nearest counts first, so it's a long, plain section that gives way. Joins that take more than
+// `patience` dead ends to settle that way are refused.
+pub fn settle(wishes: [Wish], joins: [Join], patience: Size = max_dead_ends) -> List<Size> {
   claim if succeeds {
     every join in joins { join.is_even_in(result) }
   }
@@ -76,10 +77,11 @@ pub fn settle(wishes: [Wish], joins: [Join]) -> List<Size> {
       equal_runs: equal_runs(group.joins),
       order,
       dead_ends: List.filled(wishes.size, 0),
+      patience,
     }
 
     spec opened = choices
-    choices = search.from(choices)
+    choices = search.best(choices)
       else fail Problem { line: group.joins[0].line, message: no_match }
     proof narrowing_keeps_wishes(opened, choices, wishes)
     prove every join in group.joins { is_settled(join, choices) } by {
@@ -114,6 +116,15 @@ fn Choice.between(self, least: Int, most: Int) -> Choice? {
   low = @low + max(least - @low, 0).round_up(@step)
   high = @high - max(@high - most, 0).round_up(@step)
   if low <= high { Choice { low, high, step: @step } } else { none }
+}
+
+// Its counts, with those that are nearest to the wish first. A tie goes to the larger.
+fn Choice.by_nearness(self, wish: Wish) -> List<Size> {
+  claim every rows in result { Choice.only(rows, @step).is_within(self) }
+
+  target = wish.target else 0
+  counts = List.filled_by((@high - @low) / @step + 1, index => Size(@low + index * @step))
+  counts.sorted_by(rows => ((rows * millionths - target).abs(), -rows))
 }
 
 fn Wish.nearest(self) -> Size { @counts.nearest(@target else 0) }
@@ -197,21 +208,49 @@ type Search {
   equal_runs: List<List<Run>>,
   order: [Size],
   dead_ends: List<Int>,
+  patience: Size,
 }
 
 // Dead ends only come up where two edges share some of their sections, but not all. Such seams can
 // be tangled into a puzzle that would take years.
 const max_dead_ends = 20_000
 
-// Fixes the sections one at a time, each as near to its length as the joins allow. They're taken in
-// order, except that those that have caused dead ends go first, so that trouble is found early.
+fn Search.has_given_up(self) -> Bool { @dead_ends.sum() > @patience }
+
+// Gives each section in order the count that's nearest to its length, of those that leave an answer
+// for the rest. If the search gives up, that isn't known, so it's none.
+fn Search.best(edit self, take choices: List<Choice>) -> List<Choice>? {
+  claim if result is some(found) { @is_answer(found, old choices) }
+  claim @joins == old @joins and @order == old @order
+
+  var found = try @from(copy choices)
+  if @dead_ends.sum() == 0 { return found }  // Then they were taken in order.
+
+  for section in copy @order {
+    invariant @is_answer(found, old choices) and are_within(choices, old choices)
+
+    step = choices[section].step
+    for rows in choices[section].by_nearness(@wishes[section]) {
+      choices[section] = Choice.only(rows, step)
+      if rows == found[section].low { break }
+      if @from(copy choices) is some(better) {
+        found = better
+        break
+      }
+
+      if @has_given_up() { return none }
+    }
+  }
+
+  found
+}
+
+// Finds an answer, by fixing the sections one at a time, each as near to its length as the joins
+// allow. They're taken in order, except that those that have caused dead ends go first, so that
+// trouble is found early.
 fn Search.from(edit self, take choices: List<Choice>) -> List<Choice>? {
   claim @joins == old @joins and @order == old @order
-  claim if result is some(found) {
-    are_within(found, old choices)
-      and (every section in @order { section < found.size and found[section].is_decided() })
-      and every join in @joins { can_be_even(join, found) }
-  }
+  claim if result is some(found) { @is_answer(found, old choices) }
 
   if not narrow(edit choices, @joins) { return none }
 
@@ -223,11 +262,9 @@ fn Search.from(edit self, take choices: List<Choice>) -> List<Choice>? {
   undecided = @order.filter(section => choices[section].low < choices[section].high)
   section = undecided.min_by(each => -@dead_ends[each]) else return choices
 
-  Choice { low, high, step } = copy choices[section]
-  target = @wishes[section].target else 0
-  candidates = List.filled_by((high - low) / step + 1, index => low + index * step)
-  for rows in candidates.sorted_by(rows => ((rows * millionths - target).abs(), -rows)) {
-    if @dead_ends.sum() > max_dead_ends { return none }
+  step = choices[section].step
+  for rows in choices[section].by_nearness(@wishes[section]) {
+    if @has_given_up() { return none }
     choices[section] = Choice.only(rows, step)
     if @from(copy choices) is some(found) { return found }
   }

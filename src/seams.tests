@@ -248,3 +248,14 @@ test "sections give way in the order of the notes, however the seams overlap" (d
     expect rows == overlap.by_trying()
   }
 }
+
+test "a search that gives up refuses, and never lets the wrong section give way" {
+  wishes = [wish(400, 4), wish(120), wish(760, 4), wish(400, 4), wish(120), wish(760, 6)]
+  joins = [join((0, 3), (3, 6)), join((1, 2), (4, 5))]
+  outcomes = List.filled_by(50, patience => {
+    rows: List<Size>? = settle(wishes, joins, Size(patience)) catch _ { none }
+    rows
+  })
+
+  expect Set.of(outcomes) == Set.of<List<Size>?>([none, [40, 12, 72, 40, 12, 72]])
+}
