@@ -209,7 +209,12 @@ type Search {
   order: [Size],
   dead_ends: List<Int>,
   patience: Size,
+  hopeless: Set<Position> = Set(),
 }
+
+// All that bears on whether a search can still succeed: the sections that are undecided, and for
+// each join, how many more rows the decided ones give its first edge than its other.
+data Position { undecided: List<Size>, leads: List<Int> }
 
 // Dead ends only come up where two edges share some of their sections, but not all. Such seams can
 // be tangled into a puzzle that would take years.
@@ -262,6 +267,14 @@ fn Search.from(edit self, take choices: List<Choice>) -> List<Choice>? {
   undecided = @order.filter(section => choices[section].low < choices[section].high)
   section = undecided.min_by(each => -@dead_ends[each]) else return choices
 
+  // Many choices of counts add up alike, and there's no need to try the rest again for each.
+  position = Position {
+    undecided,
+    leads: @joins.map(join => decided_rows(choices, join.one) - decided_rows(choices, join.other)),
+  }
+
+  if @hopeless.has(position) { return none }
+
   step = choices[section].step
   for rows in choices[section].by_nearness(@wishes[section]) {
     if @has_given_up() { return none }
@@ -270,6 +283,7 @@ fn Search.from(edit self, take choices: List<Choice>) -> List<Choice>? {
   }
 
   @dead_ends[section] += 1
+  @hopeless.add(position)
   none
 }
 
@@ -314,6 +328,10 @@ fn narrow_edge(edit choices: List<Choice>, edge: Run, across: Run) -> Bool {
 fn extent(choices: [Choice], run: Run) -> (Int, Int) {
   part = choices[run.from..run.to]
   (part.sum(choice => choice.low), part.sum(choice => choice.high))
+}
+
+fn decided_rows(choices: [Choice], run: Run) -> Int {
+  choices[run.from..run.to].sum(choice => if choice.low == choice.high { choice.low } else { 0 })
 }
 
 // Every number of rows that a run of sections could have. Those with one step make a single term.

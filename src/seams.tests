@@ -90,6 +90,22 @@ test "a tangle that has an answer is solved, though it takes hundreds of dead en
   expect joins.all(each => is_even(each, rows))
 }
 
+test "three pieces with five overlapping seams aren't too much to search" {
+  tenths = [360, 48, 240, 288, 288, 360]
+  steps = [2, 2, 8, 6, 6, 6, 6, 2, 2, 2, 2, 8, 2, 2, 2, 8, 2, 12]
+  wishes = List.filled_by(18, at => wish(tenths[at % 6], steps[at]))
+  joins = [
+    join((10, 12), (16, 18)),
+    join((0, 4), (12, 16)),
+    join((15, 18), (3, 6)),
+    join((6, 12), (12, 18)),
+    join((0, 6), (6, 12)),
+  ]
+
+  expect settle(wishes, joins)
+    == [40, 4, 24, 24, 30, 36, 36, 4, 24, 28, 26, 40, 40, 4, 24, 24, 30, 36]
+}
+
 type Tenths = Int where 1 <= it <= 200
 type Pairs = Int where 1 <= it <= 3
 type Place = Int where 0 <= it <= 3
