@@ -13,6 +13,14 @@ pub data Wish { counts: Counts, target: Ideal? }
 // The sections from `from` up to `to`.
 pub data Run { from: Size, to: Size } where from < to
 
+fn Run.has(self, section: Int) -> Bool { @from <= section < @to }
+
+fn Run.sections(self) -> List<Size> { List.filled_by(@to - @from, at => Size(@from + at)) }
+
+fn Run.lies_among(self, sections: [Size]) -> Bool {
+  sections.count(section => @has(section)) == @to - @from
+}
+
 pub data Join { line: Int, one: Run, other: Run }
 
 pub spec fn Join.is_even_in(self, rows: [Size]) -> Bool {
@@ -75,6 +83,7 @@ pub fn settle(wishes: [Wish], joins: [Join], patience: Size = max_dead_ends) -> 
       wishes,
       joins: group.joins,
       equal_runs: equal_runs(group.joins),
+      remainders: group.joins.filter_map(join => remainder(join, group.joins)),
       order,
       dead_ends: List.filled(wishes.size, 0),
       patience,
@@ -201,11 +210,39 @@ fn equal_runs(joins: [Join]) -> List<List<Run>> {
   lists
 }
 
+// The sections that are left of a join's edges, without the joins that lie inside it. Those have to
+// be even, so these do too.
+data Remainder { one: List<Size>, other: List<Size> }
+
+// It's none if no join lies inside `outer`.
+fn remainder(outer: Join, joins: [Join]) -> Remainder? {
+  whole = Remainder { one: outer.one.sections(), other: outer.other.sections() }
+  var left = copy whole
+  for inner in joins {
+    for (one, other) in [(inner.one, inner.other), (inner.other, inner.one)] {
+      if one != outer.one and one.lies_among(left.one) and other.lies_among(left.other) {
+        left.one.retain(section => not one.has(section))
+        left.other.retain(section => not other.has(section))
+      }
+    }
+  }
+
+  if left == whole { none } else { left }
+}
+
+fn Remainder.can_be_even(self, choices: [Choice]) -> Bool {
+  can_agree([
+    totals_of(@one.map(section => choices[section])),
+    totals_of(@other.map(section => choices[section])),
+  ])
+}
+
 // `dead_ends` counts, for each section, how often none of its counts would do.
 type Search {
   wishes: [Wish],
   joins: [Join],
   equal_runs: List<List<Run>>,
+  remainders: List<Remainder>,
   order: [Size],
   dead_ends: List<Int>,
   patience: Size,
@@ -260,9 +297,11 @@ fn Search.from(edit self, take choices: List<Choice>) -> List<Choice>? {
   if not narrow(edit choices, @joins) { return none }
 
   // Narrowing only compares the fewest and the most rows, but repeats leave gaps in between.
-  if not @equal_runs.all(runs => can_agree(runs.map(run => totals_of(choices, run)))) {
+  if not @equal_runs.all(runs => can_agree(runs.map(run => totals_of(choices[run.from..run.to])))) {
     return none
   }
+
+  if not @remainders.all(left => left.can_be_even(choices)) { return none }
 
   undecided = @order.filter(section => choices[section].low < choices[section].high)
   section = undecided.min_by(each => -@dead_ends[each]) else return choices
@@ -334,10 +373,10 @@ fn decided_rows(choices: [Choice], run: Run) -> Int {
   choices[run.from..run.to].sum(choice => if choice.low == choice.high { choice.low } else { 0 })
 }
 
-// Every number of rows that a run of sections could have. Those with one step make a single term.
-fn totals_of(choices: [Choice], run: Run) -> Totals {
+// Every number of rows that the sections could have in all. Those with one step make a single term.
+fn totals_of(choices: [Choice]) -> Totals {
   var totals = Totals.new()
-  for step, alike in choices[run.from..run.to].group_by(choice => choice.step) {
+  for step, alike in choices.group_by(choice => choice.step) {
     totals.add(alike.sum(choice => choice.low), alike.sum(choice => choice.high), step)
   }
 

@@ -106,6 +106,18 @@ test "three pieces with five overlapping seams aren't too much to search" {
     == [40, 4, 24, 24, 30, 36, 36, 4, 24, 28, 26, 40, 40, 4, 24, 24, 30, 36]
 }
 
+test "the bands of an inner seam don't change the sections around them, however many they are" {
+  count = each(1, 10, 40)
+  bands = List.filled(count, wish(240))
+  wishes = [wish(400, 4)].list() + bands + [wish(760, 4), wish(400, 4)] + bands + [wish(760, 6)]
+  front = count + 2
+  back_bands = (1, 1 + count)
+  front_bands = (front + 1, front + 1 + count)
+  inner = each(join(back_bands, front_bands), join(front_bands, back_bands))
+  rows = settle(wishes, [join((0, front), (front, 2 * front)), inner])
+  expect rows == ([40].list() + List.filled(count, 24) + [72]).repeat(2)
+}
+
 type Tenths = Int where 1 <= it <= 200
 type Pairs = Int where 1 <= it <= 3
 type Place = Int where 0 <= it <= 3
@@ -199,11 +211,10 @@ test "strips that are sewn side by side are refused only if no length suits them
 
 type Tall = Int where 3 <= it <= 6
 type Length = Int where 8 <= it <= 80
-type Third = Int where 0 <= it <= 2
 
-// Two pieces that are sewn together along all of their three sections, and again along some. The
-// sections with a height are in whole repeats.
-data Overlap { lengths: [Length; 3], heights: [Tall?; 6], from: [Third; 2], to: [Third; 2] }
+// Two pieces that are sewn together along all of their four sections, and twice more along some.
+// The sections with a height are in whole repeats.
+data Overlap { lengths: [Length; 4], heights: [Tall?; 8], inner: [[Place; 4]; 2] }
 
 fn Overlap.repeat(self, section: Int) -> Size {
   height = @heights[section] else 2
@@ -211,67 +222,78 @@ fn Overlap.repeat(self, section: Int) -> Size {
 }
 
 fn Overlap.wishes(self) -> List<Wish> {
-  List.filled_by(6, section => wish(10 * @lengths[section % 3], @repeat(section)))
+  List.filled_by(8, section => wish(10 * @lengths[section % 4], @repeat(section)))
 }
 
 fn Overlap.joins(self) -> List<Join> {
-  inner = join(run_between(@from[0], @to[0]), run_between(@from[1], @to[1]))
-  across = Run { from: inner.other.from + 3, to: inner.other.to + 3 }
-  [join((0, 3), (3, 6)), Join { ..inner, other: across }]
+  [join((0, 4), (4, 8))].list() + @inner.map(at => {
+    (from, to) = run_between(at[2], at[3])
+    join(run_between(at[0], at[1]), (from + 4, to + 4))
+  })
 }
 
 // Whether NOTES.md has `one` give way before `other`.
 fn Overlap.gives_way_first(self, one: Int, other: Int) -> Bool {
   if @repeat(one) != @repeat(other) { return @repeat(one) < @repeat(other) }
-  if @lengths[one % 3] != @lengths[other % 3] { return @lengths[one % 3] > @lengths[other % 3] }
+  if @lengths[one % 4] != @lengths[other % 4] { return @lengths[one % 4] > @lengths[other % 4] }
   one > other
 }
 
-// A slow model, which tries every count of every section. Those that give way first change fastest.
+// Every way to give each of the sections a count that's allowed.
+fn all_counts(sections: [Wish], reach: Int) -> List<List<Size>> {
+  section = sections.last() else return [[]]
+  options = List
+    .filled_by(100, rows => Size(rows))
+    .filter(rows => section.counts.has(rows) and is_allowed(section, rows))
+    .filter(rows => (rows - section.nearest()).abs() <= reach)
+  all_counts(sections[..sections.size - 1], reach)
+    .flat_map(below => options.map(rows => below + [rows]))
+}
+
+// A slow model. Of all the counts that make the seams even, it picks those that are nearest for the
+// section that gives way last, then for the one before it, and so on.
 fn Overlap.by_trying(self) -> List<Size>? {
   wishes = @wishes()
-  reach = wishes.map(section => section.counts.step).max() else panic("there are six")
-  options = wishes.map(
-    section => List
-      .filled_by(100, rows => Size(rows))
-      .filter(rows => section.counts.has(rows) and is_allowed(section, rows))
-      .filter(rows => (rows - section.nearest()).abs() <= reach)
-      .sorted_by(rows => ((rows * millionths - (section.target else 0)).abs(), -rows))
-  )
-
-  var order = List.filled_by(6, section => section), rows: List<Size> = List.filled(6, 0)
-  order.sort_with((one, other) => @gives_way_first(one, other))
   joins = @joins()
-  var code = 0
-  loop {
-    var rest = code
-    for section in order {
-      rows[section] = options[section][rest % options[section].size]
-      rest /= options[section].size
-    }
+  reach = wishes.map(section => section.counts.step).max() else panic("there are eight")
+  fronts = all_counts(wishes[4..], reach)
+    .group_by(rows => joins.map(each => rows[each.other.from - 4..each.other.to - 4].sum()))
+  answers = all_counts(wishes[..4], reach).flat_map(back => {
+    matching = fronts.get(joins.map(each => back[each.one.from..each.one.to].sum())) else return []
+    matching.map(front => back + front)
+  })
 
-    if rest > 0 { return none }
-    if joins.all(each => is_even(each, rows)) { return rows }
-    code += 1
-  }
+  var order = List.filled_by(8, section => section)
+  order.sort_with((one, other) => @gives_way_first(other, one))
+  answers.min_by(rows => order.map(at => ((rows[at] - @lengths[at % 4]).abs(), -rows[at])))
+}
+
+fn Overlap.settled(self, patience: Size = max_dead_ends) -> List<Size>? {
+  settle(@wishes(), @joins(), patience) catch _ { none }
 }
 
 test "sections give way in the order of the notes, however the seams overlap" (drawn: Overlap) {
-  // Seams that lie inside others are the likeliest to go wrong, so each place for one is tried too.
-  inner = each(0..3)
-  for overlap in [drawn, Overlap { ..drawn, from: [inner; 2], to: [inner; 2] }] {
-    rows: List<Size>? = settle(overlap.wishes(), overlap.joins()) catch _ { none }
-    expect rows == overlap.by_trying()
+  // Level seams that lie inside the long one, or cross each other there, meet the most dead ends.
+  level: [Place; 4] = each([0, 1, 0, 1], [1, 1, 1, 1], [1, 3, 1, 3])
+  for overlap in [drawn, Overlap { ..drawn, inner: [level, [1, 2, 1, 2]] }] {
+    expected = overlap.by_trying()
+    expect overlap.settled() == expected
+
+    // A search that gives up refuses, and never lets the wrong section give way.
+    for patience in 0..8 {
+      hurried = overlap.settled(patience)
+      expect hurried is none or hurried == expected
+    }
   }
 }
 
-test "a search that gives up refuses, and never lets the wrong section give way" {
-  wishes = [wish(400, 4), wish(120), wish(760, 4), wish(400, 4), wish(120), wish(760, 6)]
-  joins = [join((0, 3), (3, 6)), join((1, 2), (4, 5))]
-  outcomes = List.filled_by(50, patience => {
-    rows: List<Size>? = settle(wishes, joins, Size(patience)) catch _ { none }
-    rows
-  })
+test "a search gives up even with an answer, if it can't tell that the right sections gave way" {
+  overlap = Overlap {
+    lengths: [8, 14, 8, 32],
+    heights: [none, 4, none, 4, none, 4, none, 5],
+    inner: [[0, 1, 0, 1], [1, 2, 1, 2]],
+  }
 
-  expect Set.of(outcomes) == Set.of<List<Size>?>([none, [40, 12, 72, 40, 12, 72]])
+  expect Set.of(List.filled_by(50, patience => overlap.settled(patience)))
+    == Set.of([none, overlap.by_trying()])
 }
