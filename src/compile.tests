@@ -278,3 +278,18 @@ test "the longest section gives way, though another seam lies inside its own" {
   expect compile(design, Gauge { stitches: 2, rows: 4 }).map(piece => piece.row_counts)
     == [[40, 12, 72], [40, 12, 72]]
 }
+
+test "a plain section gives way before whole repeats, even of a motif of two rows" {
+  design = read_design(
+    "motif garter\n k\n p\n" + """
+      piece back
+        hem: 3.7 cm long, 30 cm wide
+        body: 17.1 cm long, in garter, whole repeats
+      piece front
+        all: 20.8 cm long, 30 cm wide, in garter, whole repeats
+      sew back hem..body to front all
+      """
+  )
+  expect compile(design, Gauge { stitches: 2, rows: 3 }).map(piece => piece.row_counts)
+    == [[10, 52], [62]]
+}
