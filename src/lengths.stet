@@ -143,6 +143,7 @@ fn wish_for(section: Section, width: Width, per_cm: PerCm) -> Wish {
   Wish {
     counts: Counts { least: lead_rows(width) + step, step },
     target: ideal(stretch.length, per_cm),
+    has_whole_repeats: stretch.has_whole_repeats,
   }
 }
 

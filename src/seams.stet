@@ -8,7 +8,7 @@ import ./totals { Totals, can_agree }
 
 // The row counts that suit a section, and the length that it should be near. A section with no
 // target has exactly the least count.
-pub data Wish { counts: Counts, target: Ideal? }
+pub data Wish { counts: Counts, target: Ideal?, has_whole_repeats: Bool = false }
 
 // The sections from `from` up to `to`.
 pub data Run { from: Size, to: Size } where from < to

@@ -209,7 +209,7 @@ test "strips that are sewn side by side are refused only if no length suits them
   }
 }
 
-type Tall = Int where 3 <= it <= 6
+type Tall = Int where 1 <= it <= 6
 type Length = Int where 8 <= it <= 80
 
 // Two pieces that are sewn together along all of their four sections, and twice more along some.
@@ -222,7 +222,10 @@ fn Overlap.repeat(self, section: Int) -> Size {
 }
 
 fn Overlap.wishes(self) -> List<Wish> {
-  List.filled_by(8, section => wish(10 * @lengths[section % 4], @repeat(section)))
+  List.filled_by(8, section => Wish {
+    ..wish(10 * @lengths[section % 4], @repeat(section)),
+    has_whole_repeats: @heights[section] is not none,
+  })
 }
 
 fn Overlap.joins(self) -> List<Join> {
@@ -234,6 +237,7 @@ fn Overlap.joins(self) -> List<Join> {
 
 // Whether NOTES.md has `one` give way before `other`.
 fn Overlap.gives_way_first(self, one: Int, other: Int) -> Bool {
+  if (@heights[one] is none) != (@heights[other] is none) { return @heights[one] is none }
   if @repeat(one) != @repeat(other) { return @repeat(one) < @repeat(other) }
   if @lengths[one % 4] != @lengths[other % 4] { return @lengths[one % 4] > @lengths[other % 4] }
   one > other
