@@ -32,7 +32,7 @@ None.
 - Shaping is on right-side rows if there are enough, and otherwise on any rows. If it's steeper than a stitch per row, it's bound off at the start of rows, or cast on at their end. A step of a single stitch is worked as a decrease.
 - A cable, or a yarn over with its decrease and what lies between, is worked whole or not at all. At an edge its columns are knitted, or purled where the chart has purls. It's worked plain like that too in a row where its m1 or m1p would stand right beside an edge's increase, though not for a yarn over.
 - Cables, sk2p and s2kp are refused in a motif's row that would come up on the wrong side.
-- To even out a seam, plain sections give way before those with whole repeats, and taller repeats keep their count before shorter ones. Among like repeats the longest section gives way first, and of two like sections the later in the file. That holds however the seams overlap. Besides README.md's limit, none moves from its nearest count by more than the tallest repeat in the seams that it's linked to, plus the two rows of a change of count. A repeat with an odd number of rows counts double.
+- To even out a seam, plain sections give way before those with whole repeats, even of one or two rows, and taller repeats keep their count before shorter ones. Among like repeats the longest section gives way first, and of two like sections the later in the file. That holds however the seams overlap. Besides README.md's limit, none moves from its nearest count by more than the tallest repeat in the seams that it's linked to, plus the two rows of a change of count. A repeat with an odd number of rows counts double.
 - A neck has to lie within the piece's last motif, panel and width, and leave each shoulder two stitches. If it was asked to fit there, and only rounding or a seam prevents that, it's made shallower, up to README.md's limit. A seam is evened without regard to any neck.
 - Rows are numbered through a whole piece, but a repeat only refers to rows of its own section. It starts on the right side, and stands for at least four rows.
 

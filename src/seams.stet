@@ -76,9 +76,7 @@ pub fn settle(wishes: [Wish], joins: [Join], patience: Size = max_dead_ends) -> 
       choices[section] = wishes[section].within(reach)
     }
 
-    order = group.sections.sorted_by(
-      section => (-wishes[section].counts.step, wishes[section].target else 0)
-    )
+    order = group.sections.sorted_by(section => wishes[section].turn())
     var search = Search {
       wishes,
       joins: group.joins,
@@ -135,6 +133,9 @@ fn Choice.by_nearness(self, wish: Wish) -> List<Size> {
   counts = List.filled_by((@high - @low) / @step + 1, index => Size(@low + index * @step))
   counts.sorted_by(rows => ((rows * millionths - target).abs(), -rows))
 }
+
+// Sections get their counts in this order, so the last is the first to give way.
+fn Wish.turn(self) -> (Int, Bool, Ideal) { (-@counts.step, not @has_whole_repeats, @target else 0) }
 
 fn Wish.nearest(self) -> Size { @counts.nearest(@target else 0) }
 
