@@ -59,7 +59,7 @@ None.
 - `m1 twice` is printed where charts ask for it, also where two meet, and where a piece widens from nothing.
 - Two edges that are sewn together but given different lengths are refused, since either length could be the mistake. "Equal lengths" means equal numbers of rows, even if one edge slopes more than the other. Bound-off edges, such as shoulders, aren't matched.
 - Whole repeats that a change of count keeps from matching are refused too, as when both edges are in one four-row motif and only one starts with the two rows that change the count.
-- Where two sewn edges share some of their sections, but not all, the search may refuse a design that has an answer. It gives up after 20,000 dead ends, even if it has an answer by then, unless it knows that the right sections gave way.
+- Where two sewn edges share some of their sections, but not all, the search may refuse a design that has an answer, but only a tangle that's too large to search. It gives up after 20,000 dead ends, which include those met in making sure that the right sections give way.
 - A seam that names the same edge twice means that piece's own two edges, as on a sleeve, even with `make 2`. A front and a back have to be two pieces.
 - Every piece is knitted flat, from the bottom up, and shaped alike at both edges. So there's no knitting in the round, and a cardigan's front can't be described.
 - A motif keeps its count from row to row. Lace that changes it on purpose is refused, because it can't be told from a typing mistake.

@@ -149,10 +149,10 @@ These are only tested:
 - Everything that's printed. That includes the words and numbers in each row and repeat, the measurements, the note that says where a panel lies, and that each "Change to" line names the right color and stands above the right row.
 - The tables of stitches, which the proofs trust: the loops that each uses and makes, what it becomes on the wrong side, its plain stand-in and its words in the key. The tests check every entry.
 - That colors never change a stitch, a count or a measurement. They're worked out last, and the proofs above hold with any colors.
-- Which section gives way in a seam, that it moves no further than the tallest repeat, and that a section in no seam gets exactly its nearest number of rows.
+- Which section gives way in a seam, however the seams overlap, that it moves no further than the tallest repeat, and that a section in no seam gets exactly its nearest number of rows.
 - A neck's width, place and slope, and that it gets exactly its nearest number of rows where there's room.
 - That a change of count is made by a knit row and a purl row, at the start of its section.
-- That a sound design is accepted. The search for even seams can miss an answer where two sewn edges share some of their sections, but not all.
+- That a sound design is accepted. The search for even seams gives up on a tangle that's too large, and refuses it even if it has an answer. That takes sewn edges that share some of their sections, but not all.
 - That the program never stops with an internal error.
 
-A simulated knitter follows the printed patterns of generated garments, and checks each count, each seam, the measurements and every stitch of the motif. It checks the counts and measurements of tiny, pointed and steep pieces too. In pieces with panels, it finds the panel from the printed note, and checks the counts and every stitch as grounds, panels, widths and necks change. It knits the garments and the pieces with panels in stripes too, checks each row's color, and compares the stitches and measurements with those of the same design without colors.
+A simulated knitter follows the printed patterns of generated garments, and checks each count, each seam, the measurements and every stitch of the motif. It checks the counts and measurements of tiny, pointed and steep pieces too. In pieces with panels, it finds the panel from the printed note, and checks the counts and every stitch as grounds, panels, widths and necks change. It knits the garments and the pieces with panels in stripes too, checks each row's color and every "Change to" line that the repeats lead it to, and compares the stitches and measurements with those of the same design without colors.

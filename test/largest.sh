@@ -1,5 +1,6 @@
 #!/bin/sh
-# Runs the built program, $PROGRAM, on the widest and longest section at the finest gauge.
+# Runs the built program, $PROGRAM, on the widest and longest section at the finest gauge, and on
+# many seams.
 set -eu
 
 cat > huge.knit <<'END'
@@ -40,3 +41,23 @@ for case in '1 10000' '4 2500' '10000 1'; do
   [ "$(grep -c '^  Change to' out)" = "$2" ]
   grep -qxF 'Bind off all 3172 sts, each shoulder with its own ball.' out
 done
+
+# A thousand seams lie inside one long one, and the longest sections still give way.
+piece() {
+  echo "piece $1"
+  echo '  hem: 10 cm long, 5 cm wide, in four, whole repeats'
+  printf '  band%s: 3 cm long\n' $(seq 1000)
+  echo "  body: 19 cm long, in $2, whole repeats"
+}
+
+{
+  printf 'motif four\n k\n k\n p\n p\nmotif three\n k\n k\n p\n'
+  piece back four
+  piece front three
+  echo 'sew back hem..body to front hem..body'
+  for band in $(seq 1000); do echo "sew back band$band to front band$band"; done
+} > nested.knit
+
+"$PROGRAM" nested.knit --stitches 2 --rows 4 > out
+[ "$(grep -c '^hem: 40 rows' out)" = 2 ]
+[ "$(grep -c '^body: 72 rows' out)" = 2 ]
