@@ -97,6 +97,8 @@ fn knit_piece(piece: Piece, widths: [Width], row_counts: [Size], neck: Neckline?
   for at, section in piece.sections {
     // Each section gets exactly its planned rows, which is what makes the seams even in the fabric.
     invariant fabric.rows.size == row_counts[..at].sum()
+
+    // Once a neck has opened it stays open, since no change of count comes after it.
     invariant if neck is some(neckline) { is_open_from(neckline.rows_below, fabric.rows) }
     invariant every index in 0..at {
       is_knitted(fabric.rows, index, piece.sections[index], widths, row_counts)

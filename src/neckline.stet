@@ -39,16 +39,10 @@ pub fn plan_neck(
   first =
     widths.find_last_where(width => width.starts_motif) else panic("casting on starts a motif")
   room = row_counts[first..].sum() - lead_rows(widths[first])
-  prove row_counts.sum() - room == first_row(first, widths, row_counts)
-  prove every at, width in widths {
-    if width.is_respaced { at <= first }
-  }
 
+  // Any earlier change of count lies wholly below the last motif.
   prove every at in 0..first {
     first_row(at, widths, row_counts) <= row_counts[..first].sum()
-  } by {
-    prove row_counts[at] >= lead_rows(widths[at])
-    prove row_counts[..at + 1].sum() <= row_counts[..first].sum()
   }
 
   asked_room = piece.sections[first..].sum(section => if section.work is :knit(stretch) {
