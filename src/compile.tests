@@ -1,5 +1,5 @@
-import ./gauge { Number, PerCm }
 import ./read_design { read_design }
+import ./testing/helpers { swatch_gauge, verdict }
 
 // Compiles at 1 stitch and 2 rows per cm.
 fn pieces_of(source: Str) -> List<Knitted> {
@@ -135,11 +135,6 @@ test "a neck as deep as the last motif starts after the rows that change the cou
   expect shoulders("8 cm wide, 3 cm deep\n yoke: 3 cm long, 22 cm wide").size == 4
 }
 
-fn refusal(source: Str) -> Text {
-  _ = pieces_of(source) catch problem { return problem.message }
-  "accepted"
-}
-
 test "a neck that's too deep is told what begins or ends below it" {
   body = "motif purls\n p\npiece a\n body: 5 cm long, 20 cm wide, panel purls purls"
   for (parts, reason) in [
@@ -151,12 +146,13 @@ test "a neck that's too deep is told what begins or ends below it" {
     ("no panel, in purls", "motif or width begins and its last panel ends"),
     ("panel purls, 22 cm wide", "motif or width begins and its last panel begins"),
   ] {
-    expect refusal("{body}\n yoke: 2 cm long, {parts}\n neck: 8 cm wide, 3 cm deep")
-      == "the neck of a can't reach below yoke, where its last {reason}"
+    expect verdict(
+      () => pieces_of("{body}\n yoke: 2 cm long, {parts}\n neck: 8 cm wide, 3 cm deep")
+    ) == "6: the neck of a can't reach below yoke, where its last {reason}"
   }
 
-  expect refusal("{body}\n neck: 8 cm wide, 6 cm deep")
-    == "the neck of a can't reach below body, where its last motif or width begins"
+  expect verdict(() => pieces_of("{body}\n neck: 8 cm wide, 6 cm deep"))
+    == "5: the neck of a can't reach below body, where its last motif or width begins"
 }
 
 // The back is 20 rows of whole repeats. It's sewn to the front, which would have 24.
@@ -173,19 +169,19 @@ test "a seam may take two rows from a neck, and no more" {
 
 type Height = Int where 1 <= it <= 30
 type Depth = Int where 1 <= it <= 20
-type Tenths = Int where 5 <= it <= 100
+type RowsPer10Cm = Int where 5 <= it <= 100
 
 test "a neck that was asked to fit is refused only for losing over two rows, and told what fits" (
   height: Height,
   depth: Depth,
-  tenths: Tenths,
+  rows_per_10_cm: RowsPer10Cm,
   is_respaced: Bool,
 ) {
-  gauge = Gauge { stitches: 1, rows: PerCm(Number.units(tenths * 100)) }
+  gauge = swatch_gauge(cm: 10, stitches: 10, rows: rows_per_10_cm)
   front = "motif tall\n{" k\n".repeat(height)}piece a\n body: 5 cm long, 20 cm wide\n"
     + " yoke: {depth} cm long, {if is_respaced { 22 } else { 20 }} cm wide, in tall, whole repeats\n"
   room = compile(read_design(front), gauge)[0].row_counts[1] - if is_respaced { 2 } else { 0 }
-  nearest = max((depth * tenths + 10) / 20 * 2, 2)
+  nearest = max((depth * rows_per_10_cm + 10) / 20 * 2, 2)
   pieces = compile(read_design("{front} neck: 8 cm wide, {depth} cm deep"), gauge) catch problem {
     expect nearest > room + 2
     (_, some(advice)) = problem.message.cut_text(", so ") else panic("a depth is named")

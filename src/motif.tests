@@ -1,4 +1,4 @@
-fn row_of(stitches: [Stitch]) -> MotifRow { MotifRow.of(stitches) else panic("it's balanced") }
+import ./testing/helpers { row_of }
 
 fn lace() -> MotifRow { row_of([:k, :yo, :ssk, :p, :k2tog, :yo]) }
 

@@ -1,6 +1,4 @@
-fn motif_of(chart: [Stitch], plus: Size = 0) -> Motif {
-  Motif { name: "test", rows: [MotifRow.of(chart) else panic("it's balanced")], plus }
-}
+import ./testing/helpers { motif_of }
 
 fn worked(
   ground: Motif,

@@ -1,9 +1,9 @@
 // Prints the patterns of generated garments, has the knitter knit them, and looks at the fabric.
 import ./compile { compile }
-import ./gauge { Number, PerCm }
-import ./knitter { Note, Work, exact, knit, known, loops, made, number, used }
+import ./testing/knitter { Note, Work, exact, knit, known, loops, made, number, used }
 import ./read_design { read_design }
 import ./source { Problem }
+import ./testing/helpers { swatch_gauge }
 
 // Each row of a chart is one repeat, as seen from the right side.
 table Chart | plus: Int | rows: Str {
@@ -21,16 +21,16 @@ test "the charts have every stitch between them" {
   expect Stitch.all.all(stitch => stitches.has(stitch.name))
 }
 
-type Tenths = Int where 10 <= it <= 40
+type Per10Cm = Int where 10 <= it <= 40
 type Wide = Int where 20 <= it <= 40
 type Taper = Int where -8 <= it <= 20
 type Long = Int where 2 <= it <= 12
 type Small = Int where 0 <= it <= 4
 
-// Widths are in cm, and the gauge is in tenths per cm.
+// Widths are in cm, and the gauge is counted over 10 cm.
 data Garment {
-  stitches: Tenths,
-  rows: Tenths,
+  stitches: Per10Cm,
+  rows: Per10Cm,
   chart: Chart,
   width: Wide,
   body_taper: Taper,
@@ -76,11 +76,7 @@ fn Garment.is_too_short_to_sew(self) -> Bool {
 // One that's too short to sew has to be refused, and is then printed without whole repeats.
 fn Garment.printed(self, style: Style, dyes: [Dye] = []) -> Text {
   design = read_design(dyed(@source(), dyes))
-  gauge = Gauge {
-    stitches: PerCm(Number.units(@stitches * 100)),
-    rows: PerCm(Number.units(@rows * 100)),
-  }
-
+  gauge = swatch_gauge(cm: 10, stitches: @stitches, rows: @rows)
   if @is_too_short_to_sew() {
     expect compile(design, gauge) fails Problem { line: 17, .. }
     return Garment { ..self, has_whole_repeats: false }.printed(style, dyes)
@@ -132,8 +128,9 @@ test "sewn edges have the same number of rows, and are near their length" (garme
   expect (side * 100 - (garment.body_length * 10 + 25) * garment.rows).abs() <= 600
 }
 
-fn centimeters(count: Int, tenths: Int) -> Text {
-  millimeters = (count * 200 + tenths) / (2 * tenths)
+// What `count` stitches or rows measure, if a swatch of `swatch_cm` has `in_swatch` of them.
+fn centimeters(count: Int, in_swatch: Int, swatch_cm: Int = 10) -> Text {
+  millimeters = (count * swatch_cm * 20 + in_swatch) / (2 * in_swatch)
   "{millimeters / 10}.{millimeters % 10}"
 }
 
@@ -289,6 +286,7 @@ test "the motif stays in its columns, however the edges and the neck move" (garm
   }
 }
 
+type Per20Cm = Int where 10 <= it <= 40
 type Few = Int where 1 <= it <= 9
 type Reach = Int where 0 <= it <= 30
 
@@ -296,7 +294,7 @@ data Band { length: Few, extra_width: Small?, end_width: Reach?, chart: Chart?, 
 
 // A piece that no designer would draw. It may be a few stitches wide, come to a point, or flare out
 // within two rows.
-data Oddity { stitches: Tenths, rows: Tenths, width: Few, bands: [Band; 3], neck: (Few, Few)? }
+data Oddity { stitches: Per20Cm, rows: Per20Cm, width: Few, bands: [Band; 3], neck: (Few, Few)? }
 
 fn all_motifs() -> Text {
   Chart.all
@@ -337,11 +335,7 @@ const refusals: List<Text> = [
 
 test "an odd piece is refused for a reason, or can be knitted as it's measured" (odd: Oddity) {
   design = read_design(odd.source())
-  gauge = Gauge {
-    stitches: PerCm(Number.units(odd.stitches * 50)),
-    rows: PerCm(Number.units(odd.rows * 50)),
-  }
-
+  gauge = swatch_gauge(cm: 20, stitches: odd.stitches, rows: odd.rows)
   pieces = compile(design, gauge) catch problem {
     expect refusals.any(reason => problem.message.contains(reason))
     return
@@ -359,17 +353,17 @@ test "an odd piece is refused for a reason, or can be knitted as it's measured" 
     line = table_rows.first_where(words => words.first() == name) else panic("it's in the table")
     numbers = line.filter(word => word[0].is_digit() and not word.ends_with(")"))
     done += rows
-    expect numbers[0] == centimeters(2 * rows, odd.rows)
+    expect numbers[0] == centimeters(rows, odd.rows, swatch_cm: 20)
     if piece.rows[done - 1].size == 1 {
       expect numbers[numbers.size - 1]
-        == centimeters(2 * (count_after(piece, done) - 2), odd.stitches)
+        == centimeters(count_after(piece, done) - 2, odd.stitches, swatch_cm: 20)
     }
   }
 
   expect done == piece.rows.size
 }
 
-type Coarse = Int where 10 <= it <= 20
+type CoarsePer10Cm = Int where 10 <= it <= 20
 type Short = Int where 0 <= it <= 6
 type Change = end_panel | one(Chart) | three(Chart, Chart, Chart)
 
@@ -378,7 +372,7 @@ data Tier { length: Short, extra_width: Small?, end_width: Reach?, ground: Chart
 
 // A back and a front that start with a panel, and may change it, its ground or their width.
 data Aran {
-  stitches: Coarse,
+  stitches: CoarsePer10Cm,
   width: Wide,
   ground: Chart,
   panel: (Chart, Chart),
@@ -449,13 +443,14 @@ fn Asked.is_suited_by(self, count: Int) -> Bool {
 }
 
 // The stitches between the edges at the section's bottom, where `live` were left by the one below.
-fn Asked.count(self, below: Asked, live: Int, tenths: Int) -> Int {
+fn Asked.count(self, below: Asked, live: Int, per_10_cm: Int) -> Int {
   is_unchanged = @panel == below.panel and (not @panel.is_empty() or @ground == below.ground)
   allowed = if @panel.is_empty() { max(5 * width_of(@ground), 10) } else { 10 }
-  is_near = not @is_given or (live * 10 - @cm * tenths).abs() <= allowed
+  is_near = not @is_given or (live * 10 - @cm * per_10_cm).abs() <= allowed
   if not @is_new and is_near and (is_unchanged or @is_suited_by(live)) { return live }
   counts = List.filled_by(200, count => count).filter(count => @is_suited_by(count))
-  counts.min_by(count => ((count * 10 - @cm * tenths).abs(), -count)) else panic("some count suits")
+  counts.min_by(count => ((count * 10 - @cm * per_10_cm).abs(), -count))
+    else panic("some count suits")
 }
 
 fn Asked.laid(self, ground_done: Int, panel_done: Int) -> List<Laid> {
@@ -474,7 +469,7 @@ fn Asked.laid(self, ground_done: Int, panel_done: Int) -> List<Laid> {
 
 // Prints as many of the sections as are accepted, and the front too if its neck is.
 fn Aran.printed(self, style: Style, dyes: [Dye] = []) -> Text? {
-  gauge = Gauge { stitches: PerCm(Number.units(@stitches * 100)), rows: 2 }
+  gauge = swatch_gauge(cm: 10, stitches: @stitches, rows: 20)
   (across, down, flat) = @neck
   front =
     "piece front, like back\n neck: {across} cm wide, {down} cm deep, {min(flat, across)} cm flat"

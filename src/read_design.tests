@@ -1,9 +1,5 @@
 import ./design { Seam, SewnEdge, Work }
-
-fn complaint(text: Str, size: Str? = none) -> Text {
-  _ = read_design(text, size) catch problem { return "{problem.line}: {problem.message}" }
-  "accepted"
-}
+import ./testing/helpers { design_verdict }
 
 test "a piece is read section by section, and a motif carries on upward" {
   design = read_design("""
@@ -28,29 +24,31 @@ test "a piece is read section by section, and a motif carries on upward" {
 }
 
 test "mistakes in the headings are named" {
-  expect complaint("") == "1: the design has no pieces"
-  expect complaint("hem: 4 cm long").starts_with("1: expected title, ")
-  expect complaint("title A\ntitle B") == "2: there's already a title"
-  expect complaint("title") == `1: expected more after "title"`
-  expect complaint("title A\n B").starts_with("2: only the rows of a motif")
-  expect complaint("motif a\n k\nmotif a\n p") == "3: there's already a motif named a"
-  expect complaint("piece a") == "1: this piece needs sections, indented below it"
-  expect complaint("piece a b") == `1: expected "piece" and a name of one word`
-  expect complaint("piece a, make 0").starts_with(`1: can't read "make 0"`)
-  expect complaint("piece a\n b: 1 cm long\npiece a\n b: 1 cm long")
+  expect design_verdict("") == "1: the design has no pieces"
+  expect design_verdict("hem: 4 cm long").starts_with("1: expected title, ")
+  expect design_verdict("title A\ntitle B") == "2: there's already a title"
+  expect design_verdict("title") == `1: expected more after "title"`
+  expect design_verdict("title A\n B").starts_with("2: only the rows of a motif")
+  expect design_verdict("motif a\n k\nmotif a\n p") == "3: there's already a motif named a"
+  expect design_verdict("piece a") == "1: this piece needs sections, indented below it"
+  expect design_verdict("piece a b") == `1: expected "piece" and a name of one word`
+  expect design_verdict("piece a, make 0").starts_with(`1: can't read "make 0"`)
+  expect design_verdict("piece a\n b: 1 cm long\npiece a\n b: 1 cm long")
     == "3: there's already a piece named a"
 }
 
 test "mistakes in a section are named" {
-  expect complaint("piece a\n 4 cm long").starts_with("2: expected a name of one word and a colon")
-  expect complaint("piece a\n b: 4 in long").starts_with(`2: can't read "4 in long"`)
-  expect complaint("piece a\n b: 4 cm wide").starts_with("2: this section needs a length")
-  expect complaint("piece a\n b: 4 cm long, 5 cm long") == "2: the length is given twice"
-  expect complaint("piece a\n b: 4 cm long, in lace") == "2: there's no motif named lace"
-  expect complaint("piece a\n b: 0 cm long") == "2: 0 cm is too little to knit"
-  expect complaint("piece a\n b: {each("-1", "1001", "1.2345", "x")} cm long")
+  expect design_verdict("piece a\n 4 cm long")
+    .starts_with("2: expected a name of one word and a colon")
+  expect design_verdict("piece a\n b: 4 in long").starts_with(`2: can't read "4 in long"`)
+  expect design_verdict("piece a\n b: 4 cm wide").starts_with("2: this section needs a length")
+  expect design_verdict("piece a\n b: 4 cm long, 5 cm long") == "2: the length is given twice"
+  expect design_verdict("piece a\n b: 4 cm long, in lace") == "2: there's no motif named lace"
+  expect design_verdict("piece a\n b: 0 cm long") == "2: 0 cm is too little to knit"
+  expect design_verdict("piece a\n b: {each("-1", "1001", "1.2345", "x")} cm long")
     .starts_with("2: expected 0 to 1000 cm")
-  expect complaint("piece a\n b: 1 cm long\n b: 1 cm long") == "3: a already has a section named b"
+  expect design_verdict("piece a\n b: 1 cm long\n b: 1 cm long")
+    == "3: a already has a section named b"
 }
 
 test "a panel carries on upward, until another is named or it's ended" {
@@ -76,10 +74,10 @@ test "a panel carries on upward, until another is named or it's ended" {
 
 test "mistakes in a panel are named" {
   section = "piece a\n b: 4 cm long"
-  expect complaint("{section}, panel stockinette rope") == "2: there's no motif named rope"
-  expect complaint("{section}, panel").starts_with("2: a panel needs its motifs")
+  expect design_verdict("{section}, panel stockinette rope") == "2: there's no motif named rope"
+  expect design_verdict("{section}, panel").starts_with("2: a panel needs its motifs")
   parts = ["panel stockinette", "no panel"]
-  expect complaint("{section}, {each(parts)}, {each(parts)}") == "2: the panel is given twice"
+  expect design_verdict("{section}, {each(parts)}, {each(parts)}") == "2: the panel is given twice"
 }
 
 test "a section has the color or the stripes that it gives" {
@@ -96,29 +94,32 @@ test "a section has the color or the stripes that it gives" {
 
 test "mistakes in a color are named" {
   section = "piece a\n b: 4 cm long"
-  expect complaint("{section}, {each("color", "color light blue", "color cm wide", "color # fff")}")
-    == `2: expected one word for the color, as in "color navy"`
-  expect complaint("{section}, {each("color 4ply", "stripes 4ply 2 a 2", "stripes a 2 4ply 2")}")
-    == `2: expected a color, which can't begin with a digit, but found "4ply"`
+  expect design_verdict(
+    "{section}, {each("color", "color light blue", "color cm wide", "color # fff")}"
+  ) == `2: expected one word for the color, as in "color navy"`
+  expect design_verdict(
+    "{section}, {each("color 4ply", "stripes 4ply 2 a 2", "stripes a 2 4ply 2")}"
+  ) == `2: expected a color, which can't begin with a digit, but found "4ply"`
   parts = ["color navy", "stripes navy 4 white 2"]
-  expect complaint("{section}, {each(parts)}, {each(parts)}") == "2: the color is given twice"
-  expect complaint("{section}\n c: bind off 1 cm, {each(parts)}")
+  expect design_verdict("{section}, {each(parts)}, {each(parts)}") == "2: the color is given twice"
+  expect design_verdict("{section}\n c: bind off 1 cm, {each(parts)}")
     .starts_with(`3: can't read "bind off 1 cm"`)
 }
 
 test "a # that begins a word in the middle of a line is no comment" {
-  expect complaint("piece a\n b: 4 cm long, color drops #7, to 20 cm wide")
+  expect design_verdict("piece a\n b: 4 cm long, color drops #7, to 20 cm wide")
     == `2: expected one word for the color, as in "color navy"`
-  expect complaint("motif rib\n k2 p2 #rib").starts_with(`2: "#rib" isn't a stitch`)
+  expect design_verdict("motif rib\n k2 p2 #rib").starts_with(`2: "#rib" isn't a stitch`)
 }
 
 test "mistakes in stripes are named" {
   stripes = "sizes S L\npiece a\n b: 4 cm long, stripes"
-  expect complaint("{stripes} {each("", "navy 4")}", "S").starts_with("3: stripes need two or more")
-  expect complaint("{stripes} navy 4 white 2 red", "S")
+  expect design_verdict("{stripes} {each("", "navy 4")}", "S")
+    .starts_with("3: stripes need two or more")
+  expect design_verdict("{stripes} navy 4 white 2 red", "S")
     == "3: the stripe of red needs its number of rows"
   rows = each("0", "10001", "-1", "+4", "1.5", "10,000", "4/6", "red", "99999999999999999999")
-  expect complaint("{stripes} navy 4 white {rows}", "S")
+  expect design_verdict("{stripes} navy 4 white {rows}", "S")
     == "3: expected a whole number of rows from 1 to 10000, but found \"{rows}\""
 }
 
@@ -140,24 +141,25 @@ test "a seam joins runs of sections that are equally long" {
       other: SewnEdge { piece: 1, from: 0, to: 1 },
     },
   ]
-  expect complaint("{two_pieces}sew back hem..underarm to front body")
+  expect design_verdict("{two_pieces}sew back hem..underarm to front body")
     == "7: these edges have to be equally long, but back hem..underarm is 24 cm plus 2 rows and front body is 24 cm"
-  expect complaint("{two_pieces}sew back body to front body")
+  expect design_verdict("{two_pieces}sew back body to front body")
     .ends_with("20 cm and front body is 24 cm")
 }
 
 test "mistakes in a seam are named" {
-  expect complaint("{two_pieces}sew back to front").starts_with("7: expected something like")
-  expect complaint("{two_pieces}sew side a to front body") == "7: there's no piece named side"
-  expect complaint("{two_pieces}sew back hem to front hem") == `7: front has no section named "hem"`
-  expect complaint("{two_pieces}sew back body..hem to front body")
+  expect design_verdict("{two_pieces}sew back to front").starts_with("7: expected something like")
+  expect design_verdict("{two_pieces}sew side a to front body") == "7: there's no piece named side"
+  expect design_verdict("{two_pieces}sew back hem to front hem")
+    == `7: front has no section named "hem"`
+  expect design_verdict("{two_pieces}sew back body..hem to front body")
     == "7: name the lower section first in body..hem"
 }
 
 test "a piece can start as a copy of another" {
   pieces = read_design("{two_pieces}piece long, like back\n top: 1 cm long").pieces
   expect pieces[2].sections.map(section => section.name) == ["hem", "body", "underarm", "top"]
-  expect complaint("piece a, like a") == "1: there's no piece named a above this one"
+  expect design_verdict("piece a, like a") == "1: there's no piece named a above this one"
 }
 
 const sized = "sizes 2y, 4y 6y\npiece a\n b: 4 cm long, 30/33,5/36 cm wide"
@@ -165,7 +167,7 @@ const sized = "sizes 2y, 4y 6y\npiece a\n b: 4 cm long, 30/33,5/36 cm wide"
 test "a measurement is the same for all sizes, or has a value for each" {
   section = read_design(sized, "4y").pieces[0].sections[0]
   expect section.width == 33.5 and section.work == :knit(Stretch { length: 4 })
-  expect complaint("{sized}, to 1/2 cm wide", "2y")
+  expect design_verdict("{sized}, to 1/2 cm wide", "2y")
     == "3: 1/2 has 2 measurements, but the design lists 3 sizes"
 }
 
@@ -216,7 +218,7 @@ test "a comma is a decimal point, unless it could stand between two sizes" (
     each<(Str, Str?)>(("", none), ("sizes S", "S"), ("sizes S,L", "L"), ("sizes S M L", "S"))
   source = measured(sizes, part, "{whole},{after}")
   if sizes.contains("L") and after >= 10 {
-    message = complaint(source, size)
+    message = design_verdict(source, size)
     expect message.starts_with("4: ")
     expect message.contains(" {whole}/{after} ") and message.contains(" {whole}.{after} ")
   } else {
@@ -232,16 +234,16 @@ test "a comma is always a decimal point where there's a / too" (whole: Whole, af
 }
 
 test "three sizes with commas between them aren't offered as a decimal" {
-  expect complaint(measured("sizes S M L", "b: ? cm long", "8,9,10"), "S")
+  expect design_verdict(measured("sizes S M L", "b: ? cm long", "8,9,10"), "S")
     == "4: 8,9,10 is unclear. Write 8/9/10 for one per size"
 }
 
 test "a size has to be chosen from the design's list" {
-  expect complaint(sized) == "1: choose one of these with --size: 2y, 4y, 6y"
-  expect complaint(sized, "8y") == "1: choose one of these with --size: 2y, 4y, 6y"
-  expect complaint(two_pieces, "8y") == "1: the design lists no sizes, so leave out --size"
-  expect complaint("{sized}\nsizes S", "S") == "4: the sizes are already listed"
-  expect complaint("sizes S S", "S") == "1: a size is listed twice"
+  expect design_verdict(sized) == "1: choose one of these with --size: 2y, 4y, 6y"
+  expect design_verdict(sized, "8y") == "1: choose one of these with --size: 2y, 4y, 6y"
+  expect design_verdict(two_pieces, "8y") == "1: the design lists no sizes, so leave out --size"
+  expect design_verdict("{sized}\nsizes S", "S") == "4: the sizes are already listed"
+  expect design_verdict("sizes S S", "S") == "1: a size is listed twice"
 }
 
 test "a neck is copied with its piece, unless the copy has its own" {
@@ -258,9 +260,9 @@ test "a neck is copied with its piece, unless the copy has its own" {
 }
 
 test "mistakes in a neck are named" {
-  expect complaint("piece a\n neck: 4 cm wide") == "2: a neck needs a width and a depth"
-  expect complaint("piece a\n neck: 4 cm wide, 2 cm deep, 5 cm flat")
+  expect design_verdict("piece a\n neck: 4 cm wide") == "2: a neck needs a width and a depth"
+  expect design_verdict("piece a\n neck: 4 cm wide, 2 cm deep, 5 cm flat")
     == "2: the flat part is wider than the neck"
-  expect complaint("piece a" + "\n neck: 4 cm wide, 2 cm deep".repeat(2))
+  expect design_verdict("piece a" + "\n neck: 4 cm wide, 2 cm deep".repeat(2))
     == "3: the neck is given twice"
 }

@@ -1,8 +1,4 @@
-import ./motif { Motif, MotifRow }
-
-fn motif_of(chart: [Stitch]) -> Motif {
-  Motif { name: "test", rows: [MotifRow.of(chart) else panic("it's balanced")] }
-}
+import ./testing/helpers { motif_of }
 
 fn ribbed(before: (Int, Int), after: (Int, Int), side: Side) -> Share {
   Share.shaped(

@@ -118,7 +118,7 @@ test "the bands of an inner seam don't change the sections around them, however 
   expect rows == ([40].list() + List.filled(count, 24) + [72]).repeat(2)
 }
 
-type Tenths = Int where 1 <= it <= 200
+type TenthsOfRows = Int where 1 <= it <= 200
 type Pairs = Int where 1 <= it <= 3
 type Place = Int where 0 <= it <= 3
 
@@ -131,7 +131,7 @@ fn is_allowed(section: Wish, rows: Int) -> Bool {
 }
 
 test "it's refused only if trying every count finds nothing" (
-  sections: [(Tenths, Pairs); 4],
+  sections: [(TenthsOfRows, Pairs); 4],
   places: [[Place; 4]; 2],
 ) {
   wishes = sections.map(((tenths, pairs)) => wish(tenths, 2 * pairs))

@@ -1,5 +1,5 @@
 // The proofs take the tables of stitches on trust, so these tests check every entry of them.
-import ./knitter { Known, exact, known, number }
+import ./testing/knitter { Known, exact, known, number }
 
 test "the program and the knitter know the same stitches" {
   expect Stitch.all.map(stitch => stitch.name) == Known.all.map(stitch => stitch.name)

@@ -1,5 +1,6 @@
 import ./read_design { read_design }
 import ./source { Problem }
+import ./testing/helpers { verdict }
 
 const motifs = """
   motif rib, plus 2
@@ -119,19 +120,15 @@ test "with a panel, a width is fitted to equal sides, whatever the ground's repe
   }
 }
 
-// Returns the message, or "" if the widths are accepted.
-fn refusal_of(sections: [Str]) -> Text {
-  _ = widths_of(sections) catch problem { return "{problem.line}: {problem.message}" }
-  ""
-}
+fn widths_verdict(sections: [Str]) -> Text { verdict(() => widths_of(sections)) }
 
 test "a panel may fill the width, but is refused where it's fitted to less" {
   expect counts_of(["a: 2 cm long, 2.5 cm wide, panel rib"]) == [(6, 6)]
-  expect refusal_of(["a: 2 cm long, 2.499 cm wide, panel rib"])
+  expect widths_verdict(["a: 2 cm long, 2.499 cm wide, panel rib"])
     == "2: the panel is too wide at this gauge. It has 6 stitches, and this section has room for 4"
 
   narrowed = "a: 2 cm long, 9 cm wide, to 2 cm wide, panel rib"
-  expect refusal_of([
+  expect widths_verdict([
     narrowed,
     "b: 2 cm long, {each("panel wide", "panel rib rib", "2.1 cm wide")}",
   ]).starts_with("3: the panel is too wide")
