@@ -5,6 +5,11 @@ import ../read_design { read_design }
 import ../source { Problem }
 import ../stitch { Stitch }
 
+// Motifs to put before a design.
+pub const rope = "motif rope, plus 2\n p2 k4\n p2 k4\n p2 c4f\n p2 k4\n p2 k4\n p2 k4\n"
+pub const rib = "motif rib, plus 2\n k2 p2\n"
+pub const moss = "motif moss, plus 1\n k1 p1\n p1 k1\n"
+
 // Returns "accepted", or the refusal's line and message, as in "2: a ( is never closed".
 pub fn verdict<T>(attempt: fn() -> T fails Problem) -> Text {
   _ = attempt() catch problem { return "{problem.line}: {problem.message}" }
