@@ -89,11 +89,24 @@ test "--size picks the measurements" with scenarios {
   })
 }
 
-test "two sizes with a comma between them aren't read as one decimal" with scenarios {
+test "a wrong or missing --size exits with 1" with scenarios {
+  with_tool(() => {
+    write_file("sized", "title Scarf\nsizes S,L\npiece scarf\n  all: 9 cm long, 10/20 cm wide")
+    for size in ["", " --size M"] {
+      expect run_command("sized --stitches 2 --rows 3{size}")
+        == refused(1, "sized:2: choose one of these with --size: S, L")
+    }
+  })
+}
+
+test "sizes with commas between them aren't read as one decimal" with scenarios {
   design = "sizes 4y 6y\npiece back\n  hem: 4 cm long, 31,33 cm wide"
   with_tool(() => {
     expect run_command("- --stitches 2 --rows 3 --size 6y", input: design)
       == refused(1, "-:3: 31,33 is unclear. Write 31/33 for one per size, or 31.33 for a decimal")
+    three_sizes = "sizes 2y 4y 6y\npiece back\n  hem: 4 cm long, 29,31,33 cm wide"
+    expect run_command("- --stitches 2 --rows 3 --size 4y", input: three_sizes)
+      == refused(1, "-:3: 29,31,33 is unclear. Write 29/31/33 for one per size")
   })
 }
 
@@ -136,8 +149,8 @@ test "a wrong command line exits with 2" with scenarios {
   with_tool(() => {
     expect run_command("x --stitches 2 --rows 3") == refused(2, `"x": no such file or folder`)
     expect run_command("patch --stitches 2").exit_code == 2
-    for gauge in ["22", "0", "many"] {
-      expect run_command("patch --stitches {gauge} --rows 3") == refused(
+    for (stitches, rows) in [("22", "3"), ("22", "30"), ("0", "3"), ("many", "3")] {
+      expect run_command("patch --stitches {stitches} --rows {rows}") == refused(
         2,
         "--stitches is counted over 1 cm, so it has to be above 0 and at most 10, with at most 3 decimals",
       )

@@ -48,3 +48,59 @@ test "a neck that's stopped by a panel is told so" with scenarios {
       == refused(1, "-:11: the neck of front can't reach below yoke, where its last panel begins")
   })
 }
+
+test "a copy's own neck replaces the first, and may open a section below the top" with scenarios {
+  design = """
+    piece back
+      body: 3 cm long, 14 cm wide, stripes navy 4 white 2
+      neck: 6 cm wide, 1 cm deep
+    piece front, like back
+      top: 2 cm long
+      neck: 8 cm wide, 3 cm deep, 0 cm flat
+    """
+  expected = """
+    Cast on 30 sts in navy.
+
+    body: 6 rows in stockinette
+      The neck opens in row 5. From there, work each shoulder with its own ball.
+      "End" and "last" then refer to the shoulder that you're on.
+      Row 1 (RS): k30. [30]
+      Row 2 (WS): p30. [30]
+      Row 3 (RS): k30. [30]
+      Row 4 (WS): p30. [30]
+      Change to white.
+      Row 5 (RS): k9. Join a second ball: bind off 12 (1 st on needle), k8.
+          [9+9]
+      Row 6 (WS): p9. Other ball: p9. [9+9]
+
+    Bind off all 18 sts, each shoulder with its own ball.
+
+    front
+    =====
+    Cast on 30 sts in navy.
+
+    body: 6 rows in stockinette
+      The neck opens in row 5. From there, work each shoulder with its own ball.
+      "End" and "last" then refer to the shoulder that you're on.
+      Row 1 (RS): k30. [30]
+      Row 2 (WS): p30. [30]
+      Row 3 (RS): k30. [30]
+      Row 4 (WS): p30. [30]
+      Change to white.
+      Row 5 (RS): k15. Join a second ball: k15. [15+15]
+      Row 6 (WS): p15. Other ball: p15. [15+15]
+
+    top: 4 rows in stockinette
+      Change to navy.
+      Row 7 (RS): k15. Other ball: bind off 4 (1 st on needle), k10. [15+11]
+      Row 8 (WS): p11. Other ball: bind off 4 (1 st on needle), p10. [11+11]
+      Row 9 (RS): k11. Other ball: bind off 4 (1 st on needle), k6. [11+7]
+      Row 10 (WS): p7. Other ball: bind off 4 (1 st on needle), p6. [7+7]
+
+    Bind off all 14 sts, each shoulder with its own ball.
+    """
+  with_tool(() => {
+    expect run_command("- --stitches 2 --rows 2 --every-row", input: design).stdout
+      .contains(expected)
+  })
+}
