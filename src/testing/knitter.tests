@@ -141,6 +141,11 @@ pub data Work {
   sent_to: Map<Int, Int> = Map(),   // for each row of a repeat, the earlier row that it names
 }
 
+// The stitches on the needle after `rows` rows.
+pub fn count_after(piece: Work, rows: Int) -> Int {
+  if rows == 0 { piece.cast_on } else { piece.rows[rows - 1].sum(ball => made(ball)) }
+}
+
 // From `row`, the panel is the middle `width` stitches, with `side` on each side.
 pub data Note { row: Int, width: Int, side: Int }
 
