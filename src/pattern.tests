@@ -1,84 +1,12 @@
 // Prints the patterns of generated garments, has the knitter knit them, and looks at the fabric.
 import ./compile { compile }
-import ./testing/knitter { Note, count_after, knit, number, used }
 import ./read_design { read_design }
-import ./source { Problem }
 import ./testing/charts { Chart, Laid, all_motifs, is_row_aligned, rows_of, width_of }
+import ./testing/dye { Dye, Yarn, dyed, modeled_colors }
+import ./testing/garment { Garment }
 import ./testing/helpers { swatch_gauge }
-
-type Per10Cm = Int where 10 <= it <= 40
-type Wide = Int where 20 <= it <= 40
-type Taper = Int where -8 <= it <= 20
-type Long = Int where 2 <= it <= 12
-type Small = Int where 0 <= it <= 4
-
-// Widths are in cm, and the gauge is counted over 10 cm.
-data Garment {
-  stitches: Per10Cm,
-  rows: Per10Cm,
-  chart: Chart,
-  width: Wide,
-  body_taper: Taper,
-  top_taper: Taper,
-  body_length: Long,
-  top_length: Long,
-  has_whole_repeats: Bool,
-  neck_depth: Long,
-  neck_flat: Small,
-}
-
-// The back and the front differ only in the neck. The strip is sewn to the back.
-fn Garment.source(self) -> Text {
-  """
-    motif rib, plus 2
-      k2 p2
-    motif chart, plus {@chart.plus}
-      {@chart.rows.replace("/", "\n  ")}
-    piece back
-      hem: 2.5 cm long, {@width - 2} cm wide, in rib
-      body: {@body_length} cm long, {@width} cm wide, to {@width + @body_taper} cm wide, in chart
-      underarm: bind off 1 cm
-      top: {@top_length} cm long, to {@width + @top_taper} cm wide
-    piece front, like back
-      neck: 6 cm wide, {min(@neck_depth, @top_length)} cm deep, {@neck_flat} cm flat
-    piece strip
-      all: {@body_length + 2}.5 cm long, 9 cm wide, in chart{if @has_whole_repeats { ", whole repeats" } else { "" }}
-    sew back hem..body to strip all
-    sew back hem..body to front hem..body
-    sew back top to front top
-    """
-}
-
-// A strip of under six rows is a single repeat of a four-row chart, and may not grow to two. The
-// back can't be that short if its body starts with a change of count.
-fn Garment.is_too_short_to_sew(self) -> Bool {
-  @has_whole_repeats
-    and @chart_rows().size == 4
-    and (@body_length * 10 + 25) * @rows < 600
-    and @stitches_for(@width - 2, repeat: 4, plus: 2) != @body_stitches()
-}
-
-// One that's too short to sew has to be refused, and is then printed without whole repeats.
-fn Garment.printed(self, style: Style, dyes: [Dye] = []) -> Text {
-  design = read_design(dyed(@source(), dyes))
-  gauge = swatch_gauge(cm: 10, stitches: @stitches, rows: @rows)
-  if @is_too_short_to_sew() {
-    expect compile(design, gauge) fails Problem { line: 17, .. }
-    return Garment { ..self, has_whole_repeats: false }.printed(style, dyes)
-  }
-
-  pattern_text(design, gauge, compile(design, gauge), style)
-}
-
-fn Garment.chart_rows(self) -> List<List<Text>> { rows_of(@chart) }
-
-// The stitches between the edges where a motif starts, by trying every number of repeats.
-fn Garment.stitches_for(self, cm: Int, repeat: Int, plus: Int) -> Int {
-  counts = List.filled_by(200, repeats => (repeats + 1) * repeat + plus)
-  counts.min_by(count => ((count * 10 - cm * @stitches).abs(), -count)) else panic("there are 200")
-}
-
-fn Garment.body_stitches(self) -> Int { @stitches_for(@width, used(@chart_rows()[0]), @chart.plus) }
+import ./testing/knitter { Note, count_after, knit, number, used }
+import ./testing/ranges { Few, Reach, Small, Taper, Wide }
 
 // The row counts of all the sections, from headings such as "hem: 12 rows in rib".
 fn section_rows(pattern: Str) -> List<Int> {
@@ -148,8 +76,6 @@ test "the motif stays in its columns, however the edges and the neck move" (garm
 }
 
 type Per20Cm = Int where 10 <= it <= 40
-type Few = Int where 1 <= it <= 9
-type Reach = Int where 0 <= it <= 30
 
 data Band { length: Few, extra_width: Small?, end_width: Reach?, chart: Chart?, bind_off: Few? }
 
@@ -412,64 +338,6 @@ test "a panel that's narrowed to nothing comes back in its columns, over any new
     ],
     neck: (4, 3, 0),
   })
-}
-
-type Yarn = navy | white | red
-type Pair = (Yarn, Few)
-
-// What a section says about color.
-type Dye = nothing | color(Yarn) | two(Pair, Pair) | three(Pair, Pair, Pair)
-
-fn Dye.pairs(self) -> List<Pair> {
-  match self {
-    :nothing => []
-    :color(yarn) => [(yarn, 1)]
-    :two(first, second) => [first, second]
-    :three(first, second, third) => [first, second, third]
-  }
-}
-
-fn Dye.part(self) -> Text {
-  match self {
-    :nothing => ""
-    :color(yarn) => ", color {yarn.name}"
-    else => ", stripes {@pairs().map(((yarn, rows)) => "{yarn.name} {rows}").join(" ")}"
-  }
-}
-
-// Gives a dye to each section that has a length, in the order of the file.
-fn dyed(source: Str, dyes: [Dye]) -> Text {
-  var text = "", given = 0
-  for line in source.lines() {
-    text.add(line)
-    if line.contains(" cm long") and dyes.get(given) is some(dye) {
-      text.add(dye.part())
-      given += 1
-    }
-
-    text.add("\n")
-  }
-
-  text
-}
-
-// A slow model of a piece's colors. Each row takes the first of a queue, which then goes last.
-fn modeled_colors(dyes: [Dye], row_counts: [Int]) -> List<Text?> {
-  var colors = List<Text?>(), queue: List<Yarn?> = [none]
-  for at, rows in row_counts {
-    if dyes[at] != :nothing {
-      queue.clear()
-      for (yarn, count) in dyes[at].pairs() { queue.grow_by(count, yarn) }
-    }
-
-    for _ in 0..rows {
-      yarn = queue.remove(0)
-      colors.push(yarn.map(each => Text(each.name)))
-      queue.push(yarn)
-    }
-  }
-
-  colors
 }
 
 fn without_colors(pattern: Str) -> Text {
