@@ -20,6 +20,14 @@ pub fn design_verdict(source: Str, size: Str? = none) -> Text {
   verdict(() => read_design(source, size))
 }
 
+// These are all the reasons that README.md and NOTES.md give for refusing a piece for its shape.
+pub const shape_refusals: List<Text> = [
+  "at most double or halve",
+  "too narrow here",
+  "the neck is too wide",
+  "can't reach below",
+]
+
 // The gauge of a square swatch that's `cm` across. Tests draw its counts, which are whole numbers.
 pub fn swatch_gauge(cm: Int, stitches: Int, rows: Int) -> Gauge {
   require 1000 % cm == 0  // so that the gauge is exact
