@@ -1,4 +1,5 @@
 // Small helpers that the tests of several modules share.
+import ../compile { Knitted, compile }
 import ../gauge { Gauge, Number, PerCm }
 import ../motif { Motif, MotifRow }
 import ../read_design { read_design }
@@ -18,6 +19,11 @@ pub fn verdict<T>(attempt: fn() -> T fails Problem) -> Text {
 
 pub fn design_verdict(source: Str, size: Str? = none) -> Text {
   verdict(() => read_design(source, size))
+}
+
+// Compiles at 1 stitch and 2 rows per cm.
+pub fn pieces_of(source: Str) -> List<Knitted> {
+  compile(read_design(source), Gauge { stitches: 1, rows: 2 })
 }
 
 // These are all the reasons that README.md and NOTES.md give for refusing a piece for its shape.
