@@ -10,10 +10,10 @@ import ./lengths { are_fit_lengths, lead_rows, plan_lengths, rows_of }
 import ./motif { stockinette }
 import ./neckline { Neckline, plan_neck }
 import ./panel { Charts }
-import ./row { Span }
+import ./row { Span, edge_stitches }
 import ./shaping { Slope }
 import ./source { Problem }
-import ./widths { Width, are_as_asked, edge_stitches, join_up, leaves_equal_sides, plan_widths }
+import ./widths { Width, are_as_asked, join_up, leaves_equal_sides, plan_widths }
 
 // `widths` and `row_counts` have an item for each of the piece's sections.
 pub data Knitted { widths: List<Width>, row_counts: List<Size>, neck: Neckline?, fabric: Fabric }

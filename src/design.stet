@@ -41,7 +41,10 @@ pub fn Section.panel_motifs(self) -> [Motif] {
 
 pub type Work =
   | knit(Stretch)
-  | bind_off(Cm)  // at each edge, over two rows
+  | bind_off(Cm)  // at each edge
+
+// Stitches can only be bound off where a row starts, so it takes a row for each edge.
+pub const bind_off_rows = 2
 
 pub data Stretch { length: Cm, end_width: Cm? = none, has_whole_repeats: Bool = false }
 

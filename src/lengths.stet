@@ -1,13 +1,16 @@
 // Chooses how many rows each section has. It's always an even number, so that every section starts
 // on the right side.
-import ./design { Design, Section, SewnEdge }
+import ./design { Design, Section, SewnEdge, bind_off_rows }
 import ./gauge { Counts, PerCm, ideal, millionths }
 import ./seams { Join, Run, Wish, settle }
 import ./widths { Width }
 
-// The plain rows that change the count before a section's motif starts.
+// A knit row changes the count, and a purl row gets back to the right side.
+const respacing_rows = 2
+
+// The plain rows that come before a section's motif starts.
 pub fn lead_rows(width: Width) -> Size {
-  if width.is_respaced { 2 } else { 0 }
+  if width.is_respaced { respacing_rows } else { 0 }
 }
 
 // The rows of a section's tallest chart, whether that's its own motif or one in its panel.
@@ -132,7 +135,7 @@ fn wish_for(section: Section, width: Width, per_cm: PerCm) -> Wish {
   claim is_wish_for(result, section, width, per_cm)
 
   :knit(stretch) = section.work
-    else return Wish { counts: Counts { least: 2, step: 2 }, target: none }
+    else return Wish { counts: Counts { least: bind_off_rows, step: 2 }, target: none }
   height = if stretch.has_whole_repeats {
     max(section.motif.height(), section.panel?.height() else 1)
   } else {

@@ -21,6 +21,9 @@ pub spec fn Neckline.is_above_respacing(self, widths: [Width], row_counts: [Size
 // A neck that's any shallower may not go over a head.
 const max_rows_lost = 2
 
+// The first pair of rows opens the flat bottom, and the sides slope in those that are left.
+const bottom_rows = 2
+
 pub fn plan_neck(
   asked: Neck,
   piece: Piece,
@@ -77,8 +80,7 @@ pub fn plan_neck(
     ideal(asked.width, gauge.stitches) / 2
   }
 
-  // The first two rows bind off the bottom, and the sides slope in those that are left.
-  bottom = if rows == 2 { top } else { centered.nearest(flat) }
+  bottom = if rows == bottom_rows { top } else { centered.nearest(flat) }
   Neckline { asked, rows_below: row_counts.sum() - rows, rows, bottom, top }
 }
 
@@ -105,11 +107,11 @@ fn cant_reach_below(at: Size, sections: [Section], widths: [Width]) -> Text {
 pub fn Neckline.opening(self, span: Span, rows_done: Size) -> Span? {
   if rows_done <= @rows_below { return none }
   from = span.from + (span.size() - @bottom) / 2
-  sloped = rows_done - @rows_below - 2
+  sloped = rows_done - @rows_below - bottom_rows
   if sloped <= 0 { return Span { from, to: from + @bottom } }
 
   // The opening starts at the last edge of one shoulder, and ends at the first edge of the other.
-  slope = Slope.gentlest((@bottom - @top) / 2, @rows / 2 - 1)
+  slope = Slope.gentlest((@bottom - @top) / 2, (@rows - bottom_rows) / 2)
   Span {
     from: from + slope.offset(:last, sloped),
     to: from + @bottom - slope.offset(:first, sloped),

@@ -9,8 +9,9 @@ import ./folding { Passage, fold }
 import ./gauge { Gauge, measure, number_text }
 import ./lengths { lead_rows }
 import ./panel { Panel }
+import ./row { edge_stitches }
 import ./stitch { Stitch }
-import ./widths { Width, edge_stitches }
+import ./widths { Width }
 import ./wording { Counting, share_text, sts, times }
 
 const page_width = 80

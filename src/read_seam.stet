@@ -1,5 +1,5 @@
 // Reads a seam, such as `sew back hem..body to front hem..body`.
-import ./design { Piece, Seam, SewnEdge }
+import ./design { Piece, Seam, SewnEdge, bind_off_rows }
 import ./gauge { Number, number_text }
 import ./source { Line }
 
@@ -42,7 +42,7 @@ fn asked_length(edge: SewnEdge, pieces: [Piece]) -> Text {
   for section in pieces[edge.piece].sections[edge.from..edge.to] {
     match section.work {
       :knit(stretch) => length += stretch.length
-      :bind_off(_) => rows += 2
+      :bind_off(_) => rows += bind_off_rows
     }
   }
 

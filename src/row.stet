@@ -11,6 +11,9 @@ import ./panel { Charts }
 import ./shaping { Edge, spread }
 import ./stitch { Stitch, from_behind, made_by, used_by }
 
+// A row has one at each end.
+pub const edge_stitches = 2
+
 pub table Side | label: Str {
   right        | "RS"
   wrong        | "WS"
@@ -35,7 +38,7 @@ pub fn Span.for_panel(count: Int, width: Int) -> Span {
 
 // Whether a row can get from `before` to `after`, which takes a stitch for each of the two edges.
 pub fn has_room(before: Span, after: Span) -> Bool {
-  min(before.to, after.to) - max(before.from, after.from) >= 2
+  min(before.to, after.to) - max(before.from, after.from) >= edge_stitches
 }
 
 // One ball of yarn's share of a row, in the order that it's worked. Binding off leaves one more
@@ -239,7 +242,8 @@ pub fn Share.shaped(before: Span, after: Span, side: Side, charts: Charts) -> Sh
 
 // Whether one row can change the count, by at most doubling or halving what's between the edges.
 pub fn can_respace(before: Int, after: Int) -> Bool {
-  before - 2 <= 2 * (after - 2) and after - 2 <= 2 * (before - 2)
+  (inner_before, inner_after) = (before - edge_stitches, after - edge_stitches)
+  inner_before <= 2 * inner_after and inner_after <= 2 * inner_before
 }
 
 fn knits(count: Size) -> List<Stitch> {
@@ -273,7 +277,7 @@ pub fn Share.respaced(before: Size, after: Size) -> Share {
 
   change: Stitch = if after > before { :m1 } else { :k2tog }
   changes = (after - before).abs()
-  plain = before - 2 - changes * change.used
+  plain = before - edge_stitches - changes * change.used
   var stitches: List<Stitch> = [:k], knitted = 0
   for done in 0..changes {
     invariant 0 <= knitted <= plain

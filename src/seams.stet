@@ -139,6 +139,9 @@ fn Wish.turn(self) -> (Int, Bool, Ideal) { (-@counts.step, not @has_whole_repeat
 
 fn Wish.nearest(self) -> Size { @counts.nearest(@target else 0) }
 
+// However short a section is, a seam may move it this far from its nearest count.
+const leeway_rows = 2
+
 // The counts that a seam may give the section. They're within two rows of its nearest count or a
 // quarter of its length, and never further than `reach` from its nearest count.
 fn Wish.within(self, reach: Size) -> Choice {
@@ -147,8 +150,8 @@ fn Wish.within(self, reach: Size) -> Choice {
   nearest = @nearest()
   step = @counts.step
   target = @target else return Choice.only(nearest, step)
-  shortest = min(nearest - 2, (3 * target).ceil_div(4 * millionths))
-  longest = max(nearest + 2, 5 * target / (4 * millionths))
+  shortest = min(nearest - leeway_rows, (3 * target).ceil_div(4 * millionths))
+  longest = max(nearest + leeway_rows, 5 * target / (4 * millionths))
   below = min(nearest - max(shortest, @counts.least), reach)
   above = min(longest - nearest, reach)
   Choice { low: nearest - below.round_down(step), high: nearest + above.round_down(step), step }

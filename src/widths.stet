@@ -4,9 +4,7 @@ import ./design { Piece, Section }
 import ./gauge { Cm, Counts, PerCm, ideal, millionths }
 import ./motif { Motif }
 import ./panel { Panel, columns_of }
-import ./row { can_respace }
-
-pub const edge_stitches = 2
+import ./row { can_respace, edge_stitches }
 
 // The stitches of a section, not counting the edge stitches.
 pub data Width {
