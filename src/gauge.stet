@@ -12,9 +12,6 @@ pub type PerCm = Number where 0 < it <= 10
 
 pub data Gauge { stitches: PerCm, rows: PerCm }
 
-// Reads a number with a decimal point or a decimal comma.
-pub fn read_number(text: Str) -> Number? { Number.read(text.replace(",", ".")) }
-
 pub fn number_text(number: Number) -> Text { number.text().without_trailing_zeros() }
 
 // A count before it's rounded, in millionths of a stitch or a row.
@@ -63,8 +60,6 @@ pub fn measure(count: Size, per_cm: PerCm) -> Measured {
   Measured.units((count * 20_000 + per_cm.units) / (2 * per_cm.units))
 }
 
-expect read_number("2,25") == 2.25
-expect read_number("2.2.5") is none
 expect number_text(30) == "30" and number_text(1.5) == "1.5"
 expect measure(67, 2.2) == 30.5
 

@@ -2,8 +2,9 @@
 import cli
 import io
 import system
+import ./commas { read_number }
 import ./compile { compile }
-import ./gauge { Gauge, PerCm, max_per_cm, read_number }
+import ./gauge { Gauge, PerCm, max_per_cm }
 import ./pattern { Style, pattern_text }
 import ./read_design { read_design }
 

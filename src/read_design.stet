@@ -1,12 +1,13 @@
 // Reads a design file. README.md describes the format.
+import ./commas { clauses, listed_words, read_number, refuse_unclear_comma }
 import ./design { Design, Neck, Piece, Section, Stretch, Stripe }
-import ./gauge { Cm, max_cm, read_number }
+import ./gauge { Cm, max_cm }
 import ./motif { Motif, stockinette }
 import ./panel { Panel }
 import ./read_colors { read_color, read_stripes }
 import ./read_motif { read_motif }
 import ./read_seam { read_seam }
-import ./source { Block, Line, Problem, blocks, clauses, words }
+import ./source { Block, Line, Problem, blocks, words }
 
 // What the file defines for its pieces to use, wherever in the file it does so.
 type Scope { motifs: Map<Text, Motif>, sizes: Sizes }
@@ -76,7 +77,7 @@ fn read_sizes(all_blocks: [Block], wanted: Str?) -> Sizes {
     fail Problem { line: 1, message: "the design lists no sizes, so leave out --size" }
   }
 
-  names = words_after_keyword(block).flat_map(word => words(word.replace(",", " ")))
+  names = words_after_keyword(block).flat_map(word => listed_words(word))
   if Set.of(names).size < names.size { fail block.heading.problem("a size is listed twice") }
   chosen = names.find_where(name => wanted is some(word) and word == name)
     else fail block.heading.problem("choose one of these with --size: {names.join(", ")}")
@@ -257,7 +258,7 @@ fn set_once<T>(edit slot: T?, take value: T, line: Line, what: Str) {
 
 // Reads one measurement for all sizes, or one for each, as in `30/33/36`.
 fn Scope.read_cm(self, line: Line, text: Str) -> Cm {
-  if @sizes.names.size >= 2 and could_list_sizes(text) { fail unclear_comma(line, text) }
+  refuse_unclear_comma(line, text, @sizes.names.size)
 
   values = text.split('/').map(value => read_one_cm(line, value))
   if values is [only] { return only }
@@ -268,21 +269,6 @@ fn Scope.read_cm(self, line: Line, text: Str) -> Cm {
   }
 
   values[@sizes.chosen]
-}
-
-// Whether it has no `/`, and a comma with two or more digits after it, as in `31,33`.
-fn could_list_sizes(text: Str) -> Bool {
-  not text.has('/')
-    and text.split(',')
-      .list()[1..]
-      .any(after => after.size >= 2 and after[0].is_digit() and after[1].is_digit())
-}
-
-fn unclear_comma(line: Line, text: Str) -> Problem {
-  // Something like `31,33,35` can't be a decimal.
-  decimal = text.replace(",", ".")
-  or_else = if decimal.count(".") == 1 { ", or {decimal} for a decimal" } else { "" }
-  line.problem("{text} is unclear. Write {text.replace(",", "/")} for one per size{or_else}")
 }
 
 fn read_one_cm(line: Line, text: Str) -> Cm {

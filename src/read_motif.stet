@@ -1,7 +1,8 @@
 // Reads a motif: a heading such as `motif lace, plus 1`, and below it one repeat of each row.
+import ./commas { clauses, listed_words }
 import ./gauge { max_cm, max_per_cm }
 import ./motif { Motif, MotifRow }
-import ./source { Block, Line, clauses, words }
+import ./source { Block, Line }
 import ./stitch { Stitch, from_behind, made_by, used_by }
 
 // No piece can be wider than this.
@@ -56,9 +57,7 @@ fn read_count(line: Line, text: Str, least: Size) -> Size {
 fn read_stitches(line: Line) -> List<Stitch> {
   var stitches = List<Stitch>(), open_groups = List<Size>()
   var last_item: Size? = none  // where the stitches start that an `x3` would repeat
-  for word in words(
-    line.text.lower_ascii().replace(",", " ").replace("(", " ( ").replace(")", " ) ")
-  ) {
+  for word in listed_words(line.text.lower_ascii().replace("(", " ( ").replace(")", " ) ")) {
     if word == "(" {
       open_groups.push(stitches.size)
       last_item = none

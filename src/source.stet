@@ -15,21 +15,6 @@ pub fn Block.keyword(self) -> Text { words(@heading.text).first() else panic("no
 
 pub fn words(text: Str) -> List<Text> { unicode.words(text).map(word => copy word) }
 
-// The words of each part between commas. A comma between two digits is a decimal comma.
-pub fn clauses(text: Str) -> List<List<Text>> {
-  var parts = List<List<Text>>(), start = 0
-  for at, byte in text.bytes {
-    is_decimal = 0 < at < text.size - 1 and text[at - 1].is_digit() and text[at + 1].is_digit()
-    if byte == ',' and not is_decimal {
-      parts.push(words(text[start..at]))
-      start = at + 1
-    }
-  }
-
-  parts.push(words(text[start..]))
-  parts
-}
-
 // A comment starts at a `#` that's first on its line, or that's a word by itself.
 fn without_comment(line: Str) -> Str {
   if unicode.trim(line).starts_with("#") { return "" }
@@ -71,8 +56,6 @@ pub fn blocks(source: Str) -> List<Block> {
 
   found
 }
-
-expect clauses("4,5 cm long,in rib, ") == [["4,5", "cm", "long"], ["in", "rib"], []]
 
 test "indented lines belong to the heading above, and comments are dropped" {
   expect blocks("\u{feff}motif rib # ribbing\r\n\n  # note\n\tk2 p2\r\ntitle Ärm") == [
