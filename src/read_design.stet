@@ -1,19 +1,17 @@
 // Reads a design file. README.md describes the format.
-import ./commas { clauses, listed_words, read_number, refuse_unclear_comma }
+import ./commas { clauses }
 import ./design { Design, Neck, Piece, Section, Stretch, Stripe }
-import ./gauge { Cm, max_cm }
+import ./gauge { Cm }
 import ./motif { Motif, stockinette }
 import ./panel { Panel }
 import ./read_colors { read_color, read_stripes }
 import ./read_motif { read_motif }
 import ./read_seam { read_seam }
+import ./read_sizes { Sizes, read_sizes }
 import ./source { Block, Line, Problem, blocks, words }
 
 // What the file defines for its pieces to use, wherever in the file it does so.
 type Scope { motifs: Map<Text, Motif>, sizes: Sizes }
-
-// The design's sizes, of which there may be none, and the index of the one to knit.
-data Sizes { names: List<Text> = [], chosen: Size = 0 }
 
 // Of each measurement that differs by size, it keeps the one for `size`.
 pub fn read_design(source: Str, size: Str? = none) -> Design {
@@ -26,7 +24,7 @@ pub fn read_design(source: Str, size: Str? = none) -> Design {
       "motif" | "sizes" | "sew" => {}
       "title" => {
         if design.title is not none { fail heading.problem("there's already a title") }
-        design.title = words_after_keyword(block).join(" ")
+        design.title = block.words_after_keyword().join(" ")
       }
       "piece" => {
         piece = scope.read_piece(block, design.pieces)
@@ -48,40 +46,11 @@ pub fn read_design(source: Str, size: Str? = none) -> Design {
 
   for block in all_blocks {
     if block.keyword() == "sew" {
-      design.seams.push(read_seam(block.heading, words_after_keyword(block), design.pieces))
+      design.seams.push(read_seam(block.heading, block.words_after_keyword(), design.pieces))
     }
   }
 
   design
-}
-
-// Reads a heading that stands alone.
-fn words_after_keyword(block: Block) -> List<Text> {
-  if block.body.first() is some(line) {
-    fail line.problem("only the rows of a motif and the sections of a piece are indented")
-  }
-
-  rest = copy words(block.heading.text)[1..]
-  if rest.is_empty() {
-    fail block.heading.problem("expected more after \"{block.keyword()}\"")
-  }
-
-  rest
-}
-
-fn read_sizes(all_blocks: [Block], wanted: Str?) -> Sizes {
-  lists = all_blocks.filter(block => block.keyword() == "sizes")
-  if lists.get(1) is some(second) { fail second.heading.problem("the sizes are already listed") }
-  block = lists.first() else {
-    if wanted is none { return Sizes {} }
-    fail Problem { line: 1, message: "the design lists no sizes, so leave out --size" }
-  }
-
-  names = words_after_keyword(block).flat_map(word => listed_words(word))
-  if Set.of(names).size < names.size { fail block.heading.problem("a size is listed twice") }
-  chosen = names.find_where(name => wanted is some(word) and word == name)
-    else fail block.heading.problem("choose one of these with --size: {names.join(", ")}")
-  Sizes { names, chosen }
 }
 
 fn read_motifs(all_blocks: [Block]) -> Map<Text, Motif> {
@@ -163,7 +132,7 @@ fn Scope.read_section(
   panel_below: Panel?,
 ) -> Section {
   if details is [["bind", "off", amount, "cm"]] {
-    work = @read_positive_cm(line, amount)
+    work = @sizes.read_positive_cm(line, amount)
     return Section {
       line: line.number,
       name,
@@ -188,10 +157,11 @@ fn Scope.read_section(
       ["color", ..] => set_once(edit stripes, read_color(line, clause[1..]), line, "color")
       ["stripes", ..] => set_once(edit stripes, read_stripes(line, clause[1..]), line, "color")
       [amount, "cm", "long"] =>
-        set_once(edit length, @read_positive_cm(line, amount), line, "length")
-      [amount, "cm", "wide"] => set_once(edit width, @read_positive_cm(line, amount), line, "width")
+        set_once(edit length, @sizes.read_positive_cm(line, amount), line, "length")
+      [amount, "cm", "wide"] =>
+        set_once(edit width, @sizes.read_positive_cm(line, amount), line, "width")
       ["to", amount, "cm", "wide"] =>
-        set_once(edit end_width, @read_cm(line, amount), line, "end width")
+        set_once(edit end_width, @sizes.read_cm(line, amount), line, "end width")
       ["in", word] => set_once(edit motif, @motif_named(line, word), line, "motif")
       ["whole", "repeats"] => has_whole_repeats = true
       else => fail unexpected(line, clause, section_clauses)
@@ -229,9 +199,11 @@ fn Scope.read_neck(self, line: Line, details: [List<Text>]) -> Neck {
   var width: Cm? = none, depth: Cm? = none, flat: Cm? = none
   for clause in details {
     match clause {
-      [amount, "cm", "wide"] => set_once(edit width, @read_positive_cm(line, amount), line, "width")
-      [amount, "cm", "deep"] => set_once(edit depth, @read_positive_cm(line, amount), line, "depth")
-      [amount, "cm", "flat"] => set_once(edit flat, @read_cm(line, amount), line, "flat part")
+      [amount, "cm", "wide"] =>
+        set_once(edit width, @sizes.read_positive_cm(line, amount), line, "width")
+      [amount, "cm", "deep"] =>
+        set_once(edit depth, @sizes.read_positive_cm(line, amount), line, "depth")
+      [amount, "cm", "flat"] => set_once(edit flat, @sizes.read_cm(line, amount), line, "flat part")
       else => fail unexpected(line, clause, `"14 cm wide", "5 cm deep" or "7 cm flat"`)
     }
   }
@@ -254,30 +226,4 @@ fn unexpected(line: Line, clause: [Text], examples: Str) -> Problem {
 fn set_once<T>(edit slot: T?, take value: T, line: Line, what: Str) {
   if slot is not none { fail line.problem("the {what} is given twice") }
   slot = value
-}
-
-// Reads one measurement for all sizes, or one for each, as in `30/33/36`.
-fn Scope.read_cm(self, line: Line, text: Str) -> Cm {
-  refuse_unclear_comma(line, text, @sizes.names.size)
-
-  values = text.split('/').map(value => read_one_cm(line, value))
-  if values is [only] { return only }
-  if values.size != @sizes.names.size {
-    fail line.problem(
-      "{text} has {values.size} measurements, but the design lists {@sizes.names.size.with_noun("size")}"
-    )
-  }
-
-  values[@sizes.chosen]
-}
-
-fn read_one_cm(line: Line, text: Str) -> Cm {
-  if read_number(text) is some(number) and Cm.of(number) is some(cm) { return cm }
-  fail line.problem("expected 0 to {max_cm} cm, with at most 3 decimals, but found \"{text}\"")
-}
-
-fn Scope.read_positive_cm(self, line: Line, text: Str) -> Cm {
-  cm = @read_cm(line, text)
-  if cm == 0 { fail line.problem("0 cm is too little to knit") }
-  cm
 }

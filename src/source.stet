@@ -13,6 +13,20 @@ pub data Block { heading: Line, body: List<Line> = [] }
 
 pub fn Block.keyword(self) -> Text { words(@heading.text).first() else panic("no line is blank") }
 
+// Reads a heading that stands alone.
+pub fn Block.words_after_keyword(self) -> List<Text> {
+  if @body.first() is some(line) {
+    fail line.problem("only the rows of a motif and the sections of a piece are indented")
+  }
+
+  rest = copy words(@heading.text)[1..]
+  if rest.is_empty() {
+    fail @heading.problem("expected more after \"{@keyword()}\"")
+  }
+
+  rest
+}
+
 pub fn words(text: Str) -> List<Text> { unicode.words(text).map(word => copy word) }
 
 // A comment starts at a `#` that's first on its line, or that's a word by itself.
