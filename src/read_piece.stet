@@ -1,6 +1,6 @@
 // Reads a piece: a heading such as `piece front, like back`, and below it its sections and neck.
 import ./commas { clauses }
-import ./design { Neck, Piece, Section, Stretch, Stripe }
+import ./design { Neck, Piece, Section, Stretch, Stripe, Work }
 import ./gauge { Cm }
 import ./motif { Motif, stockinette }
 import ./panel { Panel }
@@ -44,9 +44,8 @@ pub fn Scope.read_piece(self, block: Block, above: [Piece]) -> Piece {
       fail line.problem("{name} already has a section named {label}")
     }
 
-    motif = piece.sections.last()?.motif else stockinette()
-    panel = piece.sections.last()?.panel
-    piece.sections.push(@read_section(line, label, details, motif, panel))
+    section = @read_section(line, label, details, piece.sections.last())
+    piece.sections.push(section)
   }
 
   if piece.sections.is_empty() {
@@ -66,72 +65,86 @@ fn read_label(line: Line) -> (Text, List<List<Text>>) {
   fail line.problem(`expected a name of one word and a colon, as in "hem: 4 cm long"`)
 }
 
+// The parts that a section's line gives. Those that it leaves out are none.
+data Given {
+  bound_off: Cm? = none,  // at each edge
+  length: Cm? = none,
+  width: Cm? = none,
+  end_width: Cm? = none,
+  has_whole_repeats: Bool = false,
+  motif: Motif? = none,
+  panel: PanelPart? = none,
+  stripes: List<Stripe>? = none,
+}
+
+// Saying "no panel" ends the one below, which would carry on if the line said nothing.
+type PanelPart = no_panel | named(Panel)
+
 fn Scope.read_section(
   self,
   line: Line,
   name: Str,
   details: [List<Text>],
-  motif_below: Motif,
-  panel_below: Panel?,
+  below: read Section?,
 ) -> Section {
+  given = @read_given(line, details)
+  Section {
+    line: line.number,
+    name,
+    work: given.work(line),
+    width: given.width,
+    motif: given.motif else below?.motif else stockinette(),
+    panel: match given.panel {
+      none => below?.panel
+      some(:no_panel) => none
+      some(:named(panel)) => panel
+    },
+    stripes: given.stripes else [],
+  }
+}
+
+fn Given.work(self, line: Line) -> Work {
+  if @bound_off is some(width) { return :bind_off(width) }
+  length = @length else fail line.problem(`this section needs a length, such as "4 cm long"`)
+  :knit(Stretch { length, end_width: @end_width, has_whole_repeats: @has_whole_repeats })
+}
+
+fn Scope.read_given(self, line: Line, details: [List<Text>]) -> Given {
+  // Binding off stands alone, in place of all the other parts.
   if details is [["bind", "off", amount, "cm"]] {
-    work = @sizes.read_positive_cm(line, amount)
-    return Section {
-      line: line.number,
-      name,
-      motif: motif_below,
-      panel: panel_below,
-      work: :bind_off(work),
-    }
+    return Given { bound_off: @sizes.read_positive_cm(line, amount) }
   }
 
-  var length: Cm? = none, width: Cm? = none, end_width: Cm? = none, motif: Motif? = none
-  var panel_motifs: List<Motif>? = none, stripes: List<Stripe>? = none, has_whole_repeats = false
+  var given = Given {}
   for clause in details {
     match clause {
-      ["panel"] => fail line.problem(`a panel needs its motifs, as in "panel rope diamond rope"`)
-      ["panel", ..] => set_once(
-        edit panel_motifs,
-        clause[1..].map(word => @motif_named(line, word)),
-        line,
-        "panel",
-      )
-      ["no", "panel"] => set_once(edit panel_motifs, [], line, "panel")
-      ["color", ..] => set_once(edit stripes, read_color(line, clause[1..]), line, "color")
-      ["stripes", ..] => set_once(edit stripes, read_stripes(line, clause[1..]), line, "color")
+      ["panel", ..] =>
+        set_once(edit given.panel, :named(@read_panel(line, clause[1..])), line, "panel")
+      ["no", "panel"] => set_once(edit given.panel, :no_panel, line, "panel")
+      ["color", ..] => set_once(edit given.stripes, read_color(line, clause[1..]), line, "color")
+      ["stripes", ..] =>
+        set_once(edit given.stripes, read_stripes(line, clause[1..]), line, "color")
       [amount, "cm", "long"] =>
-        set_once(edit length, @sizes.read_positive_cm(line, amount), line, "length")
+        set_once(edit given.length, @sizes.read_positive_cm(line, amount), line, "length")
       [amount, "cm", "wide"] =>
-        set_once(edit width, @sizes.read_positive_cm(line, amount), line, "width")
+        set_once(edit given.width, @sizes.read_positive_cm(line, amount), line, "width")
       ["to", amount, "cm", "wide"] =>
-        set_once(edit end_width, @sizes.read_cm(line, amount), line, "end width")
-      ["in", word] => set_once(edit motif, @motif_named(line, word), line, "motif")
-      ["whole", "repeats"] => has_whole_repeats = true
+        set_once(edit given.end_width, @sizes.read_cm(line, amount), line, "end width")
+      ["in", word] => set_once(edit given.motif, @motif_named(line, word), line, "motif")
+      ["whole", "repeats"] => given.has_whole_repeats = true
       else => fail unexpected(line, clause, section_clauses)
     }
   }
 
-  stretch = Stretch {
-    length: length else fail line.problem(`this section needs a length, such as "4 cm long"`),
-    end_width,
-    has_whole_repeats,
+  given
+}
+
+fn Scope.read_panel(self, line: Line, names: [Text]) -> Panel {
+  if names.is_empty() {
+    fail line.problem(`a panel needs its motifs, as in "panel rope diamond rope"`)
   }
 
-  panel: Panel? = match panel_motifs {
-    none => panel_below
-    some([]) => none
-    some(motifs) => Panel { name: motifs.map(each => each.name).join(" "), motifs }
-  }
-
-  Section {
-    line: line.number,
-    name,
-    motif: motif else motif_below,
-    panel,
-    width,
-    work: :knit(stretch),
-    stripes: stripes else [],
-  }
+  Panel { name: names.join(" "), motifs: names.map(name => @motif_named(line, name)) }
 }
 
 fn Scope.motif_named(self, line: Line, name: Str) -> Motif {
