@@ -68,14 +68,14 @@ pub spec fn first_row(section: Int, widths: [Width], row_counts: [Size]) -> Int 
 // The row on which a section's motif began, which may be in an earlier section.
 pub spec fn motif_start_of(section: Int, widths: [Width], row_counts: [Size]) -> Int {
   if section < 0 or section >= widths.size { return 0 }
-  if widths[section].starts_motif { return first_row(section, widths, row_counts) }
+  if widths[section].starts_motif() { return first_row(section, widths, row_counts) }
   motif_start_of(section - 1, widths, row_counts)
 }
 
 // The row on which the last panel began, as of a section.
 pub spec fn panel_start_of(section: Int, widths: [Width], row_counts: [Size]) -> Int {
   if section < 0 or section >= widths.size { return 0 }
-  if widths[section].starts_panel { return first_row(section, widths, row_counts) }
+  if widths[section].starts_panel() { return first_row(section, widths, row_counts) }
   panel_start_of(section - 1, widths, row_counts)
 }
 
@@ -97,9 +97,9 @@ pub spec fn is_knitted(
   end = row_counts[..section].sum() + row_counts[section]
   if first < 0 or first >= end or end > rows.size { return false }
   start = rows[first].layout.before
-  is_in_place = if asked.panel is some(panel) and width.starts_panel {
+  is_in_place = if asked.panel is some(panel) and width.starts_panel() {
     -start.span.from == start.span.to - columns_of(panel.motifs)
-  } else if asked.panel is none and width.starts_motif {
+  } else if asked.panel is none and width.starts_motif() {
     start.span.from == -1
   } else {
     first >= 1 and start == rows[first - 1].layout.after

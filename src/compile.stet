@@ -79,7 +79,7 @@ fn knit_piece(piece: Piece, widths: [Width], row_counts: [Size], neck: Neckline?
   require widths.size == piece.sections.size, row_counts.size == piece.sections.size
   proved require join_up(widths, piece.sections)
   proved require every at, width in widths {
-    if width.starts_panel and piece.sections[at].panel is some(panel) {
+    if width.starts_panel() and piece.sections[at].panel is some(panel) {
       leaves_equal_sides(width.start, panel)
     }
   }
@@ -122,15 +122,15 @@ fn knit_piece(piece: Piece, widths: [Width], row_counts: [Size], neck: Neckline?
 
     // A ground is placed by its panel, so a new one leaves the columns as they are.
     if section.panel is some(panel) {
-      if width.starts_panel {
+      if width.starts_panel() {
         fabric.renumber(Span.for_panel(fabric.live.size(), panel.width()))
       }
-    } else if width.starts_motif {
+    } else if width.starts_motif() {
       fabric.renumber(Span.for_motif(fabric.live.size()))
     }
 
-    if width.starts_motif { motif_start = fabric.rows.size }
-    if width.starts_panel { panel_start = fabric.rows.size }
+    if width.starts_motif() { motif_start = fabric.rows.size }
+    if width.starts_panel() { panel_start = fabric.rows.size }
 
     rows = row_counts[at] - lead_rows(width)
     prove motif_start == motif_start_of(at, widths, row_counts)

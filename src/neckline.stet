@@ -6,7 +6,7 @@ import ./lengths { are_fit_lengths, lead_rows }
 import ./row { Span }
 import ./shaping { Slope }
 import ./source { Problem }
-import ./widths { Width, join_up }
+import ./widths { Changes, Width, join_up }
 
 // The opening starts after `rows_below` rows, and widens from `bottom` stitches to `top`.
 pub data Neckline { asked: Neck, rows_below: Size, rows: Size, bottom: Size, top: Size }
@@ -40,7 +40,7 @@ pub fn plan_neck(
 
   // A count can't be changed evenly across two shoulders, so the neck lies within the last motif.
   first =
-    widths.find_last_where(width => width.starts_motif) else panic("casting on starts a motif")
+    widths.find_last_where(width => width.starts_motif()) else panic("casting on starts a motif")
   room = row_counts[first..].sum() - lead_rows(widths[first])
 
   // Any earlier change of count lies wholly below the last motif.
@@ -58,7 +58,7 @@ pub fn plan_neck(
   if wanted > room and asked.depth > asked_room {
     fail Problem {
       line: asked.line,
-      message: "the neck of {piece.name} {cant_reach_below(first, piece.sections, widths)}",
+      message: "the neck of {piece.name} {cant_reach_below(first, piece.sections[first], widths[first].changes)}",
     }
   }
 
@@ -68,7 +68,7 @@ pub fn plan_neck(
     depth = measure(room, gauge.rows).text().without_trailing_zeros()
     fail Problem {
       line: asked.line,
-      message: "the neck of {piece.name} needs {wanted} rows at this gauge, but it {cant_reach_below(first, piece.sections, widths)}. That leaves {room} rows, so {depth} cm deep would fit",
+      message: "the neck of {piece.name} needs {wanted} rows at this gauge, but it {cant_reach_below(first, piece.sections[first], widths[first].changes)}. That leaves {room} rows, so {depth} cm deep would fit",
     }
   }
 
@@ -85,20 +85,15 @@ pub fn plan_neck(
 }
 
 // Says what stops a neck at the bottom of the section at index `at`.
-fn cant_reach_below(at: Size, sections: [Section], widths: [Width]) -> Text {
-  section = sections[at]
+fn cant_reach_below(at: Size, section: Section, changes: Changes) -> Text {
   start = "can't reach below {section.name}, where its last"
-  if at == 0 or section.panel?.name == sections[at - 1].panel?.name {
-    return "{start} motif or width begins"
-  }
+  if at == 0 or not changes.begins_or_ends_panel() { return "{start} motif or width begins" }
 
-  panel = if section.panel is none { "panel ends" } else { "panel begins" }
-  is_only_panel = section.motif.name == sections[at - 1].motif.name
-    and widths[at].asked_start == widths[at - 1].asked_end
-  if is_only_panel {
-    "{start} {panel}"
-  } else {
+  panel = if changes.panel == :ends { "panel ends" } else { "panel begins" }
+  if changes.is_new_motif or changes.is_new_width {
     "{start} motif or width begins and its last {panel}"
+  } else {
+    "{start} {panel}"
   }
 }
 

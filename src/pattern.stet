@@ -105,7 +105,7 @@ fn instructions(piece: Piece, knitted: Knitted, style: Style) -> Text {
     count = knitted.row_counts[at]
     with_panel = if section.panel is some(panel) { ", with panel {panel.name}" } else { "" }
     text.add("\n{section.name}: {count} rows in {section.motif.name}{with_panel}\n")
-    if section.panel is some(panel) and knitted.widths[at].starts_panel {
+    if section.panel is some(panel) and knitted.widths[at].starts_panel() {
       text.add(paragraph(panel_note(panel, knitted.widths[at], done), first: 2, later: 2))
     }
 

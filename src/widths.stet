@@ -9,12 +9,29 @@ import ./row { can_respace, edge_stitches }
 // The stitches of a section, not counting the edge stitches.
 pub data Width {
   start: Size,
-  outward: Int,  // how far each edge moves over the section
+  outward: Int = 0,  // how far each edge moves over the section
   asked_start: Cm,
   asked_end: Cm,
-  starts_motif: Bool,  // the section's own motif begins afresh, at its first row
-  starts_panel: Bool,  // so does each chart of its panel
-  is_respaced: Bool,   // two plain rows come first, to change the count to `start`
+  changes: Changes,
+  is_respaced: Bool = false,  // two plain rows come first, to change the count to `start`
+}
+
+// What's new at a section's bottom. In a piece's first section, everything is.
+pub data Changes { is_new_motif: Bool, is_new_width: Bool, panel: PanelChange }
+
+// A panel also begins where it takes the place of another.
+pub type PanelChange = absent | begins | carries_on | ends
+
+pub fn Changes.begins_or_ends_panel(self) -> Bool { @panel is :begins | :ends }
+
+// Whether the section's own motif begins afresh, at its first row.
+pub fn Width.starts_motif(self) -> Bool {
+  @changes.is_new_motif or @changes.begins_or_ends_panel() or @is_respaced
+}
+
+// Whether each chart of its panel does.
+pub fn Width.starts_panel(self) -> Bool {
+  @changes.panel == :begins or (@changes.panel == :carries_on and @is_respaced)
 }
 
 pub fn Width.end(self) -> Int { @start + 2 * @outward }
@@ -29,16 +46,16 @@ pub fn suiting(motif: Motif) -> Counts {
 pub spec fn Width.follows(self, below: Width, section: Section, section_below: Section) -> Bool {
   all_start = @is_respaced or section.panel?.name != section_below.panel?.name
   @is_respaced == (@start != below.start + 2 * below.outward)
-    and @starts_motif == (all_start or section.motif.name != section_below.motif.name)
-    and @starts_panel == (all_start and section.panel is not none)
+    and @starts_motif() == (all_start or section.motif.name != section_below.motif.name)
+    and @starts_panel() == (all_start and section.panel is not none)
 }
 
 pub spec fn join_up(widths: [Width], sections: [Section]) -> Bool {
   widths.size <= sections.size and every at, width in widths {
     if at == 0 {
-      width.starts_motif
+      width.starts_motif()
         and not width.is_respaced
-        and width.starts_panel == (sections[0].panel is not none)
+        and width.starts_panel() == (sections[0].panel is not none)
     } else {
       width.follows(widths[at - 1], sections[at], sections[at - 1])
     }
@@ -78,14 +95,14 @@ spec fn Width.starts_well(self, section: Section, is_new_width: Bool, per_cm: Pe
   over = excess(@start, @asked_start, per_cm)
   is_chosen = is_new_width or @is_respaced
   if section.panel is some(panel) {
-    return (leaves_equal_sides(@start, panel) or not (@starts_panel or is_chosen))
+    return (leaves_equal_sides(@start, panel) or not (@starts_panel() or is_chosen))
       and (-millionths < over <= millionths or not is_chosen)
   }
 
   repeat = section.motif.width()
   in_repeats = @start - section.motif.plus
   is_near = 2 * over.abs() <= repeat * millionths or (over > 0 and in_repeats == repeat)
-  (not @starts_motif or (in_repeats >= repeat and in_repeats % repeat == 0))
+  (not @starts_motif() or (in_repeats >= repeat and in_repeats % repeat == 0))
     and (is_near or not is_chosen)
 }
 
@@ -167,24 +184,6 @@ pub fn plan_widths(piece: Piece, per_cm: PerCm) -> List<Width> {
   widths
 }
 
-fn straight(
-  count: Size,
-  asked: Cm,
-  starts_motif: Bool,
-  starts_panel: Bool,
-  is_respaced: Bool,
-) -> Width {
-  Width {
-    start: count,
-    outward: 0,
-    asked_start: asked,
-    asked_end: asked,
-    starts_motif,
-    starts_panel,
-    is_respaced,
-  }
-}
-
 // The count that's nearest to the width, of those that suit the section.
 fn fitted(section: Section, asked: Cm, per_cm: PerCm) -> Size {
   panel = section.panel else return suiting(section.motif).nearest(ideal(asked, per_cm))
@@ -203,18 +202,41 @@ fn cast_on(section: Section, per_cm: PerCm) -> Width {
 
   asked =
     section.width else fail section.problem(`a first section needs a width, such as "30 cm wide"`)
-  count = fitted(section, asked, per_cm)
-  straight(
-    count,
-    asked,
-    starts_motif: true,
-    starts_panel: section.panel is not none,
-    is_respaced: false,
-  )
+  changes = Changes {
+    is_new_motif: true,
+    is_new_width: true,
+    panel: if section.panel is none { :absent } else { :begins },
+  }
+
+  Width { start: fitted(section, asked, per_cm), asked_start: asked, asked_end: asked, changes }
 }
 
-// Whether `count` stitches will do for a section, without being fitted to a width that it gives.
-fn will_do(count: Int, section: Section, per_cm: PerCm) -> Bool {
+fn changes_at(section: Section, below: Width, section_below: Section) -> Changes {
+  Changes {
+    is_new_motif: section.motif.name != section_below.motif.name,
+    is_new_width: section.width is some(given) and given != below.asked_end,
+    panel: match (section_below.panel, section.panel) {
+      (none, none) => :absent
+      (some(_), none) => :ends
+      (some(lower), some(upper)) if lower.name == upper.name => :carries_on
+      (_, some(_)) => :begins
+    },
+  }
+}
+
+// Whether `count` stitches suit any new panel or motif. Any count suits the ground of a panel, but
+// where the panel ends, the ground counts as a new motif.
+fn suits_new_charts(count: Int, section: Section, changes: Changes) -> Bool {
+  if section.panel is some(panel) {
+    changes.panel == :carries_on or Counts { least: panel.width(), step: 2 }.has(count)
+  } else {
+    (changes.panel == :absent and not changes.is_new_motif) or suiting(section.motif).has(count)
+  }
+}
+
+// Whether `count` stitches are within one stitch of any width that the section gives or, with no
+// panel, within half a repeat.
+fn is_near_given_width(count: Int, section: Section, per_cm: PerCm) -> Bool {
   given = section.width else return true
   step = if section.panel is none { max(section.motif.width(), 2) } else { 2 }
   2 * (count * millionths - ideal(given, per_cm)).abs() <= step * millionths
@@ -230,16 +252,11 @@ fn carry_on(section: Section, below: Width, section_below: Section, per_cm: PerC
   }
 
   asked = section.width else below.asked_end
-  changes_panel = section.panel?.name != section_below.panel?.name
-  is_new_motif = changes_panel or section.motif.name != section_below.motif.name
+  changes = changes_at(section, below, section_below)
   live = below.end()
-  suits = if section.panel is some(panel) {
-    not changes_panel or Counts { least: panel.width(), step: 2 }.has(live)
-  } else {
-    not is_new_motif or suiting(section.motif).has(live)
-  }
-
-  keeps_count = asked == below.asked_end and will_do(live, section, per_cm) and suits
+  keeps_count = not changes.is_new_width
+    and is_near_given_width(live, section, per_cm)
+    and suits_new_charts(live, section, changes)
   count = if keeps_count { live } else { fitted(section, asked, per_cm) }
   if not can_respace(live + edge_stitches, count + edge_stitches) {
     fail section.problem(
@@ -247,14 +264,7 @@ fn carry_on(section: Section, below: Width, section_below: Section, per_cm: PerC
     )
   }
 
-  is_respaced = count != live
-  straight(
-    count,
-    asked,
-    starts_motif: is_new_motif or is_respaced,
-    starts_panel: section.panel is not none and (changes_panel or is_respaced),
-    is_respaced,
-  )
+  Width { start: count, asked_start: asked, asked_end: asked, changes, is_respaced: count != live }
 }
 
 // Both edges move alike, so the motif stays centered and a shaped width needn't be whole repeats.

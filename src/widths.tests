@@ -26,7 +26,7 @@ test "each motif gets a count that suits it" {
     widths_of(["a: 4 cm long, 30.5 cm wide, in rib", "b: 9 cm long, in lace", "c: 1 cm long"])
   expect widths.map(width => width.start) == [62, 61, 61]
   expect widths.map(width => width.is_respaced) == [false, true, false]
-  expect widths.map(width => width.starts_motif) == [true, true, false]
+  expect widths.map(width => width.starts_motif()) == [true, true, false]
 }
 
 test "a count that suits the next motif is kept, unless the width changes" {
@@ -95,11 +95,11 @@ test "stitches are kept if they're a stitch from the width, or half a repeat, an
 
 test "a width that's given again is fitted like any new one" {
   widths = widths_of([wide_hem, "b: bind off 2.001 cm", "c: 2 cm long, 25.998 cm wide"])
-  expect widths[2].is_respaced and widths[2].starts_motif
+  expect widths[2].is_respaced and widths[2].starts_motif()
 
   // The width is 10 stitches, but one repeat is 24, which is more than a row can halve.
   narrow_hem = "a: 4 cm long, 5 cm wide, in wide"
-  expect not widths_of([narrow_hem, "b: 2 cm long, 5 cm wide"])[1].starts_motif
+  expect not widths_of([narrow_hem, "b: 2 cm long, 5 cm wide"])[1].starts_motif()
   expect widths_of([narrow_hem, "b: 2 cm long, 5 cm wide, in stockinette"]) fails Problem {
     line: 3,
     ..,
@@ -137,7 +137,7 @@ test "a panel may fill the width, but is refused where it's fitted to less" {
 // The count at the bottom of a section that lies above 60 stitches, and which charts start there.
 fn above(panel_below: Str, parts: Str) -> (Int, Bool, Bool) {
   width = widths_of(["a: 2 cm long, 30 cm wide, {panel_below}", "b: 2 cm long, {parts}"])[1]
-  (width.start, width.starts_motif, width.starts_panel)
+  (width.start, width.starts_motif(), width.starts_panel())
 }
 
 test "the stitches suit a new panel if it leaves equal sides, and every chart starts" {
