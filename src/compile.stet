@@ -12,7 +12,6 @@ import ./neckline { Neckline, plan_neck }
 import ./panel { Charts }
 import ./row { Span, edge_stitches }
 import ./shaping { Slope }
-import ./source { Problem }
 import ./widths { Width, are_as_asked, join_up, leaves_equal_sides, plan_widths }
 
 // `widths` and `row_counts` have an item for each of the piece's sections.
@@ -215,10 +214,9 @@ fn knit_section(
     if neck is some(neckline) {
       next.opening = neckline.opening(start, fabric.rows.size + 1)
       if not fabric.live.can_become(next) {
-        fail Problem {
-          line: neckline.asked.line,
-          message: "the neck is too wide at this gauge. It leaves a shoulder fewer than 2 stitches in row {fabric.rows.size + 1}",
-        }
+        fail neckline.asked.problem(
+          "the neck is too wide at this gauge. It leaves a shoulder fewer than 2 stitches in row {fabric.rows.size + 1}"
+        )
       }
     }
 

@@ -22,6 +22,8 @@ pub data Piece {
 // An opening that's `width` across at the top of a piece, and `flat` across at its own bottom.
 pub data Neck { line: Int, width: Cm, depth: Cm, flat: Cm? = none }
 
+pub fn Neck.problem(self, message: Str) -> Problem { Problem { line: @line, message } }
+
 // A band across a piece. Without a `width`, it starts as wide as the section below it ended.
 pub data Section {
   line: Int,

@@ -1,11 +1,10 @@
 // Plans the opening for a neck, which is centered and reaches the top of its piece.
 import ./as_planned { first_row, nearest_depth }
 import ./design { Neck, Piece, Section }
-import ./gauge { Counts, Gauge, Number, ideal, measure }
+import ./gauge { Counts, Gauge, Number, PerCm, ideal, measure }
 import ./lengths { are_fit_lengths, lead_rows }
 import ./row { Span }
 import ./shaping { Slope }
-import ./source { Problem }
 import ./widths { Changes, Width, join_up }
 
 // The opening starts after `rows_below` rows, and widens from `bottom` stitches to `top`.
@@ -17,9 +16,6 @@ pub spec fn Neckline.is_above_respacing(self, widths: [Width], row_counts: [Size
     if width.is_respaced { first_row(at, widths, row_counts) <= @rows_below }
   }
 }
-
-// A neck that's any shallower may not go over a head.
-const max_rows_lost = 2
 
 // The first pair of rows opens the flat bottom, and the sides slope in those that are left.
 const bottom_rows = 2
@@ -38,50 +34,47 @@ pub fn plan_neck(
     result.rows_below + nearest_depth(asked, gauge.rows) - 2 <= row_counts.sum()
   }
 
-  // A count can't be changed evenly across two shoulders, so the neck lies within the last motif.
+  room = room_for_neck(piece.sections, widths, row_counts)
+  rows = room.rows_for(asked, piece.name, gauge.rows)
+  (bottom, top) = opening_widths(asked, rows, room.stitches, gauge.stitches)
+  Neckline { asked, rows_below: row_counts.sum() - rows, rows, bottom, top }
+}
+
+// The top of a piece, which a neck may be cut into. A count can't be changed evenly across two
+// shoulders, nor can charts start afresh there, so it lies within the last motif, panel and width.
+data Room {
+  rows: Int,
+  asked_length: Number,  // in cm, before any rounding or seam
+  stitches: Size,        // at its bottom
+  limit: Text,           // why it reaches no lower, in the words of a refusal
+}
+
+fn room_for_neck(sections: [Section], widths: [Width], row_counts: [Size]) -> Room {
+  proved require join_up(widths, sections), row_counts.size == widths.size
+  proved require every rows in row_counts { rows >= 2 }
+  claim every at, width in widths {
+    if width.is_respaced {
+      first_row(at, widths, row_counts) <= row_counts.sum() - result.rows
+    }
+  }
+
   first =
     widths.find_last_where(width => width.starts_motif()) else panic("casting on starts a motif")
-  room = row_counts[first..].sum() - lead_rows(widths[first])
 
-  // Any earlier change of count lies wholly below the last motif.
+  // Any earlier change of count lies wholly below the room.
   prove every at in 0..first {
     first_row(at, widths, row_counts) <= row_counts[..first].sum()
   }
 
-  asked_room = piece.sections[first..].sum(section => if section.work is :knit(stretch) {
-    Number(stretch.length)
-  } else {
-    0
-  })
-
-  wanted = Counts { least: 2, step: 2 }.nearest(ideal(asked.depth, gauge.rows))
-  if wanted > room and asked.depth > asked_room {
-    fail Problem {
-      line: asked.line,
-      message: "the neck of {piece.name} {cant_reach_below(first, piece.sections[first], widths[first].changes)}",
-    }
+  Room {
+    rows: row_counts[first..].sum() - lead_rows(widths[first]),
+    asked_length: sections[first..].sum(section => match section.work {
+      :knit(stretch) => Number(stretch.length)
+      :bind_off(_) => 0
+    }),
+    stitches: widths[first].start,
+    limit: cant_reach_below(first, sections[first], widths[first].changes),
   }
-
-  // It was asked to fit, so any excess is from rounding or a seam.
-  rows = min(wanted, room)
-  if wanted - rows > max_rows_lost {
-    depth = measure(room, gauge.rows).text().without_trailing_zeros()
-    fail Problem {
-      line: asked.line,
-      message: "the neck of {piece.name} needs {wanted} rows at this gauge, but it {cant_reach_below(first, piece.sections[first], widths[first].changes)}. That leaves {room} rows, so {depth} cm deep would fit",
-    }
-  }
-
-  centered = Counts { least: widths[first].start % 2, step: 2 }
-  top = centered.nearest(ideal(asked.width, gauge.stitches))
-  flat = if asked.flat is some(width) {
-    ideal(width, gauge.stitches)
-  } else {
-    ideal(asked.width, gauge.stitches) / 2
-  }
-
-  bottom = if rows == bottom_rows { top } else { centered.nearest(flat) }
-  Neckline { asked, rows_below: row_counts.sum() - rows, rows, bottom, top }
 }
 
 // Says what stops a neck at the bottom of the section at index `at`.
@@ -95,6 +88,37 @@ fn cant_reach_below(at: Size, section: Section, changes: Changes) -> Text {
   } else {
     "{start} {panel}"
   }
+}
+
+// A neck that's any shallower may not go over a head.
+const max_rows_lost = 2
+
+// The neck's nearest number of rows, or all that there's room for if that's nearly as many.
+fn Room.rows_for(self, neck: Neck, piece_name: Str, per_cm: PerCm) -> Size {
+  wanted = Counts { least: 2, step: 2 }.nearest(ideal(neck.depth, per_cm))
+  if wanted <= @rows { return wanted }
+  if neck.depth > @asked_length { fail neck.problem("the neck of {piece_name} {@limit}") }
+
+  // It was asked to fit, so the excess is from rounding or a seam.
+  if wanted - @rows > max_rows_lost {
+    depth = measure(@rows, per_cm).text().without_trailing_zeros()
+    fail neck.problem(
+      "the neck of {piece_name} needs {wanted} rows at this gauge, but it {@limit}. That leaves {@rows} rows, so {depth} cm deep would fit"
+    )
+  }
+
+  @rows
+}
+
+// The stitches across the opening's bottom and its top. Both leave equal shoulders in a piece of
+// `stitches`.
+fn opening_widths(neck: Neck, rows: Size, stitches: Size, per_cm: PerCm) -> (Size, Size) {
+  centered = Counts { least: stitches % 2, step: 2 }
+  across = ideal(neck.width, per_cm)
+  flat = if neck.flat is some(width) { ideal(width, per_cm) } else { across / 2 }
+  top = centered.nearest(across)
+  bottom = if rows == bottom_rows { top } else { centered.nearest(flat) }
+  (bottom, top)
 }
 
 // The opening after `rows_done` rows of the piece, in the middle of `span`. It's none below the

@@ -1,5 +1,6 @@
 import ./compile { compile }
 import ./read_design { read_design }
+import ./source { Problem }
 import ./testing/helpers { pieces_of, swatch_gauge, verdict }
 
 // The stitches on each shoulder, in the order they're worked, after each row of the neck.
