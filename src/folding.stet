@@ -1,5 +1,8 @@
 // Folds repeated rows back up. Two rows are the same if they have the same words, so rows of
 // different widths fold together when their repeats are open.
+part proofs/folding
+
+import ./as_folded { keep_to_colors, leads_only_to, unfolded }
 import ./colors { RowColor }
 import ./repeats { copies_of }
 
@@ -13,62 +16,6 @@ pub fn Passage.row_count(self) -> Size {
   match self {
     :written(_) => 1
     :again(again) => again.size * again.times
-  }
-}
-
-// The rows that a knitter works by following the passages.
-spec fn unfolded(passages: [Passage]) -> [Text] {
-  last = passages.last() else return []
-  before = unfolded(passages[..passages.size - 1])
-  match last {
-    :written(row) => before + [row]
-    :again(again) =>
-      before + (before.slice(again.from, again.from + again.size) else []).repeat(again.times)
-  }
-}
-
-// Whether a knitter who goes back to `row` is told to change to no color but `name`, either just
-// above it or above any row that it sends them on to, however many repeats lie between.
-spec fn leads_only_to(name: Text?, row: Int, passages: [Passage], colors: [RowColor]) -> Bool {
-  last = passages.last() else return true
-  before = passages[..passages.size - 1]
-  if row < unfolded(before).size { return leads_only_to(name, row, before, colors) }
-  if colors.get(row) is some(color) and color.is_change and color.name != name { return false }
-  :again(again) = last else return true
-  every named in again.from..again.from + again.size { leads_only_to(name, named, before, colors) }
-}
-
-// Whether a repeat that comes after the passages `before` leaves no doubt about its color. It hides
-// no change, the rows that it refers to have none between them, and they lead to no other color.
-spec fn is_in_one_color(again: Again, before: [Passage], colors: [RowColor]) -> Bool {
-  done = unfolded(before).size
-  own = colors.get(done) else return false
-  (every named in again.from..again.from + again.size {
-    leads_only_to(own.name, named, before, colors)
-  })
-    and every row, color in colors {
-      if done < row < done + again.size * again.times
-          or again.from < row < again.from + again.size {
-        not color.is_change
-      }
-    }
-}
-
-spec fn keep_to_colors(passages: [Passage], colors: [RowColor]) -> Bool {
-  last = passages.last() else return true
-  before = passages[..passages.size - 1]
-  keep_to_colors(before, colors)
-    and if last is :again(again) { is_in_one_color(again, before, colors) } else { true }
-}
-
-// Whether no row leads to a change of color that `changes_met` leaves out.
-spec fn are_all_met(changes_met: [RowColor?], passages: [Passage], colors: [RowColor]) -> Bool {
-  every row, met in changes_met {
-    every name: Text? {
-      if met is not some(change) or change.name == name {
-        leads_only_to(name, row, passages, colors)
-      }
-    }
   }
 }
 
@@ -168,10 +115,4 @@ fn longest_again(
   }
 
   best
-}
-
-spec fn is_true_of(again: Again, rows: [Text], done: Int) -> Bool {
-  end = done + again.size * again.times
-  again.from + again.size <= done <= end <= rows.size
-    and rows[done..end] == rows[again.from..again.from + again.size].repeat(again.times)
 }
