@@ -2,7 +2,9 @@
 // on the right side.
 import ./design { Design, Section, SewnEdge, bind_off_rows }
 import ./gauge { Counts, PerCm, ideal, millionths }
-import ./seams { Join, Run, Wish, settle }
+import ./seams { settle }
+import ./seams/join { Join, Run }
+import ./seams/wish { Wish }
 import ./widths { Width }
 
 // A knit row changes the count, and a purl row gets back to the right side.

@@ -2,44 +2,10 @@
 // Here the sections of all the pieces are numbered in one sequence.
 part proofs/seams
 
-import ./gauge { Counts, Ideal, millionths }
+import ./seams/join { Join, Run, groups }
+import ./seams/totals { Totals, can_agree }
+import ./seams/wish { Choice, Wish, are_for, are_within }
 import ./source { Problem }
-import ./totals { Totals, can_agree }
-
-// The row counts that suit a section, and the length that it should be near. A section with no
-// target has exactly the least count.
-pub data Wish { counts: Counts, target: Ideal?, has_whole_repeats: Bool = false }
-
-// The sections from `from` up to `to`.
-pub data Run { from: Size, to: Size } where from < to
-
-fn Run.has(self, section: Int) -> Bool { @from <= section < @to }
-
-fn Run.sections(self) -> List<Size> { List.filled_by(@to - @from, at => Size(@from + at)) }
-
-fn Run.lies_among(self, sections: [Size]) -> Bool {
-  sections.count(section => @has(section)) == @to - @from
-}
-
-pub data Join { line: Int, one: Run, other: Run }
-
-pub spec fn Join.is_even_in(self, rows: [Size]) -> Bool {
-  @one.to <= rows.size
-    and @other.to <= rows.size
-    and rows[@one.from..@one.to].sum() == rows[@other.from..@other.to].sum()
-}
-
-pub spec fn Wish.is_met_by(self, rows: Int) -> Bool {
-  rows >= @counts.least and (rows - @counts.least) % @counts.step == 0 and @is_near(rows)
-}
-
-// Whether `rows` is within a quarter of the target, or within two rows of the nearest count.
-pub spec fn Wish.is_near(self, rows: Int) -> Bool {
-  target = @target else return rows == @counts.least
-  4 * (rows * millionths - target).abs() <= target or any nearest: Int {
-    (rows - nearest).abs() <= 2 and @counts.is_nearest(nearest, target)
-  }
-}
 
 // Returns a row count for each section. Those that repeat least often or are shortest get their
 // nearest counts first, so it's a long, plain section that gives way. Joins that take more than
@@ -108,94 +74,6 @@ pub fn settle(wishes: [Wish], joins: [Join], patience: Size = max_dead_ends) -> 
 }
 
 const no_match = `at this gauge, no equal row counts were found near the lengths of this seam and those that it meets. Try leaving out "whole repeats", or merging very short sections`
-
-// The counts that are still possible for a section: `low`, `low + step` and so on up to `high`.
-data Choice { low: Size, high: Size, step: Size } where low <= high, step >= 1
-
-fn Choice.only(rows: Size, step: Size) -> Choice { Choice { low: rows, high: rows, step } }
-
-// Those of its counts that are from `least` to `most`, or none if there aren't any.
-fn Choice.between(self, least: Int, most: Int) -> Choice? {
-  claim if result is some(choice) {
-    choice.is_within(self) and least <= choice.low and choice.high <= most
-  }
-
-  low = @low + max(least - @low, 0).round_up(@step)
-  high = @high - max(@high - most, 0).round_up(@step)
-  if low <= high { Choice { low, high, step: @step } } else { none }
-}
-
-// Its counts, with those that are nearest to the wish first. A tie goes to the larger.
-fn Choice.by_nearness(self, wish: Wish) -> List<Size> {
-  claim every rows in result { Choice.only(rows, @step).is_within(self) }
-
-  target = wish.target else 0
-  counts = List.filled_by((@high - @low) / @step + 1, index => Size(@low + index * @step))
-  counts.sorted_by(rows => ((rows * millionths - target).abs(), -rows))
-}
-
-// Sections get their counts in this order, so the last is the first to give way.
-fn Wish.turn(self) -> (Int, Bool, Ideal) { (-@counts.step, not @has_whole_repeats, @target else 0) }
-
-fn Wish.nearest(self) -> Size { @counts.nearest(@target else 0) }
-
-// However short a section is, a seam may move it this far from its nearest count.
-const leeway_rows = 2
-
-// The counts that a seam may give the section. They're within two rows of its nearest count or a
-// quarter of its length, and never further than `reach` from its nearest count.
-fn Wish.within(self, reach: Size) -> Choice {
-  claim result.is_for(self)
-
-  nearest = @nearest()
-  step = @counts.step
-  target = @target else return Choice.only(nearest, step)
-  shortest = min(nearest - leeway_rows, (3 * target).ceil_div(4 * millionths))
-  longest = max(nearest + leeway_rows, 5 * target / (4 * millionths))
-  below = min(nearest - max(shortest, @counts.least), reach)
-  above = min(longest - nearest, reach)
-  Choice { low: nearest - below.round_down(step), high: nearest + above.round_down(step), step }
-}
-
-// Joins that share sections, and so have to be settled together.
-data Group { sections: List<Size>, joins: List<Join> }
-
-fn groups(section_count: Size, joins: [Join]) -> List<Group> {
-  claim every join in joins {
-    any group in result { group.joins.has(join) }
-  }
-
-  claim every group in result {
-    every join in group.joins {
-      every section in 0..section_count {
-        if join.has(section) { group.sections.has(section) }
-      }
-    }
-  }
-
-  claim every at, group in result {
-    every earlier in 0..at {
-      every section in group.sections { not result[earlier].sections.has(section) }
-    }
-  }
-
-  var labels = List.filled_by(section_count, section => section)
-  for at, join in joins {
-    invariant every earlier in 0..at { has_one_label(joins[earlier], labels) }
-
-    merged = labels[join.one.from..join.one.to] + labels[join.other.from..join.other.to]
-    for edit label in labels {
-      if merged.has(label) { label = merged[0] }
-    }
-  }
-
-  joins.group_by(join => labels[join.one.from]).map((label, members) => Group {
-    sections: List
-      .filled_by(section_count, section => Size(section))
-      .filter(section => labels[section] == label),
-    joins: members,
-  })
-}
 
 // Sorts the edges into lists that have to be equally long, such as all the strips of a blanket.
 fn equal_runs(joins: [Join]) -> List<List<Run>> {

@@ -1,3 +1,5 @@
+import ./gauge { Counts, millionths }
+
 // A section that should have `tenths` tenths of a row, in multiples of `step`.
 fn wish(tenths: Size, step: Size = 2) -> Wish {
   Wish { counts: Counts { least: step, step }, target: tenths * millionths / 10 }

@@ -3,43 +3,6 @@
 // join has a single count, its edges are equal.
 part of seams
 
-spec fn Join.has(self, section: Int) -> Bool {
-  @one.from <= section < @one.to or @other.from <= section < @other.to
-}
-
-spec fn Join.lies_in(self, section_count: Int) -> Bool {
-  @one.to <= section_count and @other.to <= section_count
-}
-
-spec fn has_one_label(join: Join, labels: [Int]) -> Bool {
-  join.lies_in(labels.size) and every section in 0..labels.size {
-    if join.has(section) { labels[section] == labels[join.one.from] }
-  }
-}
-
-spec fn Choice.is_decided(self) -> Bool { @low == @high }
-
-spec fn Choice.is_within(self, wider: Choice) -> Bool {
-  wider.low <= @low
-    and @high <= wider.high
-    and @step == wider.step
-    and @low % @step == wider.low % @step
-}
-
-spec fn are_within(choices: [Choice], wider: [Choice]) -> Bool {
-  choices.size == wider.size and every at, choice in choices { choice.is_within(wider[at]) }
-}
-
-spec fn Choice.is_for(self, wish: Wish) -> Bool {
-  @step == wish.counts.step and wish.is_met_by(@low) and every rows in @low..=@high {
-    if wish.counts.has(rows) { wish.is_near(rows) }
-  }
-}
-
-spec fn are_for(choices: [Choice], wishes: [Wish]) -> Bool {
-  choices.size == wishes.size and every at, choice in choices { choice.is_for(wishes[at]) }
-}
-
 spec fn fewest(run: Run, choices: [Choice]) -> Int {
   if run.to > choices.size { 0 } else { choices[run.from..run.to].sum(choice => choice.low) }
 }
