@@ -2,8 +2,8 @@
 // Here the sections of all the pieces are numbered in one sequence.
 part proofs/seams
 
+import ./seams/balance { Balance, balances }
 import ./seams/join { Join, Run, groups }
-import ./seams/totals { Totals, can_agree }
 import ./seams/wish { Choice, Wish, are_for, are_within }
 import ./source { Problem }
 
@@ -46,8 +46,7 @@ pub fn settle(wishes: [Wish], joins: [Join], patience: Size = max_dead_ends) -> 
     var search = Search {
       wishes,
       joins: group.joins,
-      equal_runs: equal_runs(group.joins),
-      remainders: group.joins.filter_map(join => remainder(join, group.joins)),
+      balances: balances(group.joins),
       order,
       dead_ends: List.filled(wishes.size, 0),
       patience,
@@ -75,56 +74,11 @@ pub fn settle(wishes: [Wish], joins: [Join], patience: Size = max_dead_ends) -> 
 
 const no_match = `at this gauge, no equal row counts were found near the lengths of this seam and those that it meets. Try leaving out "whole repeats", or merging very short sections`
 
-// Sorts the edges into lists that have to be equally long, such as all the strips of a blanket.
-fn equal_runs(joins: [Join]) -> List<List<Run>> {
-  var lists = List<List<Run>>()
-  for join in joins {
-    var merged: List<Run> = [join.one, join.other]
-    for runs in lists {
-      if not runs.has(join.one) and not runs.has(join.other) { continue }
-      for run in runs { merged.push_unique(run) }
-    }
-
-    lists.retain(runs => not merged.has(runs[0]))
-    lists.push(merged)
-  }
-
-  lists
-}
-
-// The sections that are left of a join's edges, without the joins that lie inside it. Those have to
-// be even, so these do too.
-data Remainder { one: List<Size>, other: List<Size> }
-
-// It's none if no join lies inside `outer`.
-fn remainder(outer: Join, joins: [Join]) -> Remainder? {
-  whole = Remainder { one: outer.one.sections(), other: outer.other.sections() }
-  var left = copy whole
-  for inner in joins {
-    for (one, other) in [(inner.one, inner.other), (inner.other, inner.one)] {
-      if one != outer.one and one.lies_among(left.one) and other.lies_among(left.other) {
-        left.one.retain(section => not one.has(section))
-        left.other.retain(section => not other.has(section))
-      }
-    }
-  }
-
-  if left == whole { none } else { left }
-}
-
-fn Remainder.can_be_even(self, choices: [Choice]) -> Bool {
-  can_agree([
-    totals_of(@one.map(section => choices[section])),
-    totals_of(@other.map(section => choices[section])),
-  ])
-}
-
 // `dead_ends` counts, for each section, how often none of its counts would do.
 type Search {
   wishes: [Wish],
   joins: [Join],
-  equal_runs: List<List<Run>>,
-  remainders: List<Remainder>,
+  balances: List<Balance>,
   order: [Size],
   dead_ends: List<Int>,
   patience: Size,
@@ -179,11 +133,7 @@ fn Search.from(edit self, take choices: List<Choice>) -> List<Choice>? {
   if not narrow(edit choices, @joins) { return none }
 
   // Narrowing only compares the fewest and the most rows, but repeats leave gaps in between.
-  if not @equal_runs.all(runs => can_agree(runs.map(run => totals_of(choices[run.from..run.to])))) {
-    return none
-  }
-
-  if not @remainders.all(left => left.can_be_even(choices)) { return none }
+  if not @balances.all(balance => balance.is_possible(choices)) { return none }
 
   undecided = @order.filter(section => choices[section].low < choices[section].high)
   section = undecided.min_by(each => -@dead_ends[each]) else return choices
@@ -253,14 +203,4 @@ fn extent(choices: [Choice], run: Run) -> (Int, Int) {
 
 fn decided_rows(choices: [Choice], run: Run) -> Int {
   choices[run.from..run.to].sum(choice => if choice.low == choice.high { choice.low } else { 0 })
-}
-
-// Every number of rows that the sections could have in all. Those with one step make a single term.
-fn totals_of(choices: [Choice]) -> Totals {
-  var totals = Totals.new()
-  for step, alike in choices.group_by(choice => choice.step) {
-    totals.add(alike.sum(choice => choice.low), alike.sum(choice => choice.high), step)
-  }
-
-  totals
 }
