@@ -1,4 +1,5 @@
 import ./gauge { Counts, millionths }
+import ./seams/join { Run }
 
 // A section that should have `tenths` tenths of a row, in multiples of `step`.
 fn wish(tenths: Size, step: Size = 2) -> Wish {

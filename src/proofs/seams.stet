@@ -3,28 +3,6 @@
 // join has a single count, its edges are equal.
 part of seams
 
-spec fn fewest(run: Run, choices: [Choice]) -> Int {
-  if run.to > choices.size { 0 } else { choices[run.from..run.to].sum(choice => choice.low) }
-}
-
-spec fn most(run: Run, choices: [Choice]) -> Int {
-  if run.to > choices.size { 0 } else { choices[run.from..run.to].sum(choice => choice.high) }
-}
-
-spec fn can_reach(edge: Run, across: Run, choices: [Choice]) -> Bool {
-  edge.to <= choices.size and fewest(across, choices) <= most(edge, choices)
-}
-
-spec fn can_be_even(join: Join, choices: [Choice]) -> Bool {
-  can_reach(join.one, join.other, choices) and can_reach(join.other, join.one, choices)
-}
-
-spec fn Search.is_answer(self, found: [Choice], choices: [Choice]) -> Bool {
-  are_within(found, choices)
-    and (every section in @order { section < found.size and found[section].is_decided() })
-    and every join in @joins { can_be_even(join, found) }
-}
-
 spec fn is_decided(join: Join, choices: [Choice]) -> Bool {
   every section in 0..choices.size {
     if join.has(section) { choices[section].is_decided() }
