@@ -1,4 +1,9 @@
-// Searches for counts that make a group of joins even.
+// Searches for counts that make a group of joins even, by deciding one section at a time. Three
+// tests drop a branch that has no answer:
+// 1. Narrowing drops the counts that are too few or too many for the edge across a join. Only this
+//    one is needed for an answer to be right. The others save dead ends.
+// 2. The balances see the gaps that repeats leave between an edge's fewest rows and its most.
+// 3. A position that was a dead end once isn't searched again.
 import ./balance { Balance, balances }
 import ./join { Join, Run }
 import ./narrow { can_be_even, narrow }
@@ -20,11 +25,11 @@ pub fn search(
     joins,
     balances: balances(joins),
     order,
-    dead_ends: List.filled(wishes.size, 0),
-    patience,
+    patience_left: patience,
+    urgency: List.filled(wishes.size, 0),
   }
 
-  state.best(choices)
+  state.answer_in_order(choices)
 }
 
 pub spec fn is_answer(found: [Choice], choices: [Choice], joins: [Join], order: [Size]) -> Bool {
@@ -33,14 +38,14 @@ pub spec fn is_answer(found: [Choice], choices: [Choice], joins: [Join], order: 
     and every join in joins { can_be_even(join, found) }
 }
 
-// `dead_ends` counts, for each section, how often none of its counts would do.
 type Search {
   wishes: [Wish],
   joins: [Join],
   balances: List<Balance>,
   order: [Size],
-  dead_ends: List<Int>,
-  patience: Size,
+  patience_left: Int,           // how many more dead ends it may meet
+  urgency: List<Int>,           // for each section. The most urgent is decided first
+  keeps_to_order: Bool = true,  // no section has been made urgent, so all are decided in order
   hopeless: Set<Position> = Set(),
 }
 
@@ -48,17 +53,27 @@ type Search {
 // each join, how many more rows the decided ones give its first edge than its other.
 data Position { undecided: List<Size>, leads: List<Int> }
 
-fn Search.has_given_up(self) -> Bool { @dead_ends.sum() > @patience }
+fn Search.has_given_up(self) -> Bool { @patience_left < 0 }
+
+// None of the section's counts would do. It's decided sooner from now on, so that the same trouble
+// is found before the sections that have no part in it are tried every way.
+fn Search.note_dead_end(edit self, section: Size, take position: Position) {
+  @patience_left -= 1
+  @urgency[section] += 1
+  @keeps_to_order = false
+  @hopeless.add(position)
+}
 
 // Gives each section in order the count that's nearest to its length, of those that leave an answer
 // for the rest. If the search gives up, that isn't known, so it's none.
-fn Search.best(edit self, take choices: List<Choice>) -> List<Choice>? {
+fn Search.answer_in_order(edit self, take choices: List<Choice>) -> List<Choice>? {
   claim if result is some(found) { is_answer(found, old choices, @joins, @order) }
   claim @joins == old @joins and @order == old @order
 
-  var found = try @from(copy choices)
-  if @dead_ends.sum() == 0 { return found }  // Then they were taken in order.
+  var found = try @any_answer(copy choices)
+  if @keeps_to_order { return found }
 
+  // An urgent section may have taken its nearest count at the cost of one that comes before it.
   for section in copy @order {
     invariant is_answer(found, old choices, @joins, @order) and are_within(choices, old choices)
 
@@ -66,7 +81,7 @@ fn Search.best(edit self, take choices: List<Choice>) -> List<Choice>? {
     for rows in choices[section].by_nearness(@wishes[section]) {
       choices[section] = Choice.only(rows, step)
       if rows == found[section].low { break }
-      if @from(copy choices) is some(better) {
+      if @any_answer(copy choices) is some(better) {
         found = better
         break
       }
@@ -78,20 +93,17 @@ fn Search.best(edit self, take choices: List<Choice>) -> List<Choice>? {
   found
 }
 
-// Finds an answer, by fixing the sections one at a time, each as near to its length as the joins
-// allow. They're taken in order, except that those that have caused dead ends go first, so that
-// trouble is found early.
-fn Search.from(edit self, take choices: List<Choice>) -> List<Choice>? {
+// Decides the most urgent section, or else the next in order, as near to its length as the joins
+// allow, and then the rest likewise. The answer is even, but the wrong section may have given way.
+fn Search.any_answer(edit self, take choices: List<Choice>) -> List<Choice>? {
   claim @joins == old @joins and @order == old @order
   claim if result is some(found) { is_answer(found, old choices, @joins, @order) }
 
   if not narrow(edit choices, @joins) { return none }
-
-  // Narrowing only compares the fewest and the most rows, but repeats leave gaps in between.
   if not @balances.all(balance => balance.is_possible(choices)) { return none }
 
   undecided = @order.filter(section => choices[section].low < choices[section].high)
-  section = undecided.min_by(each => -@dead_ends[each]) else return choices
+  section = undecided.min_by(each => -@urgency[each]) else return choices
 
   // Many choices of counts add up alike, and there's no need to try the rest again for each.
   position = Position {
@@ -105,11 +117,10 @@ fn Search.from(edit self, take choices: List<Choice>) -> List<Choice>? {
   for rows in choices[section].by_nearness(@wishes[section]) {
     if @has_given_up() { return none }
     choices[section] = Choice.only(rows, step)
-    if @from(copy choices) is some(found) { return found }
+    if @any_answer(copy choices) is some(found) { return found }
   }
 
-  @dead_ends[section] += 1
-  @hopeless.add(position)
+  @note_dead_end(section, position)
   none
 }
 
