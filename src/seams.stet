@@ -1,20 +1,27 @@
 // Evens out the rounding of row counts, so that edges that are sewn together have as many rows.
 // Here the sections of all the pieces are numbered in one sequence.
+//
+// `settle` puts the modules in seams/ together:
+// 1. join sorts the seams into groups that share no sections, and each group is settled by itself.
+// 2. wish says which counts each of its sections may have, and in what order they give way.
+// 3. search picks one count for each. It rules counts out with narrow and balance, and balance uses
+//    totals to see which lengths an edge could have.
 part proofs/seams
 
 import ./seams/join { Join, groups }
 import ./seams/narrow { can_be_even, fewest }
 import ./seams/search { search }
-import ./seams/wish { Choice, Wish, are_for, are_within }
+import ./seams/wish { Choice, Wish, are_for, are_within, in_turn }
 import ./source { Problem }
 
 // Dead ends only come up where two edges share some of their sections, but not all. Such seams can
 // be tangled into a puzzle that would take years.
 const max_dead_ends = 20_000
 
-// Returns a row count for each section. Those that repeat least often or are shortest get their
-// nearest counts first, so it's a long, plain section that gives way. Joins that take more than
-// `patience` dead ends to settle that way are refused.
+// Returns a row count for each section, which is its nearest unless it has to give way. Plain
+// sections give way first, and then whole repeats, from the shortest repeat to the tallest. Among
+// like repeats it's the longest section, and of two like sections the later. Joins that take more
+// than `patience` dead ends to settle that way are refused.
 pub fn settle(wishes: [Wish], joins: [Join], patience: Size = max_dead_ends) -> List<Size> {
   claim if succeeds {
     every join in joins { join.is_even_in(result) }
@@ -47,7 +54,7 @@ pub fn settle(wishes: [Wish], joins: [Join], patience: Size = max_dead_ends) -> 
       choices[section] = wishes[section].within(reach)
     }
 
-    order = group.sections.sorted_by(section => wishes[section].turn())
+    order = in_turn(group.sections, wishes)
     spec opened = choices
     choices = search(wishes, group.joins, order, choices, patience)
       else fail Problem { line: group.joins[0].line, message: no_match }

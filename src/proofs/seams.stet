@@ -1,6 +1,6 @@
-// Why the search in seams.stet ends with even seams. Choices only ever narrow. A pass that narrows
-// nothing has seen that each edge can reach the one across from it, so once every section of a
-// join has a single count, its edges are equal.
+// Why `settle` ends with even seams. Choices only ever narrow. A pass that narrows nothing has seen
+// that each edge can reach the one across from it, so once every section of a join has a single
+// count, its edges are equal.
 part of seams
 
 spec fn is_decided(join: Join, choices: [Choice]) -> Bool {

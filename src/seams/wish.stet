@@ -42,11 +42,6 @@ pub fn Choice.by_nearness(self, wish: Wish) -> List<Size> {
   counts.sorted_by(rows => ((rows * millionths - target).abs(), -rows))
 }
 
-// Sections get their counts in this order, so the last is the first to give way.
-pub fn Wish.turn(self) -> (Int, Bool, Ideal) {
-  (-@counts.step, not @has_whole_repeats, @target else 0)
-}
-
 pub fn Wish.nearest(self) -> Size { @counts.nearest(@target else 0) }
 
 // However short a section is, a seam may move it this far from its nearest count.
@@ -65,6 +60,27 @@ pub fn Wish.within(self, reach: Size) -> Choice {
   below = min(nearest - max(shortest, @counts.least), reach)
   above = min(longest - nearest, reach)
   Choice { low: nearest - below.round_down(step), high: nearest + above.round_down(step), step }
+}
+
+// The sections in the order that they get their counts, so the last is the first to give way. The
+// sort is stable, so of two like sections it's the later that gives way.
+pub fn in_turn(sections: [Size], wishes: [Wish]) -> List<Size> {
+  var order = copy sections
+  order.sort_with((one, other) => wishes[other].gives_way_before(wishes[one]))
+  order
+}
+
+// This order is the owner's, and NOTES.md gives it.
+fn Wish.gives_way_before(self, other: Wish) -> Bool {
+  // A shorter repeat gives way before a taller one. A plain section has the least step, of two
+  // rows.
+  if @counts.step != other.counts.step { return @counts.step < other.counts.step }
+
+  // Whole repeats of one or two rows have that step too, and the plain section still goes first.
+  if @has_whole_repeats != other.has_whole_repeats { return other.has_whole_repeats }
+
+  // Among like repeats, the longer section gives way.
+  (@target else 0) > (other.target else 0)
 }
 
 pub spec fn Choice.is_decided(self) -> Bool { @low == @high }
