@@ -18,7 +18,6 @@ None.
 ## Other rules
 
 ### Reading a design
-- Sizes are separated by spaces or commas, so a size's name has no comma in it.
 - A measurement is at most 1,000 cm, a gauge at most 10 per cm, and a motif's row at most 10,000 stitches. These catch a slip that would fill the memory, and a gauge that was counted over 10 cm, except in the very thickest yarn: `--stitches 8 --rows 10` is taken as per cm.
 - A motif keeps its count from row to row. Lace that changes it on purpose is refused, because it can't be told from a typing mistake.
 - Cables, sk2p and s2kp are refused in a motif's row that would come up on the wrong side.
@@ -28,23 +27,20 @@ None.
 - A piece that's `like` another has its colors, and they carry on into any sections that it adds.
 
 ### Widths
-- Every row has a stockinette stitch at each edge, including the neck's edges. The two outer ones come on top of the width.
 - Where a motif or a new width starts without a panel, the count is the nearest that's whole repeats (at least one) plus the motif's extra stitches. With a panel, it's the nearest that leaves equal sides, and is refused if that's fewer stitches than the panel has, not counting the edge stitches. A tie rounds up.
 - A section that gives no width keeps the stitches below it, if they suit any new motif or panel. They suit a new panel if it fits with equal sides, and they always suit a new ground under the same panel, even once shaping has cut into it. Where a panel ends, the ground counts as a new motif.
 - So does a section that gives the width that the one below was asked to end on, but only if the stitches are within one stitch of that width, or, with no panel, within half a repeat of its own motif. Otherwise it's a new width like any other, so it can be refused as too large a change, or because a neck would reach below it.
 - If a new motif, panel or width changes the count, the section begins with a knit row that increases or decreases evenly, and a purl row. They count toward its length, and every chart then starts afresh. A change that more than doubles or halves the count is refused.
 
 ### Shaping and necks
-- Every piece is knitted flat, from the bottom up, and shaped alike at both edges. So there's no knitting in the round, and a cardigan's front can't be described.
 - The top of a shaped section is the nearest count that moves both edges alike, whatever the motif. If rounding would make a narrowing section widen, or the reverse, it stays straight.
 - Shaping is on right-side rows if there are enough, and otherwise on any rows. If it's steeper than a stitch per row, it's bound off at the start of rows, or cast on at their end. A step of a single stitch is worked as a decrease.
 - Where fewer than six stitches are worked, a decrease may take an edge stitch's place.
 - A group is a cable, or a yarn over with its decrease and what lies between. It's worked whole or not at all, in a panel too. Where an edge, shaping, a neck or another chart cuts it off, or it would break rule 8, its columns are knitted, or purled where the chart has purls.
-- A neck leaves each shoulder two stitches, so a shoulder can't slope all the way to it. The piece's top has to be at least a stitch wider than the neck on each side.
-- If a neck was asked to fit within the last motif, panel and width, and only rounding or a seam prevents that, it's made shallower, as far as rule 10 allows. A seam is evened without regard to any neck.
+- A neck's edges have a stockinette stitch too, which doesn't come on top of the width. A neck leaves each shoulder two stitches, so a shoulder can't slope all the way to it. The piece's top has to be at least a stitch wider than the neck on each side.
+- If a neck was asked to fit within the last motif, panel and width, and only rounding or a seam prevents that, it's made shallower, as far as rule 10 allows.
 
 ### Lengths and seams
-- One gauge covers the garment, whatever its motifs.
 - Each section's length is rounded by itself, to at least two rows, so equal sections stay equal. Twenty 1 cm sections at 3 rows per cm come to 26.7 cm.
 - `whole repeats` counts from the section's own first row of motif. It goes by the section's tallest chart, ground included, and so do seams.
 - Two edges that are sewn together but given different lengths are refused, since either length could be the mistake. "Equal lengths" means equal numbers of rows, even if one edge slopes more than the other. Bound-off edges, such as shoulders, aren't matched.

@@ -1,25 +1,103 @@
 # sweater
 
-Turns a garment's measurements and stitch motifs into row-by-row knitting instructions, for whatever yarn you have. It rounds to counts that suit the motifs, spreads the shaping evenly, and folds repeated rows back up.
+This command turns a garment's measurements and stitch motifs into row-by-row knitting instructions. You describe the garment once, in centimeters, and can then knit it in whatever yarn you have. It rounds to counts that suit the motifs, spreads the shaping evenly, and folds repeated rows back up.
 
-Knit a swatch, count its stitches and rows per centimeter, and run:
+## A first pattern
+This small design is in examples/sleeve.knit. It describes a ribbed cuff, and above it an arm that widens.
 
-    stet build -o sweater
-    ./sweater examples/raglan.knit --size 4y --stitches 2.2 --rows 3
-    ./sweater examples/cabled-vest.knit --stitches 1.8 --rows 2.4 --every-row
+```knit
+title Baby sleeve
 
-It prints the finished measurements beside those you asked for, the rows of each piece with their stitch counts, the seams and a key. Rows look like this, and `--every-row` writes them all out with exact counts:
+motif rib, plus 2
+  k2 p2
 
-    Row 17 (RS): *k3, yo, s2kp, yo; rep from * to last 3 sts, k3. [75]
-    Row 18 (WS): purl to end. [75]
-    Rows 19-74: repeat rows 15-18 14 times. [75]
+piece sleeve, make 2
+  cuff: 2 cm long, 13 cm wide, in rib
+  arm:  12 cm long, to 17 cm wide, in stockinette
 
-It exits with 1 for a mistake in the design, naming its line, with 2 for a wrong command line or a file that can't be read, and with 3 if the output couldn't be written.
+sew sleeve cuff..arm to sleeve cuff..arm
+```
+
+Knit a swatch in your yarn, and count its stitches and rows per centimeter. If it has 20 stitches and 30 rows in 10 cm, build the program and run it like this:
+
+```sh
+stet build -o sweater
+./sweater examples/sleeve.knit --stitches 2 --rows 3
+```
+
+It prints this pattern:
+
+```text
+Baby sleeve
+===========
+Gauge: 2 stitches and 3 rows per cm.
+Every piece is knitted flat, from the bottom up. The number in square brackets
+is the stitch count after that line.
+
+Finished measurements
+=====================
+In cm, without the stitch at each edge that goes into a seam.
+
+                length  (asked)         width  (asked)
+sleeve  cuff       2.0  (2)              13.0  (13)
+        arm       12.0  (12)     13.0 to 17.0  (13 to 17)
+        in all    14.0
+
+sleeve (make 2)
+===============
+Cast on 28 sts.
+
+cuff: 6 rows in rib
+  Row 1 (RS): k1, *k2, p2; rep from * to last 3 sts, k3. [28]
+  Row 2 (WS): p1, *p2, k2; rep from * to last 3 sts, p3. [28]
+  Rows 3-6: repeat rows 1-2 twice. [28]
+
+arm: 36 rows in stockinette
+  Row 7 (RS): knit to end. [28]
+  Row 8 (WS): purl to end. [28]
+  Row 9 (RS): knit to end. [28]
+  Row 10 (WS): purl to end. [28]
+  Row 11 (RS): k1, m1, knit to last st, m1, k1. [30]
+  Row 12 (WS): purl to end. [30]
+  Rows 13-18: repeat rows 7-8 3 times. [30]
+  Rows 19-26: repeat rows 11-18 once. [32]
+  Rows 27-36: repeat rows 9-18 once. [34]
+  Row 37 (RS): k1, m1, knit to last st, m1, k1. [36]
+  Row 38 (WS): purl to end. [36]
+  Rows 39-42: repeat rows 7-8 twice. [36]
+
+Bind off all 36 sts.
+
+Making up
+=========
+Sew the two edges of sleeve rows 1-42 together, 42 rows each.
+
+Key
+===
+RS, WS: right side, wrong side
+k: knit
+p: purl
+m1: lift the strand between two stitches, and knit it twisted
+```
+
+The folder examples/ also has a raglan sweater in four sizes, a cabled vest and an Aran sweater.
+
+## Running it
+Give it a design's file, or `-` to read standard input, and these options:
+
+| Option | Meaning |
+|-|-|
+| `--stitches 2.2` | Your swatch has this many stitches per cm. It's always needed. |
+| `--rows 3` | Your swatch has this many rows per cm. It's always needed too. |
+| `--size 4y` | This is the size to knit. Give it if the design lists sizes, and only then. |
+| `--every-row` | Every row is written out, with exact counts. |
+
+It exits with 0 when it has printed a pattern, and with 1 for a mistake in the design, whose line it names. It exits with 2 for a wrong command line or a file that can't be read, and with 3 if the output couldn't be written.
 
 ## Writing a design
-This is a whole design, for a drop-shoulder sweater in two sizes:
+A design is a text file of motifs, pieces and seams. Headings start at the margin, and a motif's rows and a piece's sections are indented below them. This is a whole drop-shoulder sweater in two sizes:
 
-```
+```knit
 title Play sweater
 sizes 4y 6y
 
@@ -46,31 +124,40 @@ sew back hem..body to front hem..body
 sew sleeve cuff..arm to sleeve cuff..arm
 ```
 
-Names are single words. A measurement is one number, or one for each size with `/` between. Both `1.5` and `1,5` work, so `4,5` always means four and a half, and never two sizes. In a design with two or more sizes, a measurement with no `/` is refused if it has a comma followed by two or more digits: for `31,33`, write `31/33` or `31.33`.
+Names are single words. A measurement is one number, or one for each size with `/` between. A `#` with a space on each side starts a comment.
 
-**A comment** starts at a `#` that's the first thing on its line, indented or not, or that has white space before it, and white space or the line's end after it. Any other `#` is part of a word. So `color drops#7` names a color, while `color drops #7` and `k2 p2 #rib` are refused.
+### Motifs
+A motif is a chart of one repeat, with its first row at the top. Write every row, even a wrong-side one, as it's seen from the right side, in the order that a right-side row is knitted. So `stockinette`, which is built in, is `k`, and garter stitch is `k` and then `p`. A heading with `plus 2` asks for two extra stitches after the last repeat, so that the edges match.
 
-**A motif** is a chart of one repeat, with its first row at the top. Write every row, even a wrong-side one, as it's seen from the right side, in the order that a right-side row is knitted. So `stockinette`, which is built in, is `k`, and garter stitch is `k` and then `p`. The stitches are k, p, ktbl, ptbl, slb, slf, yo, m1, m1p, k2tog, p2tog, ssk, ssp, k3tog, p3tog, sk2p, s2kp, and the cables c2f, c2b, c4f, c4b, c6f, c6b, t3f and t3b. Repeat them as in `k3`, `k2tog x3` or `(yo k1) x6`.
+The stitches are k, p, ktbl, ptbl, slb, slf, yo, m1, m1p, k2tog, p2tog, ssk, ssp, k3tog, p3tog, sk2p, s2kp, and the cables c2f, c2b, c4f, c4b, c6f, c6b, t3f and t3b. Repeat them as in `k3`, `k2tog x3` or `(yo k1) x6`.
 
-Two lifted increases side by side share one strand. So a group is worked plain where its m1 or m1p would stand right beside an edge's increase, but a yarn over keeps two increases apart, as in `k1, m1, yo, m1`. `m1 twice` is printed where charts ask for it, also where two meet, and where a piece widens from nothing. At either end of a panel, the compact wording has it as `m1, m1`.
-
-**A piece** lists its sections from the bottom up. `like back` starts it as a copy of an earlier piece. A section has a name and these parts:
+### Pieces and sections
+A piece lists its sections from the bottom up. In its heading, `make 2` asks for two of it, and `like back` starts it as a copy of an earlier piece. A section has a name and these parts, with commas between them:
 
 | Part | Meaning |
 |-|-|
-| `4 cm long` | Its length. |
-| `30 cm wide` | Its width at the bottom, between the seams. Only the first section needs one. Later, a new width is made by increasing or decreasing across one row. Give the same width again to get back to it after a wide motif has rounded it off. |
-| `to 20 cm wide` | Its width at the top, reached by shaping both edges. |
-| `in rib` | Its motif, which carries on upward until another is named. |
-| `panel rope diamond rope` | Motifs that stand side by side in the middle. They carry on upward until others are named, or `no panel`. |
-| `color navy` | Its color. That's any one word that doesn't begin with a digit, and needn't be declared. |
-| `stripes navy 4 white 2` | In place of `color`: two or more colors, each with its number of rows, worked in that order over and over. A number is whole, from 1 to 10000, odd or even, and the same in every size. |
-| `whole repeats` | Rounds its length to whole repeats of the motif's rows, or of the tallest chart's if there's a panel. |
-| `bind off 2 cm` | In place of all the others: two rows that bind off that much at each edge, as at an underarm. |
+| `4 cm long` | This is its length. |
+| `30 cm wide` | This is its width at the bottom, between the seams. Only the first section needs one. Later, a new width is made by increasing or decreasing across one row. |
+| `to 20 cm wide` | This is its width at the top, which is reached by shaping both edges. |
+| `in rib` | This is its motif, which carries on upward until another is named. |
+| `whole repeats` | Its length is rounded to whole repeats of the motif's rows, or of the tallest chart's if there's a panel. |
+| `panel rope diamond rope` | These motifs stand side by side in the middle. They carry on upward until others are named, or a section says `no panel`. |
+| `color navy` | It's knitted in this color. |
+| `stripes navy 4 white 2` | It's knitted in two or more colors, each for its number of rows, in that order over and over. This takes the place of `color`. |
+| `bind off 2 cm` | It's two rows that bind off that much at each edge, as at an underarm. This takes the place of all the other parts. |
 
-**A panel** puts its motifs in the middle, in right-side order, each as one repeat and then its extra stitches. The section's own motif is the ground on both sides, and is counted outward from the panel. The ground needn't be whole repeats, so a width is met to within one stitch in any yarn, or refused if the panel is too wide for it. This is a sleeve with a cable up the middle, and examples/aran.knit is a whole sweater:
+Every row has a stockinette stitch at each edge, which goes into the seam and comes on top of the width.
 
-```
+### Necks
+A neck is a line of a piece, such as `neck: 14 cm wide, 5 cm deep, 7 cm flat`. It's cut into the top, and the flat part is its bottom. That's half the width unless you say otherwise, and `0 cm flat` makes a V. It has to lie within the piece's last motif, panel and width.
+
+### Seams
+A line that starts with `sew` names two edges that are sewn row for row, each as one section or a run such as `hem..body`. You give them equal lengths, and they get equal numbers of rows, even where rounding would have left them a little apart.
+
+### Panels
+A panel puts its motifs in the middle, in right-side order, each as one repeat and then its extra stitches. The section's own motif is the ground on both sides, and is counted outward from the panel. The ground needn't be whole repeats, so a width is met to within one stitch in any yarn, or refused if the panel is too wide for it. This is a sleeve with a cable up the middle, and examples/aran.knit is a whole sweater:
+
+```knit
 motif rope, plus 2
   p2 k4
   p2 k4
@@ -85,46 +172,75 @@ piece sleeve, make 2
 
 With 2 stitches and 3 rows per cm, it begins like this. The 13 on each side include the edge stitch.
 
-    arm: 72 rows in stockinette, with panel rope
-      From row 1, the panel is the middle 8 sts, with 13 on each side.
-      Row 1 (RS): knit to panel, p2, k4, p2, knit to end. [34]
-      Row 2 (WS): purl to panel, k2, p4, k2, purl to end. [34]
-      Row 3 (RS): k1, m1, knit to panel, p2, c4f, p2, knit to last st, m1, k1.
-
-**A color, or stripes,** start at their section's first row, even if the same were given below, and carry on up the piece until others are given. Every row counts, including those that bind off or change the count, and both shoulders of a row have the same color. Rows below a piece's first color have none.
-
+```text
+arm: 72 rows in stockinette, with panel rope
+  From row 1, the panel is the middle 8 sts, with 13 on each side.
+  Row 1 (RS): knit to panel, p2, k4, p2, knit to end. [34]
+  Row 2 (WS): purl to panel, k2, p4, k2, purl to end. [34]
+  Row 3 (RS): k1, m1, knit to panel, p2, c4f, p2, knit to last st, m1, k1.
 ```
+
+### Colors and stripes
+A color, or stripes, start at their section's first row, and carry on up the piece until others are given. Rows below a piece's first color have none.
+
+```knit
 piece scarf
   end:    2 cm long, 10 cm wide, color navy
   middle: 90 cm long, stripes navy 6 white 4
 ```
 
-With 2 stitches and 3 rows per cm, it begins like this. Work all of a repeat's rows in the color that you have in hand: it never leads you to another color's "Change to" line. A repeat stops at each change of color, so thin stripes, of under four rows, are written out row by row.
+With 2 stitches and 3 rows per cm, it begins like this. Work all of a repeat's rows in the color that you have in hand. A repeat never leads you to another color's "Change to" line.
 
-    Cast on 22 sts in navy.
+```text
+Cast on 22 sts in navy.
 
-    end: 6 rows in stockinette
-      Row 1 (RS): knit to end. [22]
-      Row 2 (WS): purl to end. [22]
-      Rows 3-6: repeat rows 1-2 twice. [22]
+end: 6 rows in stockinette
+  Row 1 (RS): knit to end. [22]
+  Row 2 (WS): purl to end. [22]
+  Rows 3-6: repeat rows 1-2 twice. [22]
 
-    middle: 270 rows in stockinette
-      Row 7 (RS): knit to end. [22]
-      Row 8 (WS): purl to end. [22]
-      Rows 9-12: repeat rows 7-8 twice. [22]
-      Change to white.
-      Rows 13-16: repeat rows 7-8 twice. [22]
-      Change to navy.
-      Rows 17-22: repeat rows 7-8 3 times. [22]
+middle: 270 rows in stockinette
+  Row 7 (RS): knit to end. [22]
+  Row 8 (WS): purl to end. [22]
+  Rows 9-12: repeat rows 7-8 twice. [22]
+  Change to white.
+  Rows 13-16: repeat rows 7-8 twice. [22]
+  Change to navy.
+  Rows 17-22: repeat rows 7-8 3 times. [22]
+```
 
-**A neck** is a line of a piece, such as `neck: 14 cm wide, 5 cm deep, 7 cm flat`. It's cut into the top, and the flat part is its bottom. That's half the width unless you say otherwise, and `0 cm flat` makes a V. It has to lie within the piece's last motif, panel and width. Rounding and seams together may take at most two rows from its nearest number of rows. Beyond that it's refused, and you're told the depth that would fit.
+## Fine points
+**Commas.** Both `1.5` and `1,5` work, so `4,5` always means four and a half, and never two sizes. In a design with two or more sizes, a measurement with no `/` is refused if it has a comma followed by two or more digits. For `31,33`, write `31/33` or `31.33`. In the list of sizes itself, commas and spaces both separate the names, so a size's name has no comma in it.
 
-**A seam** names two edges that are sewn row for row, each as one section or a run such as `hem..body`. You give them equal lengths, and they get equal numbers of rows. To get there, a section may be given a count that's within two rows of its nearest count, or within a quarter of the length that you asked for, in rows and unrounded. Exactly a quarter is allowed, and the limit covers whole repeats too. A section also moves no further than about the tallest repeat in the seams that it's linked to. If no such counts are found, the design is refused.
+**Comments.** A comment starts at a `#` that's the first thing on its line, indented or not, or that has white space before it, and white space or the line's end after it. Any other `#` is part of a word. So `color drops#7` names a color, while `color drops #7` and `k2 p2 #rib` are refused.
+
+**Increases side by side.** Two lifted increases side by side share one strand. So a group is worked plain where its m1 or m1p would stand right beside an edge's increase, but a yarn over keeps two increases apart, as in `k1, m1, yo, m1`. `m1 twice` is printed where charts ask for it, also where two meet, and where a piece widens from nothing. At either end of a panel, the compact wording has it as `m1, m1`.
+
+**Giving a width again.** A wide motif can round a width off by a lot. Give the same width again in a later section to get back to it.
+
+**Colors.** A color is any one word that doesn't begin with a digit, and it needn't be declared. A stripe's number of rows is whole, from 1 to 10000, odd or even, and the same in every size. Stripes start afresh wherever they're given, even if the same were given below. Every row counts, including those that bind off or change the count, and both shoulders of a row have the same color.
+
+**A neck's depth.** Rounding and seams together may take at most two rows from a neck's nearest number of rows. Beyond that it's refused, and you're told the depth that would fit.
+
+**Evening a seam.** To make two edges equal, a section may be given a count that's within two rows of its nearest count, or within a quarter of the length that you asked for, in rows and unrounded. Exactly a quarter is allowed, and the limit covers whole repeats too. A section also moves no further than about the tallest repeat in the seams that it's linked to. If no such counts are found, the design is refused.
+
+NOTES.md has the remaining rules, such as which section gives way in a seam.
+
+## Limits
+- Every piece is knitted flat, from the bottom up, and shaped alike at both edges. So there's no knitting in the round, and a cardigan's front can't be described.
+- One gauge covers the garment, whatever its motifs.
+- A seam evens only its totals, so a change of color can miss its partner across it. Sewing the sections one by one, with a `sew` line for each pair, lines them up.
+- A seam is evened without regard to a neck, which may then be refused.
+- A large tangle of seams may be refused too, even if it has an answer, because the search gives up. That takes sewn edges that share some of their sections, but not all.
+- A wrong or missing `--size` exits with 1, like a mistake in the design, and not with 2.
+- A panel that shaping has cut into gets no new note when the piece widens again, so you have to keep track of where it begins.
+- Thin stripes, of under four rows, are written out row by row, because a repeat stops at each change of color.
+- A chart of a thousand stitches with no repeat in it is slow.
 
 ## What's proved, and what's tested
 The proofs cover the rows that are worked out, whenever a pattern comes out. Reading your design before that, and printing the pattern afterward, are only tested.
 
-These are proved:
+### Proved
 - **Counts.** Each row uses exactly the stitches that the cast-on or the row before left, on both shoulders together. Any part of a motif's row, wherever it's cut off, makes as many stitches as it uses.
 - **The motif stays aligned.** Between the edge stitches and their shaping, each row is the chart's next row, with every stitch in its own column. That holds on either side of the work, and on both shoulders. The motif only starts afresh where it's new, a panel starts or ends, or the count is changed across a row.
 - **Cables and lace groups** are only worked plain where an edge or its shaping cuts through them, where two charts meet, or to keep two increases apart.
@@ -144,15 +260,17 @@ These are proved:
 - **Repeats of rows** stand for rows with just the same words. No change of color falls inside a repeat, or between the rows that it names. Nor does it lead to a row that starts another color, however many repeats lie between.
 - **Repeats within a row.** Repeating until just the last few stitches are left gives the same stitches as the row written out. So it does on each side of a panel, and the row is parted just where the panel begins and ends.
 
-These are only tested:
-- Reading a design.
-- Everything that's printed. That includes the words and numbers in each row and repeat, the measurements, the note that says where a panel lies, and that each "Change to" line names the right color and stands above the right row.
-- The tables of stitches, which the proofs trust: the loops that each uses and makes, what it becomes on the wrong side, its plain stand-in and its words in the key. The tests check every entry.
-- That colors never change a stitch, a count or a measurement. They're worked out last, and the proofs above hold with any colors.
-- Which section gives way in a seam, however the seams overlap, that it moves no further than the tallest repeat, and that a section in no seam gets exactly its nearest number of rows.
-- A neck's width, place and slope, and that it gets exactly its nearest number of rows where there's room.
-- That a change of count is made by a knit row and a purl row, at the start of its section.
-- That a sound design is accepted. The search for even seams gives up on a tangle that's too large, and refuses it even if it has an answer. That takes sewn edges that share some of their sections, but not all.
-- That the program never stops with an internal error.
+### Only tested
+- A design is read as this page describes.
+- Everything is printed correctly. That includes the words and numbers in each row and repeat, the measurements, the note that says where a panel lies, and that each "Change to" line names the right color and stands above the right row.
+- The tables of stitches are right. The proofs trust them for the loops that each stitch uses and makes, what it becomes on the wrong side, and its plain stand-in. The tests check every entry, and its words in the key.
+- Colors never change a stitch, a count or a measurement. They're worked out last, and the proofs above hold with any colors.
+- The right section gives way in a seam, however the seams overlap, and it moves no further than the tallest repeat. A section in no seam gets exactly its nearest number of rows.
+- A neck has the right width, place and slope, and gets exactly its nearest number of rows where there's room.
+- A change of count is made by a knit row and a purl row, at the start of its section.
+- A sound design is accepted, within the limits above.
+- The program never stops with an internal error.
 
 A simulated knitter follows the printed patterns of generated garments, and checks each count, each seam, the measurements and every stitch of the motif. It checks the counts and measurements of tiny, pointed and steep pieces too. In pieces with panels, it finds the panel from the printed note, and checks the counts and every stitch as grounds, panels, widths and necks change. It knits the garments and the pieces with panels in stripes too, checks each row's color and every "Change to" line that the repeats lead it to, and compares the stitches and measurements with those of the same design without colors.
+
+To check the proofs, run `stet prove --thorough`. To run the tests, which include the examples on this page, run `stet test --thorough --scripts`.

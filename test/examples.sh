@@ -18,7 +18,7 @@ for gauge in '1.2 1.6' '1.8 2.4' '2.2 3' '2,8 3,6' '3.4 4.6'; do
   [ "$(grep -c '^  From row .*, the panel is the middle' out)" = 3 ]
 done
 
-# These lines are quoted in README.md.
+# The raglan folds its lace, and sews each sleeve to itself.
 "$PROGRAM" "$examples/raglan.knit" --size 4y --stitches 2.2 --rows 3 > out
 grep -qxF '  Rows 19-74: repeat rows 15-18 14 times. [75]' out
 grep -qxF 'Sew the two edges of sleeve rows 1-84 together, 84 rows each.' out
