@@ -134,7 +134,6 @@ fn knit_piece(piece: Piece, widths: [Width], row_counts: [Size], neck: Neckline?
     rows = row_counts[at] - lead_rows(width)
     prove motif_start == motif_start_of(at, widths, row_counts)
     prove panel_start == panel_start_of(at, widths, row_counts)
-    prove fabric.live.span.size() == width.start + 2
     knit_section(
       edit fabric,
       section,

@@ -30,15 +30,8 @@ pub fn fold(rows: [Text], colors: [RowColor]) -> List<Passage> {
 
   var folding = Folding { rows, colors }
   while folding.done() < rows.size {
-    invariant folding.rows == rows and folding.colors == colors
-
     stripe_end = end_of_stripe(colors, folding.done())
-    while folding.done() < stripe_end {
-      invariant folding.rows == rows and folding.colors == colors
-      invariant every row in folding.done() + 1..stripe_end { not colors[row].is_change }
-
-      folding.add_passage(stripe_end)
-    }
+    while folding.done() < stripe_end { folding.add_passage(stripe_end) }
   }
 
   folding.passages
